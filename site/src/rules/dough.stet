@@ -1,0 +1,120 @@
+// One piece of dough, from the mixing bowl to its crust. It knows only the temperatures that it has
+// met, and everything else about it is added up from those.
+import ./recipe { Recipe }
+
+// Rise, bake and color are counted in hundredths of a percent.
+const percent = 100
+
+// These are percentages. Dough that's baked outside its ripe range comes out dense or collapsed.
+pub const ripe_from = 80
+pub const ripe_until = 140
+
+// The paddle would tear anything that's less baked than set_from.
+pub const set_from = 25
+pub const baked_from = 100
+pub const dry_from = 190
+
+pub const golden_from = 40
+pub const dark_from = 65
+pub const burnt_from = 92
+
+pub type Degrees = Int where 0 <= it <= 300
+pub type Minute = resting(Degrees) | baking(Degrees)
+pub type Ripeness = young | ripe | overblown
+pub type Shade = pale | golden | dark | burnt
+pub type Fault = burnt | collapsed | dense | doughy | dry | pale
+
+pub type Dough {
+  pub readonly recipe: Recipe,
+  pub readonly history: List<Minute>,
+  pub readonly rise: Int,
+  pub readonly bake: Int,
+  pub readonly color: Int,
+}
+  // A loaf's rise and color come from its own history of temperatures, and from nothing else.
+  claim @rise == @history.sum(minute => rise_in(@recipe, minute))
+  claim @bake == @history.sum(minute => bake_in(@recipe, minute))
+  claim @color == @history.sum(minute => color_in(@recipe, minute))
+
+pub fn Dough.new(recipe: Recipe) -> Dough {
+  claim result.recipe == recipe and result.history.is_empty()
+
+  Dough { recipe, history: [], rise: 0, bake: 0, color: 0 }
+}
+
+pub fn Dough.spend(edit self, minute: Minute) {
+  claim @recipe == old @recipe and @history == old @history + [minute]
+
+  // Nothing that happens to dough can be undone.
+  claim @rise >= old @rise and @bake >= old @bake and @color >= old @color
+
+  // It only bakes and browns in the oven.
+  claim if minute is :resting(_) { @bake == old @bake and @color == old @color }
+
+  // Yeast works on any shelf that's warmer than 4°.
+  claim if minute is :resting(degrees) and degrees > 4 and @recipe.has_yeast() { @rise > old @rise }
+
+  // Even a cold oven bakes a little, so that nothing stays too wet to take out.
+  claim if minute is :baking(_) { @bake > old @bake }
+
+  @history.push(minute)
+  @rise += rise_in(@recipe, minute)
+  @bake += bake_in(@recipe, minute)
+  @color += color_in(@recipe, minute)
+}
+
+// Yeast sleeps at 4°, keeps the recipe's time at 30°, and dies in the oven.
+fn rise_in(recipe: Recipe, minute: Minute) -> Int {
+  :resting(degrees) = minute else return 0
+  if not recipe.has_yeast() { return 0 }
+  100 * percent * max(degrees - 4, 0) / (26 * recipe.rising_minutes)
+}
+
+// The middle bakes in step with the heat.
+fn bake_in(recipe: Recipe, minute: Minute) -> Int {
+  :baking(degrees) = minute else return 0
+  100 * percent * max(degrees - 40, 40) / ((recipe.best_heat - 40) * recipe.baking_minutes)
+}
+
+// The crust browns with the square of the heat. So a floor that's too hot burns it before the
+// middle is baked, and one that's too cool dries the middle before there's any color.
+fn color_in(recipe: Recipe, minute: Minute) -> Int {
+  :baking(degrees) = minute else return 0
+  excess = max(degrees - (recipe.best_heat - 70), 0)
+  45 * percent * excess * excess / (70 * 70 * recipe.baking_minutes)
+}
+
+pub fn Dough.rise_percent(self) -> Int { @rise / percent }
+pub fn Dough.bake_percent(self) -> Int { @bake / percent }
+pub fn Dough.color_percent(self) -> Int { @color / percent }
+
+pub fn Dough.is_set(self) -> Bool { @bake_percent() >= set_from }
+
+pub fn Dough.ripeness(self) -> Ripeness {
+  if not @recipe.has_yeast() { return :ripe }
+  if @rise_percent() < ripe_from { return :young }
+  if @rise_percent() < ripe_until { :ripe } else { :overblown }
+}
+
+pub fn Dough.shade(self) -> Shade {
+  color = @color_percent()
+  if color < golden_from { return :pale }
+  if color < dark_from { return :golden }
+  if color < burnt_from { :dark } else { :burnt }
+}
+
+// The worst thing that's wrong with it, or none if it's fit to sell.
+pub fn Dough.fault(self) -> Fault? {
+  claim (result is none)
+    == (@ripeness() == :ripe
+      and baked_from <= @bake_percent() < dry_from
+      and golden_from <= @color_percent() < burnt_from)
+
+  if @shade() == :burnt { return :burnt }
+  if @ripeness() == :overblown { return :collapsed }
+  if @ripeness() == :young { return :dense }
+  if @bake_percent() < baked_from { return :doughy }
+  if @bake_percent() >= dry_from { return :dry }
+  if @shade() == :pale { return :pale }
+  none
+}

@@ -1,0 +1,58 @@
+fn after(recipe: Recipe, stages: [(Int, Minute)]) -> Dough {
+  var dough = Dough(recipe)
+  for (count, minute) in stages {
+    for _ in 0..count { dough.spend(minute) }
+  }
+
+  dough
+}
+
+fn proved_and_baked(recipe: Recipe, minutes: Int, degrees: Degrees) -> Dough {
+  after(recipe, [(recipe.rising_minutes, :resting(30)), (minutes, :baking(degrees))])
+}
+
+fn can_be_baked_at(recipe: Recipe, degrees: Degrees) -> Bool {
+  for minutes in 0..90 {
+    if proved_and_baked(recipe, minutes, degrees).fault() is none { return true }
+  }
+
+  false
+}
+
+test "a loaf's figures are the sums of its minutes" {
+  // A minute adds 2.22% of rise at 30°, and 0.34% at 8°. At 220° it adds 4.16% of bake and 1.87% of
+  // color.
+  loaf = after(:loaf, [(40, :resting(30)), (30, :resting(8)), (25, :baking(220))])
+  expect (loaf.rise, loaf.bake, loaf.color) == (9900, 10400, 4675)
+  expect loaf.fault() is none and loaf.shade() == :golden
+}
+
+test "each recipe comes out golden when it's followed" {
+  for recipe in Recipe.all {
+    baked = proved_and_baked(recipe, recipe.baking_minutes + 1, Degrees(recipe.best_heat))
+    expect baked.fault() is none and baked.shade() == :golden
+  }
+}
+
+test "a falling oven suits baguettes, then loaves, then buns and custards" {
+  expect Recipe.all.filter(recipe => can_be_baked_at(recipe, 275)) == [:baguette]
+  expect Recipe.all.filter(recipe => can_be_baked_at(recipe, 240)) == [:baguette, :loaf]
+  expect Recipe.all.filter(recipe => can_be_baked_at(recipe, 210)) == [:loaf, :bun]
+  expect Recipe.all.filter(recipe => can_be_baked_at(recipe, 175)) == [:bun, :custard]
+  expect Recipe.all.filter(recipe => can_be_baked_at(recipe, 145)) == [:custard]
+  expect Recipe.all.filter(recipe => can_be_baked_at(recipe, 110)).is_empty()
+}
+
+test "each mistake leaves its own fault" {
+  expect after(:loaf, [(30, :resting(30)), (25, :baking(220))]).fault() == :dense
+  expect after(:loaf, [(70, :resting(30)), (25, :baking(220))]).fault() == :collapsed
+  expect proved_and_baked(:loaf, 20, 220).fault() == :doughy
+  expect proved_and_baked(:loaf, 22, 270).fault() == :burnt
+  expect proved_and_baked(:loaf, 35, 180).fault() == :pale
+  expect proved_and_baked(:loaf, 65, 180).fault() == :dry
+}
+
+test "the cool shelf holds ripe dough for hours, and a custard needs no rise" {
+  expect after(:loaf, [(40, :resting(30)), (120, :resting(8))]).ripeness() == :ripe
+  expect Dough(:custard).ripeness() == :ripe
+}
