@@ -1,0 +1,33 @@
+// The oven's floor is a grid of patches. The paddle goes straight in along a lane, from the door.
+
+pub const lane_count = 4
+pub const patch_count = 12
+
+pub type Lane = Int where 0 <= it < lane_count
+
+// The draught from the door takes this many degrees off each row.
+pub table Row | depth: Int | draught: Int {
+  front       | 0          | 8
+  middle      | 1          | 4
+  back        | 2          | 0
+}
+
+pub data Patch { lane: Lane, row: Row }
+
+// Back to front, which is the order in which they're drawn.
+pub const patches: List<Patch> = list_patches()
+
+fn list_patches() -> List<Patch> {
+  var found = List<Patch>()
+  for row in Row.all.reversed() {
+    for lane in 0..lane_count { found.push(Patch { lane, row }) }
+  }
+
+  found
+}
+
+pub fn Patch.index(self) -> Int { @row.depth * lane_count + @lane }
+
+pub fn Patch.is_in_front_of(self, other: Patch) -> Bool {
+  @lane == other.lane and @row.depth < other.row.depth
+}
