@@ -1,0 +1,22 @@
+// An item is a piece of dough and the one place where it is. It keeps its position in the day's
+// list of items from first to last, so it can't be lost, or be in two places at once.
+import ./dough { Dough }
+import ./floor { Patch }
+import ./shelves { Slot }
+
+pub type Place =
+  | shelf(Slot)
+  | oven(Patch)
+  | window(since: Int)
+  | sold(order: Int, coins: Int)
+  | hens
+
+pub data Item { dough: Dough, place: Place }
+
+pub fn Item.patch(self) -> Patch? {
+  if @place is :oven(patch) { patch } else { none }
+}
+
+pub fn Item.is_in_oven(self) -> Bool { @place is :oven(_) }
+pub fn Item.is_in_window(self) -> Bool { @place is :window(_) }
+pub fn Item.is_sold(self) -> Bool { @place is :sold(_, _) }
