@@ -20,3 +20,9 @@ pub fn Item.patch(self) -> Patch? {
 pub fn Item.is_in_oven(self) -> Bool { @place is :oven(_) }
 pub fn Item.is_in_window(self) -> Bool { @place is :window(_) }
 pub fn Item.is_sold(self) -> Bool { @place is :sold(_, _) }
+
+pub fn Item.is_sold_to(self, order: Int) -> Bool { @place is :sold(buyer, _) and buyer == order }
+
+pub fn Item.coins(self) -> Int {
+  if @place is :sold(_, coins) { coins } else { 0 }
+}

@@ -102,6 +102,12 @@ pub fn Kitchen.discard(edit self, id: Int) {
   @items[id].place = :hens
 }
 
+pub fn Kitchen.sell(edit self, id: Int, order: Int, coins: Int) {
+  require 0 <= id < @items.size and @items[id].is_in_window()
+
+  @items[id].place = :sold(order, coins)
+}
+
 pub fn Kitchen.light_fire(edit self) {
   if @oven.is_firing() { fail Refusal.firing }
   if @items.any(item => item.is_in_oven()) { fail Refusal.not_empty }

@@ -11,4 +11,6 @@ pub table Refusal | message: Str {
   not_empty       | "Empty the oven before you light a fire in it."
   no_fire         | "There's no fire to rake out."
   not_on_show     | "That isn't in the window any more."
+  not_waiting     | "That customer isn't waiting."
+  too_few         | "The window doesn't have enough that meet this order."
 }

@@ -1,0 +1,191 @@
+// One day's trade. The baker changes it only by `play`, and the clock only by `pass_minute`.
+import ./floor { Patch }
+import ./item { Item }
+import ./kitchen { Kitchen }
+import ./order { Order, is_warm, tip }
+import ./recipe { Recipe }
+import ./refusal { Refusal }
+import ./shelves { Slot }
+
+pub const firewood_cost = 5
+
+pub type Move =
+  | mix(Recipe)
+  | shift(Slot)
+  | discard_tray(Slot)
+  | load(Slot, Patch)
+  | unload(Patch)
+  | discard(item: Int)
+  | light_fire
+  | rake_out
+  | serve(order: Int)
+
+pub type Status = unplaced | waiting | served | missed
+
+// An order is known by its position in `orders`.
+pub type Bakery {
+  pub readonly kitchen: Kitchen,
+  pub readonly orders: List<Order>,
+  pub readonly spent: Int,
+}
+  // Customers take only items that meet their order.
+  claim every item in @kitchen.items {
+    if item.place is :sold(id, _) { 0 <= id < @orders.size and @orders[id].accepts(item.dough) }
+  }
+  // They take the whole order or nothing, and never take it twice.
+  claim every id, order in @orders {
+    sold = @kitchen.items.count(item => item.is_sold_to(id))
+    sold == 0 or sold == order.count
+  }
+
+pub fn Bakery.new(orders: List<Order>) -> Bakery { Bakery { kitchen: Kitchen(), orders, spent: 0 } }
+
+pub fn Bakery.takings(self) -> Int { @kitchen.items.sum(item => item.coins()) }
+
+pub fn Bakery.profit(self) -> Int { @takings() - @spent }
+
+pub fn Bakery.status(self, id: Int) -> Status {
+  if @kitchen.items.any(item => item.is_sold_to(id)) { return :served }
+  if @kitchen.minute < @orders[id].placed { return :unplaced }
+  if @kitchen.minute < @orders[id].due { :waiting } else { :missed }
+}
+
+pub fn Bakery.orders_that_are(self, status: Status) -> List<Int> {
+  var found = List<Int>()
+  for id in 0..@orders.size {
+    if @status(id) == status { found.push(id) }
+  }
+
+  found
+}
+
+pub fn Bakery.is_closed(self) -> Bool {
+  @orders_that_are(:unplaced).is_empty() and @orders_that_are(:waiting).is_empty()
+}
+
+// How many items in the window would do for this order.
+pub fn Bakery.ready_for(self, id: Int) -> Int {
+  @kitchen.items.count(item => @orders[id].can_take(item))
+}
+
+pub fn Bakery.can_serve(self, id: Int) -> Bool {
+  0 <= id < @orders.size and @status(id) == :waiting and @ready_for(id) >= @orders[id].count
+}
+
+pub fn Bakery.play(edit self, move: Move) {
+  spec before = old @kitchen
+  claim if fails { identical(self, old self) }
+  claim @kitchen.minute == before.minute and @kitchen.oven.heat == before.oven.heat
+  claim @orders == old @orders and @kitchen.items.size >= before.items.size
+
+  // No move changes any dough, and each item sells once.
+  claim every id, was in before.items { @kitchen.items[id].dough == was.dough }
+  claim every id, was in before.items {
+    if was.is_sold() { @kitchen.items[id] == was }
+  }
+
+  // Nothing enters or leaves the oven past another loaf.
+  claim every id, was in before.items {
+    now = @kitchen.items[id]
+    now.place == was.place or (is_in_reach(was, before.items) and is_in_reach(now, before.items))
+  }
+
+  // What's newly mixed has no history, and starts on a shelf.
+  claim every id in before.items.size..@kitchen.items.size {
+    @kitchen.items[id].dough.history.is_empty() and @kitchen.items[id].place is :shelf(_)
+  }
+
+  match move {
+    :mix(recipe) => {
+      @kitchen.mix(recipe)
+      @spent += recipe.tray_cost
+    }
+    :shift(slot) => @kitchen.shift(slot)
+    :discard_tray(slot) => @kitchen.discard_tray(slot)
+    :load(slot, patch) => @kitchen.load(slot, patch)
+    :unload(patch) => @kitchen.unload(patch)
+    :discard(id) => @kitchen.discard(id)
+    :light_fire => {
+      @kitchen.light_fire()
+      @spent += firewood_cost
+    }
+    :rake_out => @kitchen.rake_out()
+    :serve(id) => @serve(id)
+  }
+}
+
+// This is worded apart from Kitchen.can_reach, so that one slip can't change both.
+spec fn is_in_reach(item: Item, items: [Item]) -> Bool {
+  :oven(patch) = item.place else return true
+  every other in items {
+    if other.place is :oven(near) and near.lane == patch.lane {
+      near.row == patch.row or near.row == :back or patch.row == :front
+    }
+  }
+}
+
+// A customer whose time is up takes the order from the window if it's there, and leaves either way.
+pub fn Bakery.pass_minute(edit self) {
+  claim every id, was in old @kitchen.items {
+    if was.is_sold() { @kitchen.items[id] == was }
+  }
+
+  for id in 0..@orders.size {
+    if @orders[id].due == @kitchen.minute + 1 and @can_serve(id) { @hand_over(id) }
+  }
+
+  @kitchen.pass_minute()
+}
+
+fn Bakery.serve(edit self, id: Int) {
+  claim succeeds == old @can_serve(id)
+  claim if succeeds { @status(id) == :served }
+
+  if not 0 <= id < @orders.size or @status(id) != :waiting { fail Refusal.not_waiting }
+  if not @can_serve(id) { fail Refusal.too_few }
+  @hand_over(id)
+}
+
+fn Bakery.hand_over(edit self, id: Int) {
+  require @can_serve(id)
+
+  order = @orders[id]
+  others = @orders_that_are(:waiting).filter(other => other != id).map(other => @orders[other])
+  for handed in 0..order.count {
+    invariant @kitchen.items.count(item => item.is_sold_to(id)) == handed
+    invariant @kitchen.items.size == old @kitchen.items.size
+    invariant every at, was in old @kitchen.items {
+      now = @kitchen.items[at]
+      now == was or (order.can_take(was) and now.dough == was.dough and now.is_sold_to(id))
+    }
+
+    invariant every other in 0..@orders.size {
+      other == id
+        or @kitchen.items.count(item => item.is_sold_to(other))
+          == (old @kitchen.items).count(item => item.is_sold_to(other))
+    }
+
+    pick = best_pick(@kitchen.items, order, others) else panic("the window was counted first")
+    coins = order.unit_price()
+      + if is_warm(@kitchen.items[pick], @kitchen.minute) { tip } else { 0 }
+    @kitchen.sell(pick, id, coins)
+  }
+}
+
+// Spares what a more particular customer is waiting for, and otherwise picks the freshest.
+fn best_pick(items: [Item], order: Order, others: [Order]) -> Int? {
+  claim if result is some(id) { 0 <= id < items.size and order.can_take(items[id]) }
+
+  var fitting = List<Int>()
+  for id, item in items {
+    if order.can_take(item) { fitting.push(id) }
+  }
+
+  fitting.min_by(
+    id => (others.count(other => other.accepts(items[id].dough)), staleness(items[id]))
+  )
+}
+
+fn staleness(item: Item) -> Int {
+  if item.place is :window(since) { -since } else { 0 }
+}

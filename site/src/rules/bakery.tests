@@ -1,0 +1,94 @@
+import ./order { Count, Crust }
+
+const warm_tray = Slot { shelf: :warm, position: 0 }
+
+fn baguettes(count: Count, crust: Crust, due: Int = 100) -> Order {
+  Order { customer: :odile, recipe: :baguette, count, crust, placed: 0, due }
+}
+
+fn wait(edit bakery: Bakery, minutes: Int) {
+  for _ in 0..minutes { bakery.pass_minute() }
+}
+
+fn back(lane: floor.Lane) -> Patch { Patch { lane, row: :back } }
+
+// By minute 66, the window has a doughy baguette, a golden one and a dark one, in that order.
+fn with_three_baguettes(orders: List<Order>) -> Bakery {
+  var bakery = Bakery(orders)
+  bakery.play(:mix(:baguette))
+  wait(edit bakery, 35)
+  bakery.play(:light_fire)
+  wait(edit bakery, 7)
+  for lane in 0..3 { bakery.play(:load(warm_tray, back(lane))) }
+  for lane, minutes in [8, 8, 8] {
+    wait(edit bakery, minutes)
+    bakery.play(:unload(back(lane)))
+  }
+
+  bakery
+}
+
+fn places(bakery: Bakery) -> List<item.Place> { bakery.kitchen.items.map(item => item.place) }
+
+test "the fixture bakes what it says" {
+  items = with_three_baguettes([]).kitchen.items
+  expect items.map(item => item.dough.fault()) == [:doughy, none, none]
+  expect items.map(item => item.dough.shade()) == [:pale, :golden, :dark]
+}
+
+test "an order is filled whole or not at all, and only once" {
+  var bakery =
+    with_three_baguettes([baguettes(3, :either), baguettes(2, :either), baguettes(1, :dark)])
+  expect bakery.play(:serve(0)) fails Refusal.too_few
+  bakery.play(:serve(1))
+  expect bakery.play(:serve(1)) fails Refusal.not_waiting
+  expect bakery.play(:serve(2)) fails Refusal.too_few
+  expect bakery.play(:discard(2)) fails Refusal.not_on_show
+
+  // Two baguettes at 5 and two tips, less a tray at 3 and wood at 5.
+  expect (bakery.takings(), bakery.profit()) == (12, 4)
+}
+
+test "an easy customer leaves the crust that a particular one is waiting for" {
+  var bakery = with_three_baguettes([baguettes(1, :either), baguettes(1, :dark)])
+  bakery.play(:serve(0))
+  bakery.play(:serve(1))
+  expect places(bakery) == [:window(50), :sold(0, 6), :sold(1, 8)]
+  expect bakery.is_closed()
+}
+
+test "the tip lasts for fifteen minutes" {
+  minutes = each(14, 15)
+  var bakery = with_three_baguettes([baguettes(1, :either)])
+  wait(edit bakery, minutes)
+  bakery.play(:serve(0))
+  expect places(bakery)[2] == :sold(0, if minutes == 14 { 6 } else { 5 })
+}
+
+test "at the due time, a customer takes what's ready or goes without" {
+  var bakery =
+    with_three_baguettes([baguettes(2, :golden, due: 70), baguettes(1, :golden, due: 70)])
+  wait(edit bakery, 3)
+  expect bakery.orders_that_are(:waiting) == [0, 1]
+  wait(edit bakery, 1)
+  expect [bakery.status(0), bakery.status(1)] == [:missed, :served]
+  expect bakery.is_closed()
+}
+
+test "an order can't be served before it's placed" {
+  var bakery = with_three_baguettes([Order { ..baguettes(1, :either), placed: 67 }])
+  expect bakery.play(:serve(0)) fails Refusal.not_waiting
+  expect not bakery.is_closed()
+  wait(edit bakery, 1)
+  bakery.play(:serve(0))
+}
+
+test "no run of moves panics, or sells more than was ordered" (steps: List<(Move, u8)>) {
+  var bakery = with_three_baguettes([baguettes(1, :either), baguettes(1, :either, due: 80)])
+  for (move, minutes) in steps {
+    _ = bakery.play(move) catch Refusal(_) {}
+    wait(edit bakery, minutes % 8)
+  }
+
+  expect bakery.kitchen.items.count(item => item.is_sold()) <= 2
+}
