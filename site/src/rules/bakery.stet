@@ -1,4 +1,5 @@
 // One day's trade. The baker changes it only by `play`, and the clock only by `pass_minute`.
+import ./dough { Dough }
 import ./floor { Patch }
 import ./item { Item }
 import ./kitchen { Kitchen }
@@ -38,7 +39,9 @@ pub type Bakery {
     sold == 0 or sold == order.count
   }
 
-pub fn Bakery.new(orders: List<Order>) -> Bakery { Bakery { kitchen: Kitchen(), orders, spent: 0 } }
+pub fn Bakery.new(orders: List<Order>, overnight: [Dough] = []) -> Bakery {
+  Bakery { kitchen: Kitchen(overnight: overnight), orders, spent: 0 }
+}
 
 pub fn Bakery.takings(self) -> Int { @kitchen.items.sum(item => item.coins()) }
 

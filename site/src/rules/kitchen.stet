@@ -5,7 +5,7 @@ import ./item { Item }
 import ./oven { Oven }
 import ./recipe { Recipe, tray_size }
 import ./refusal { Refusal }
-import ./shelves { Shelf, Slot }
+import ./shelves { Position, Shelf, Slot }
 
 pub type Kitchen {
   pub readonly minute: Int,
@@ -23,7 +23,18 @@ pub type Kitchen {
     }
   }
 
-pub fn Kitchen.new() -> Kitchen { Kitchen { minute: 0, oven: Oven(), items: [] } }
+// The trays that were mixed the night before are on the cool shelf, as far as there's room.
+pub fn Kitchen.new(overnight: [Dough] = []) -> Kitchen {
+  claim every item in result.items { item.place is :shelf(_) }
+
+  var items = List<Item>()
+  for position, dough in overnight {
+    slot = Slot { shelf: :cool, position: Position.of(position) else break }
+    for _ in 0..tray_size { items.push(Item { dough, place: :shelf(slot) }) }
+  }
+
+  Kitchen { minute: 0, oven: Oven(), items }
+}
 
 pub fn Kitchen.tray_at(self, slot: Slot) -> List<Dough> {
   @items.filter(item => item.place == :shelf(slot)).map(item => item.dough)

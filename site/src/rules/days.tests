@@ -1,0 +1,31 @@
+import ./apprentice
+
+test "every day can be played to three stars" {
+  day = Day.all[each(0..7)]
+  var bakery = day.open()
+  apprentice.play_day(edit bakery)
+  expect day.stars(bakery.profit()) == 3
+}
+
+test "orders come in due order, and early enough to mix, raise and bake" {
+  orders = Day.all[each(0..7)].orders()
+  expect orders == orders.sorted_by(order => order.due)
+  expect orders.all(
+    order => order.due - order.placed >= order.recipe.rising_minutes + order.recipe.baking_minutes
+  )
+}
+
+test "a day opens with enough ripe baguettes for the first round" {
+  bakery = Day.monday.open()
+  expect bakery.kitchen.items.map(item => item.dough.rise_percent()) == List.filled(6, 90)
+}
+
+test "a star is earned at its goal, and not a coin before" {
+  goals = Day.monday.goals()
+  expect [-5, goals[0] - 1, goals[0], goals[2] - 1, goals[2]].map(
+    profit => Day.monday.stars(profit)
+  ) == [0, 0, 1, 2, 3]
+}
+
+expect [0, 65, 359].map(clock_time) == ["5:00", "6:05", "10:59"]
+expect Day.monday.next() == :tuesday and Day.sunday.next() is none
