@@ -1,0 +1,82 @@
+// The day that's being played, its clock, and what the baker has in hand.
+import widgets/toasts
+import ./rules/bakery { Move }
+import ./rules/days { Day }
+import ./rules/dough { Dough }
+import ./rules/floor { Patch }
+import ./rules/refusal { Refusal }
+import ./rules/shelves { Slot }
+
+// One trip of the paddle. Each has a new number, so that it's drawn afresh.
+pub data Stroke { number: Int, patch: Patch, drawn_out: Dough? }
+
+const overnight_tray = Slot { shelf: :cool, position: 0 }
+
+pub var day = Day.monday
+pub var shop = Day.monday.open()
+pub var is_running = false
+pub var is_fast = false
+pub var held: Slot? = overnight_tray
+pub var stroke: Stroke? = none
+
+pub live kitchen = @shop.kitchen
+
+pub live held_dough: Dough? = if @held is some(slot) {
+  @kitchen.tray_at(slot).first()
+} else {
+  none
+}
+
+task keep_time {
+  run while @is_running and not @shop.is_closed()
+  restart on @is_fast
+
+  loop {
+    await sleep(if @is_fast { 250ms } else { 1s })
+    @shop.pass_minute()
+  }
+}
+
+// Bread shouldn't burn while its baker is looking at another tab.
+task pause_when_hidden {
+  loop {
+    await Window.wait_for(["visibilitychange"])
+    if not Window.is_visible() { @is_running = false }
+  }
+}
+
+pub fn toggle_clock() { @is_running = not @is_running }
+
+pub fn toggle_speed() { @is_fast = not @is_fast }
+
+// Makes a move, or else says why it can't be made and returns false.
+fn attempt(move: Move) -> Bool {
+  @shop.play(move) catch Refusal(refusal) { return refuse(refusal) }
+  if @held_dough is none { @held = none }
+  true
+}
+
+fn refuse(refusal: Refusal) -> Bool {
+  toasts.show(refusal.message, kind: :warning, duration: 3s)
+  false
+}
+
+// Takes out what's on a patch, or if it's bare, puts in a piece from the tray in hand.
+pub fn use_paddle(patch: Patch) {
+  drawn_out = copy @kitchen.dough_at(patch)
+  is_made = if drawn_out is not none {
+    attempt(:unload(patch))
+  } else if @held is some(slot) {
+    attempt(:load(slot, patch))
+  } else {
+    refuse(if @kitchen.oven.is_firing() { :firing } else { :no_tray })
+  }
+
+  if is_made {
+    @stroke = Stroke { number: (@stroke?.number else 0) + 1, patch, drawn_out }
+  }
+}
+
+pub fn tend_fire() {
+  _ = attempt(if @kitchen.oven.is_firing() { :rake_out } else { :light_fire })
+}

@@ -1,0 +1,52 @@
+import test_tabs { css, open_tab }
+import ../playing { pass }
+
+with test_tabs
+
+test "the floor shows each patch's heat, and how the tray in hand would bake there" {
+  tab = open_tab("/")
+  expect tab.texts(css(".degrees"))
+    == ["280°", "276°", "272°"].flat_map(row => List.filled(4, Text(row)))
+  expect tab.texts(css("#patch-1-back .tag")) == ["16 min"]
+  pass(tab, 100)
+  expect tab.texts(css(".patch .tag")) == List.filled(12, "too cool")
+}
+
+test "a baguette goes from dough to golden to burnt, and its drawing follows" {
+  tab = open_tab("/")
+  tab.click("Lane 1, back")
+  expect tab.attribute(css(".baking .bread"), "fill") == "rgb(243 231 203)"
+  expect tab.attribute(css(".baking .bread"), "transform") == "scale(0.98 0.95)"
+  var seen = List<Text>()
+  for minutes in [8, 8, 14, 60] {
+    pass(tab, minutes)
+    seen.extend(tab.texts(css("#patch-1-back .tag")))
+  }
+
+  expect seen == ["54% baked", "golden", "dark", "burnt"]
+  expect tab.attribute(css(".baking .bread"), "transform") == "scale(0.98 1.15)"
+}
+
+test "the paddle won't reach past a loaf, or lift one that was just put in" {
+  tab = open_tab("/")
+  tab.double_click("Lane 2, middle")
+  expect tab.is_visible("It hasn't set yet, and the paddle would tear it.")
+  tab.click("Lane 2, back")
+  expect tab.is_visible("The paddle can't reach through another loaf.")
+  expect tab.count(css(".baking")) == 1
+  expect tab.count(css(".blocked")) == 1 and tab.count(css("#patch-2-back.blocked")) == 1
+}
+
+test "a fire needs an empty oven, and takes the floor away until it's raked out" {
+  tab = open_tab("/")
+  tab.click("Lane 1, front")
+  pass(tab, 60)
+  tab.click("Refire for 5 sous")
+  expect tab.is_visible("Empty the oven before you light a fire in it.")
+  tab.click("Lane 1, front")
+  tab.click("Refire for 5 sous")
+  expect tab.count(css(".patch")) == 0
+  pass(tab, 4)
+  tab.click("Rake out the fire")
+  expect tab.texts(css(".thermometer strong")) == ["245°"] and tab.count(css(".patch")) == 12
+}

@@ -1,0 +1,26 @@
+header {
+  grid-area: bar;
+  display: flex;
+  flex-wrap: wrap;
+  align-items: center;
+  gap: 6px 26px;
+  padding: 10px 0;
+  border-bottom: 1px solid #ffffff1c;
+}
+
+h1 { margin: 0 auto 0 0; color: var(--gold); font: italic 700 1.55rem/1.2 var(--font-heading); }
+p { margin: 0; color: var(--dim); }
+time { color: var(--cream); font: 700 1.3rem var(--font-heading); }
+.controls { display: flex; gap: 6px; }
+.run { min-width: 9.5rem; }
+[aria-pressed="true"] { border-color: var(--gold); color: var(--gold); }
+
+@media (max-width: 1080px) {
+  header { position: sticky; top: 0; z-index: 2; gap: 4px 12px; background: var(--soot); }
+}
+
+@media (max-width: 640px) {
+  h1 { font-size: 1.15rem; }
+  .controls { flex: 1 0 100%; }
+  .run { flex: 1; min-width: 0; }
+}

@@ -1,0 +1,29 @@
+// The title, the clock and its controls.
+import icons { Icon }
+import ../game
+import ../rules/days { clock_time }
+
+pub view TopBar() {
+  <header>
+    <h1>"The Falling Oven"</h1>
+    <p class="clock">"{game.day.title} " <time>{clock_time(game.kitchen.minute)}</time></p>
+    <div class="controls">
+      <button class="run" class.primary={not game.is_running} on.click={game.toggle_clock()}>
+        if game.is_running {
+          <Icon name={icons.pause}/>"Pause"
+        } else {
+          <Icon name={icons.play}/>
+          if game.kitchen.minute == 0 { "Open the shop" } else { "Carry on" }
+        }
+      </button>
+      <button
+        class="icon"
+        aria-label="Hurry the clock"
+        aria-pressed={game.is_fast}
+        on.click={game.toggle_speed()}
+      >
+        <Icon name={icons.fast_forward}/>
+      </button>
+    </div>
+  </header>
+}
