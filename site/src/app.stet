@@ -1,5 +1,7 @@
 // The Falling Oven. The rules are in rules/, the state is in game.stet, and the rest is in views/.
 import widgets/toasts
+import widgets/tooltips
+import ./views/bench { Bench }
 import ./views/bread { BreadPaints }
 import ./views/hearth { Hearth }
 import ./views/top_bar { TopBar }
@@ -8,7 +10,9 @@ view Page() {
   <main class="bakery dark">
     <BreadPaints/>
     <TopBar/>
+    <Bench/>
     <Hearth/>
+    <tooltips.Tooltips/>
     <toasts.ToastList/>
   </main>
 }

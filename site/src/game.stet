@@ -4,6 +4,7 @@ import ./rules/bakery { Move }
 import ./rules/days { Day }
 import ./rules/dough { Dough }
 import ./rules/floor { Patch }
+import ./rules/recipe { Recipe }
 import ./rules/refusal { Refusal }
 import ./rules/shelves { Slot }
 
@@ -80,3 +81,16 @@ pub fn use_paddle(patch: Patch) {
 pub fn tend_fire() {
   _ = attempt(if @kitchen.oven.is_firing() { :rake_out } else { :light_fire })
 }
+
+pub fn mix(recipe: Recipe) { _ = attempt(:mix(recipe)) }
+
+pub fn hold(slot: Slot) { @held = slot }
+
+// A tray that's in hand stays in hand.
+pub fn shift(slot: Slot) {
+  was_held = @held == slot
+  destination = @kitchen.free_slot(slot.shelf.other())
+  if attempt(:shift(slot)) and was_held { @held = destination }
+}
+
+pub fn discard_tray(slot: Slot) { _ = attempt(:discard_tray(slot)) }

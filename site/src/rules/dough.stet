@@ -118,3 +118,11 @@ pub fn Dough.fault(self) -> Fault? {
   if @shade() == :pale { return :pale }
   none
 }
+
+// How long it can rest at this temperature before it's ripe, or if it is, before it's overblown.
+pub fn Dough.minutes_to_turn(self, degrees: Degrees) -> Int? {
+  rate = rise_in(@recipe, :resting(degrees))
+  if rate <= 0 or @ripeness() == :overblown { return none }
+  limit = if @ripeness() == :young { ripe_from } else { ripe_until }
+  (limit * percent - @rise).ceil_div(rate)
+}

@@ -56,3 +56,17 @@ test "the cool shelf holds ripe dough for hours, and a custard needs no rise" {
   expect after(:loaf, [(40, :resting(30)), (120, :resting(8))]).ripeness() == :ripe
   expect Dough(:custard).ripeness() == :ripe
 }
+
+test "dough turns ripe, and then overblown, on the minute that it says" {
+  degrees = Degrees(each(8, 27, 32))
+  var bun = Dough(:bun)
+  for next in [Ripeness.ripe, Ripeness.overblown] {
+    minutes = bun.minutes_to_turn(degrees) else panic("a bun has yeast")
+    for _ in 1..minutes { bun.spend(:resting(degrees)) }
+    expect bun.ripeness() != next
+    bun.spend(:resting(degrees))
+    expect bun.ripeness() == next
+  }
+
+  expect bun.minutes_to_turn(degrees) is none and Dough(:custard).minutes_to_turn(degrees) is none
+}

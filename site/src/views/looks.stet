@@ -1,5 +1,6 @@
 // How dough and heat look. Colors and shapes are worked out from the same figures as the rules use.
 import ../rules/dough { Dough }
+import ../rules/recipe { Recipe }
 
 pub data Color { red: Int, green: Int, blue: Int }
 
@@ -60,4 +61,13 @@ pub fn height(piece: Dough) -> F64 {
 pub fn width(piece: Dough) -> F64 {
   if not piece.recipe.has_yeast() { return 1.0 }
   0.8 + F64(min(piece.rise_percent(), 150)) * 0.002
+}
+
+// A piece that was made just as its recipe says, for the pictures on buttons and orders.
+pub fn ideal(recipe: Recipe, shade: dough.Shade = :golden) -> Dough {
+  var piece = Dough(recipe)
+  for _ in 0..recipe.rising_minutes { piece.spend(:resting(30)) }
+  color = if shade == :dark { 82 } else { 52 }
+  while piece.color_percent() < color { piece.spend(:baking(dough.Degrees(recipe.best_heat))) }
+  piece
 }

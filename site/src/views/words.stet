@@ -34,3 +34,14 @@ pub fn prospect(outlook: Outlook) -> Label {
 }
 
 pub fn sous(coins: Int) -> Text { "{coins} {if coins.abs() == 1 { "sou" } else { "sous" }}" }
+
+// How a tray is doing on a shelf at this temperature.
+pub fn readiness(piece: Dough, degrees: dough.Degrees) -> Label {
+  match (piece.ripeness(), piece.minutes_to_turn(degrees)) {
+    (:overblown, _) => Label { text: "overblown", tone: :bad }
+    (:young, some(minutes)) => Label { text: "{minutes} min to go", tone: :neutral }
+    (:young, none) => Label { text: "young", tone: :neutral }
+    (:ripe, some(minutes)) if minutes <= 15 => Label { text: "{minutes} min left!", tone: :golden }
+    (:ripe, _) => Label { text: "ready", tone: :good }
+  }
+}
