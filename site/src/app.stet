@@ -3,6 +3,7 @@ import widgets/toasts
 import widgets/tooltips
 import ./views/bench { Bench }
 import ./views/bread { BreadPaints }
+import ./views/counter { Counter }
 import ./views/hearth { Hearth }
 import ./views/top_bar { TopBar }
 
@@ -12,6 +13,7 @@ view Page() {
     <TopBar/>
     <Bench/>
     <Hearth/>
+    <Counter/>
     <tooltips.Tooltips/>
     <toasts.ToastList/>
   </main>

@@ -34,7 +34,28 @@ task keep_time {
 
   loop {
     await sleep(if @is_fast { 250ms } else { 1s })
-    @shop.pass_minute()
+    pass_minute()
+  }
+}
+
+fn pass_minute() {
+  waiting = @shop.orders_that_are(:waiting)
+  @shop.pass_minute()
+  for id in waiting { announce(id) }
+}
+
+// Says how an order has ended, if it has.
+fn announce(id: Int) {
+  order = @shop.orders[id]
+  match @shop.status(id) {
+    :served => toasts.show(
+      "{order.customer.title} pays {@shop.paid_for(id)} sous.",
+      kind: :success,
+      duration: 3s,
+    )
+    :missed =>
+      toasts.show("{order.customer.title} leaves with no {order.recipe.plural()}.", kind: :warning)
+    :unplaced | :waiting => return
   }
 }
 
@@ -94,3 +115,7 @@ pub fn shift(slot: Slot) {
 }
 
 pub fn discard_tray(slot: Slot) { _ = attempt(:discard_tray(slot)) }
+
+pub fn serve(id: Int) {
+  if attempt(:serve(id)) { announce(id) }
+}

@@ -1,6 +1,15 @@
 // Steps that the page tests share.
 import test_tabs { BrowserTab, css, wait }
 
+// Bakes two of the overnight baguettes to golden, which takes until 5:16.
+pub fn bake_two(tab: BrowserTab) {
+  tab.click("Lane 1, front")
+  tab.click("Lane 2, front")
+  pass(tab, 16)
+  tab.click("Lane 1, front")
+  tab.click("Lane 2, front")
+}
+
 // Runs the clock for some minutes, and leaves it paused.
 pub fn pass(tab: BrowserTab, minutes: Int) {
   tab.click(css(".run"))

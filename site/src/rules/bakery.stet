@@ -192,3 +192,8 @@ fn best_pick(items: [Item], order: Order, others: [Order]) -> Int? {
 fn staleness(item: Item) -> Int {
   if item.place is :window(since) { -since } else { 0 }
 }
+
+// What an order's customer paid, with tips.
+pub fn Bakery.paid_for(self, id: Int) -> Int {
+  @kitchen.items.filter(item => item.is_sold_to(id)).sum(item => item.coins())
+}

@@ -10,7 +10,8 @@ header {
 
 h1 { margin: 0 auto 0 0; color: var(--gold); font: italic 700 1.55rem/1.2 var(--font-heading); }
 p { margin: 0; color: var(--dim); }
-time { color: var(--cream); font: 700 1.3rem var(--font-heading); }
+.purse strong { margin-right: 8px; }
+time, strong { color: var(--cream); font: 700 1.3rem var(--font-heading); }
 .controls { display: flex; gap: 6px; }
 .run { min-width: 9.5rem; }
 [aria-pressed="true"] { border-color: var(--gold); color: var(--gold); }

@@ -2,11 +2,19 @@
 import icons { Icon }
 import ../game
 import ../rules/days { clock_time }
+import ./stars { Stars }
+import ./words
 
 pub view TopBar() {
   <header>
     <h1>"The Falling Oven"</h1>
     <p class="clock">"{game.day.title} " <time>{clock_time(game.kitchen.minute)}</time></p>
+    <p class="purse">
+      "Profit "
+      <strong>{words.sous(game.shop.profit())}</strong> <Stars
+        count={game.day.stars(game.shop.profit())}
+      />
+    </p>
     <div class="controls">
       <button class="run" class.primary={not game.is_running} on.click={game.toggle_clock()}>
         if game.is_running {

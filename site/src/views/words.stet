@@ -2,6 +2,7 @@
 import ../rules/dough { Dough }
 import ../rules/floor { Patch }
 import ../rules/forecast { Outlook }
+import ../rules/order { Order }
 
 // A tone colors a label.
 pub type Tone = neutral | good | golden | dark | bad
@@ -44,4 +45,10 @@ pub fn readiness(piece: Dough, degrees: dough.Degrees) -> Label {
     (:ripe, some(minutes)) if minutes <= 15 => Label { text: "{minutes} min left!", tone: :golden }
     (:ripe, _) => Label { text: "ready", tone: :good }
   }
+}
+
+// Gives words such as "2 loaves" or "2 dark loaves".
+pub fn wish(order: Order) -> Text {
+  counted = order.recipe.counted(order.count)
+  if order.crust == :either { counted } else { counted.replace(" ", " {order.crust.name} ") }
 }

@@ -1,0 +1,47 @@
+import test_tabs { css, open_tab }
+import ../playing { bake_two, pass }
+
+with test_tabs
+
+test "orders appear when they're placed, with what they want and when" {
+  tab = open_tab("/")
+  expect tab.texts(css(".wish strong")) == ["2 baguettes", "2 baguettes"]
+  expect tab.is_visible("6 more to come")
+  pass(tab, 11)
+  expect tab.texts(css(".wish small"))
+    == ["Bastien the smith, by 5:55", "Mayor Gaspard, by 6:05", "Father Anselm, by 6:40"]
+  expect tab.texts(css(".tally small")) == ["10 sous", "10 sous", "12 sous"]
+  expect tab.attribute(css(".ticket:first-child .patience"), "style") == "width: 80%;"
+}
+
+test "two baguettes serve either customer, but not both" {
+  tab = open_tab("/")
+  bake_two(tab)
+  expect tab.count(css(".serve")) == 2
+  tab.click("Serve Mayor Gaspard")
+  expect tab.is_visible("Mayor Gaspard pays 12 sous.")
+  expect tab.texts(css(".tally strong")) == ["0 of 2", "0 of 2"]
+  tab.click("Mix loaves")
+  expect tab.texts(css(".purse strong")) == ["8 sous"]
+}
+
+test "a doughy baguette doesn't count toward an order" {
+  tab = open_tab("/")
+  tab.click("Lane 1, front")
+  tab.click("Lane 2, front")
+  pass(tab, 10)
+  tab.click("Lane 1, front")
+  pass(tab, 6)
+  tab.click("Lane 2, front")
+  expect tab.texts(css(".tally strong")) == ["1 of 2", "1 of 2", "0 of 2"]
+}
+
+test "at the due time one customer takes the cold bread, and the next goes without" {
+  tab = open_tab("/")
+  bake_two(tab)
+  pass(tab, 39)
+  expect tab.is_visible("Bastien the smith pays 10 sous.")
+  pass(tab, 10)
+  expect tab.is_visible("Mayor Gaspard leaves with no baguettes.")
+  expect tab.texts(css(".purse strong")) == ["10 sous"]
+}
