@@ -64,3 +64,11 @@ h2 {
     transition: none !important;
   }
 }
+
+dialog {
+  border: 1px solid #c59b5566;
+  background: var(--wall);
+  color: var(--cream);
+}
+
+dialog h2 { color: var(--gold); font-size: 1.5rem; }

@@ -1,10 +1,13 @@
 // The Falling Oven. The rules are in rules/, the state is in game.stet, and the rest is in views/.
 import widgets/toasts
 import widgets/tooltips
+import ./game
 import ./views/bench { Bench }
 import ./views/bread { BreadPaints }
 import ./views/counter { Counter }
 import ./views/hearth { Hearth }
+import ./views/shop_window { ShopWindow }
+import ./views/story { Story }
 import ./views/top_bar { TopBar }
 
 view Page() {
@@ -14,6 +17,11 @@ view Page() {
     <Bench/>
     <Hearth/>
     <Counter/>
+    <ShopWindow/>
+    match game.overlay {
+      some(:story(id)) => <Story id={id}/>
+      none => {}
+    }
     <tooltips.Tooltips/>
     <toasts.ToastList/>
   </main>

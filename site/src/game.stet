@@ -11,6 +11,9 @@ import ./rules/shelves { Slot }
 // One trip of the paddle. Each has a new number, so that it's drawn afresh.
 pub data Stroke { number: Int, patch: Patch, drawn_out: Dough? }
 
+// The clock stands still while one of these is open.
+pub type Overlay = story(item: Int)
+
 const overnight_tray = Slot { shelf: :cool, position: 0 }
 
 pub var day = Day.monday
@@ -19,6 +22,7 @@ pub var is_running = false
 pub var is_fast = false
 pub var held: Slot? = overnight_tray
 pub var stroke: Stroke? = none
+pub var overlay: Overlay? = none
 
 pub live kitchen = @shop.kitchen
 
@@ -29,7 +33,7 @@ pub live held_dough: Dough? = if @held is some(slot) {
 }
 
 task keep_time {
-  run while @is_running and not @shop.is_closed()
+  run while @is_running and @overlay is none and not @shop.is_closed()
   restart on @is_fast
 
   loop {
@@ -119,3 +123,11 @@ pub fn discard_tray(slot: Slot) { _ = attempt(:discard_tray(slot)) }
 pub fn serve(id: Int) {
   if attempt(:serve(id)) { announce(id) }
 }
+
+pub fn discard(id: Int) {
+  if attempt(:discard(id)) { close_overlay() }
+}
+
+pub fn open_overlay(chosen: Overlay) { @overlay = chosen }
+
+pub fn close_overlay() { @overlay = none }

@@ -28,6 +28,15 @@ const brick_ramp: List<Stop> = [
   stop(280, 0xcb5a1c),
 ]
 
+// By minutes since the shop opened.
+const sky_ramp: List<Stop> = [
+  stop(0, 0x1b2347),
+  stop(45, 0x4b3f6e),
+  stop(90, 0xd98a72),
+  stop(140, 0xe9c79a),
+  stop(200, 0x9ccbe6),
+]
+
 fn blend(ramp: [Stop], value: Int) -> Color {
   above = ramp.find_where(stop => stop.at > value) else return ramp[ramp.size - 1].color
   if above == 0 { return ramp[0].color }
@@ -43,6 +52,8 @@ fn blend(ramp: [Stop], value: Int) -> Color {
 pub fn crust_color(piece: Dough) -> Color { blend(crust_ramp, piece.color_percent()) }
 
 pub fn brick_color(degrees: Int) -> Color { blend(brick_ramp, degrees) }
+
+pub fn sky_color(minute: Int) -> Color { blend(sky_ramp, minute) }
 
 // Ripe dough springs in its first minutes in the oven. This goes from 0 to 1 as it does.
 pub fn spring(piece: Dough) -> F64 {

@@ -52,3 +52,6 @@ pub fn wish(order: Order) -> Text {
   counted = order.recipe.counted(order.count)
   if order.crust == :either { counted } else { counted.replace(" ", " {order.crust.name} ") }
 }
+
+// Gives words such as "golden loaf" or "burnt bun".
+pub fn described(piece: Dough) -> Text { "{verdict(piece).text} {piece.recipe.name}" }

@@ -1,0 +1,45 @@
+import test_tabs { css, open_tab, wait }
+import ../playing { bake_two, pass }
+
+with test_tabs
+
+test "the window shows each crust, which steams while it's warm and moves to the ledge when sold" {
+  tab = open_tab("/")
+  expect tab.is_visible("What you take from the oven goes on show here.")
+  tab.click("Lane 4, back")
+  bake_two(tab)
+  pass(tab, 14)
+  expect tab.count(css(".steam")) == 2
+  pass(tab, 1)
+  tab.click("Lane 4, back")
+  expect tab.texts(css(".for-sale .tag")) == ["dry", "golden", "golden"]
+  expect tab.count(css(".steam")) == 1
+  tab.click("Serve Bastien the smith")
+  expect tab.texts(css(".for-sale .tag")) == ["dry"]
+  expect tab.is_visible("Sold today: 2") and tab.count(css(".sold li")) == 2
+  tab.click(css(".sold li:first-child button"))
+  expect tab.is_visible("Bastien the smith bought it for 5 sous.")
+  expect not tab.is_visible("Give it to the hens")
+}
+
+test "an item's story gives its figures and its temperatures, and stops the clock" {
+  tab = open_tab("/")
+  tab.click("Lane 1, back")
+  pass(tab, 4)
+  tab.click("Lane 1, back")
+  tab.click("Carry on")
+  tab.click("Look at the doughy baguette")
+  wait(30s)
+
+  // The floor was at 280°, 276°, 273° and 269°.
+  expect tab.texts(css(".figure")) == ["90%", "27%", "20%"]
+  expect tab.texts(css(".off dt")) == ["Bake", "Color"]
+  expect tab.texts(css("figcaption"))
+    == ["210 minutes on the shelves, then 4 in the oven, from 280° down to 269°."]
+  expect tab.count(css("figure .cool")) == 210
+  expect tab.attribute(css("figure rect:last-of-type"), "height") == "269"
+  expect (tab.attribute(css(".rise-line"), "points") else "").ends_with(" 213,120 214,120")
+  expect (tab.attribute(css(".color-line"), "points") else "").ends_with(" 214,260")
+  tab.click("Give it to the hens")
+  expect tab.count(css(".for-sale li")) == 0 and tab.texts(css("header time")) == ["5:04"]
+}
