@@ -34,7 +34,7 @@ h2 {
   grid-template:
     "bar bar bar" auto
     "bench hearth counter" auto
-    "window window window" 1fr
+    "window window chart" 1fr
     / minmax(280px, 1fr) minmax(0, 2.05fr) minmax(280px, 1fr);
   gap: 12px 18px;
   max-width: 1500px;
@@ -46,14 +46,14 @@ h2 {
 
 @media (max-width: 1080px) {
   .bakery {
-    grid-template: "bar bar" auto "hearth hearth" auto "bench counter" auto "window window" 1fr / 1fr 1fr;
+    grid-template: "bar bar" auto "hearth hearth" auto "bench counter" 1fr "bench chart" auto "window window" auto / 1fr 1fr;
     max-width: 760px;
   }
 }
 
 @media (max-width: 640px) {
   .bakery {
-    grid-template: "bar" auto "hearth" auto "bench" auto "counter" auto "window" 1fr / minmax(0, 1fr);
+    grid-template: "bar" auto "hearth" auto "bench" auto "counter" auto "chart" auto "window" 1fr / minmax(0, 1fr);
     padding: 0 10px;
   }
 }

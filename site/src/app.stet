@@ -5,6 +5,7 @@ import ./game
 import ./views/bench { Bench }
 import ./views/bread { BreadPaints }
 import ./views/counter { Counter }
+import ./views/heat_chart { HeatChart }
 import ./views/hearth { Hearth }
 import ./views/shop_window { ShopWindow }
 import ./views/story { Story }
@@ -18,6 +19,7 @@ view Page() {
     <Hearth/>
     <Counter/>
     <ShopWindow/>
+    <HeatChart/>
     match game.overlay {
       some(:story(id)) => <Story id={id}/>
       none => {}

@@ -1,3 +1,4 @@
+import ./recipe { band }
 import ./shelves
 
 const patch = Patch { lane: 1, row: :middle }
@@ -42,4 +43,16 @@ test "the coming temperatures follow the fire, if there is one" {
   expect coming_degrees(kitchen, 2) == [236, 235, 235]
   kitchen.light_fire()
   expect coming_degrees(kitchen, 3) == [236, 237, 239, 242]
+}
+
+test "an oven in a recipe's band has a row that bakes it golden" {
+  recipe = Recipe.all[each(0..4)]
+  var kitchen = Kitchen()
+  while kitchen.oven.degrees() >= band(recipe).low {
+    if kitchen.oven.degrees() <= band(recipe).high {
+      expect floor.Row.all.any(row => outlook(kitchen, recipe, Patch { lane: 0, row }) is :good(_))
+    }
+
+    kitchen.pass_minute()
+  }
 }

@@ -11,6 +11,8 @@ pub type Kitchen {
   pub readonly minute: Int,
   pub readonly oven: Oven,
   pub readonly items: List<Item>,
+  // The oven's temperature at each minute before this one.
+  pub readonly past_degrees: List<Int>,
 }
   // The oven is empty for the whole of a firing.
   claim if @oven.is_firing() {
@@ -33,7 +35,7 @@ pub fn Kitchen.new(overnight: [Dough] = []) -> Kitchen {
     for _ in 0..tray_size { items.push(Item { dough, place: :shelf(slot) }) }
   }
 
-  Kitchen { minute: 0, oven: Oven(), items }
+  Kitchen { minute: 0, oven: Oven(), items, past_degrees: [] }
 }
 
 pub fn Kitchen.tray_at(self, slot: Slot) -> List<Dough> {
@@ -160,6 +162,7 @@ pub fn Kitchen.pass_minute(edit self) {
     }
   }
 
+  @past_degrees.push(@oven.degrees())
   loaded = @loaded_patches()
   @oven.pass_minute(loaded)
   @minute += 1

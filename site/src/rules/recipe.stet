@@ -21,3 +21,14 @@ pub fn Recipe.plural(self) -> Text {
 pub fn Recipe.counted(self, count: Int) -> Text {
   if count == 1 { "1 {@name}" } else { "{count} {@plural()}" }
 }
+
+// The range of the oven's temperature that suits a recipe, in which at least one row of the floor
+// bakes it golden. It's above best_heat, since dough chills the floor.
+pub data Band { low: Int, high: Int }
+
+pub table band(recipe: Recipe) -> Band {
+  :baguette => Band { low: 255, high: 280 }
+  :loaf     => Band { low: 230, high: 255 }
+  :bun      => Band { low: 195, high: 230 }
+  :custard  => Band { low: 160, high: 195 }
+}

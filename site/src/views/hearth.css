@@ -32,8 +32,8 @@
 
 .contents { position: absolute; inset: 0 0 3%; display: flex; flex-direction: column; align-items: center; justify-content: end; }
 .degrees { margin: auto; color: #ffe9c9; font-size: max(2.4cqw, 0.7rem); line-height: 1; text-shadow: 0 1px 3px #000; }
-.blocked .degrees { opacity: 0.55; }
-.lock { position: absolute; top: 4%; right: 6%; font-size: max(1.9cqw, 0.6rem); line-height: 1; opacity: 0.75; }
+.blocked .degrees { opacity: 0.4; }
+.lock { position: absolute; bottom: 4%; left: 2%; font-size: max(1.9cqw, 0.6rem); line-height: 1; opacity: 0.75; }
 
 @media (max-width: 640px) {
   .patch :global(.tag) { padding: 0 0.3em; font-size: 0.58rem; }

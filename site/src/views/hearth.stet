@@ -61,9 +61,8 @@ view PatchButton(patch: Patch) {
         <span class="degrees">"{game.kitchen.oven.degrees_at(patch)}°"</span>
       }
       if @label is some(label) { <Tag label={label}/> }
-      if @is_blocked {
-        <span class="lock"><Icon name={icons.lock}/><span class="sr-only">"blocked"</span></span>
-      }
+      if @is_blocked { <span class="sr-only">"blocked"</span> }
+      if @is_blocked and @piece is not none { <span class="lock"><Icon name={icons.lock}/></span> }
     </span>
   </button>
 }
