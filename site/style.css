@@ -72,3 +72,6 @@ dialog {
 }
 
 dialog h2 { color: var(--gold); font-size: 1.5rem; }
+
+dialog.broad { width: min(46rem, 100vw - 1.5rem); max-width: none; }
+dialog footer { display: flex; flex-wrap: wrap; gap: 8px; justify-content: end; }

@@ -1,15 +1,18 @@
 // The Falling Oven. The rules are in rules/, the state is in game.stet, and the rest is in views/.
+import widgets/dialog
 import widgets/toasts
 import widgets/tooltips
 import ./game
 import ./views/bench { Bench }
 import ./views/bread { BreadPaints }
+import ./views/closing { Closing }
 import ./views/counter { Counter }
 import ./views/heat_chart { HeatChart }
 import ./views/hearth { Hearth }
 import ./views/shop_window { ShopWindow }
 import ./views/story { Story }
 import ./views/top_bar { TopBar }
+import ./views/week { Week }
 
 view Page() {
   <main class="bakery dark">
@@ -22,9 +25,12 @@ view Page() {
     <HeatChart/>
     match game.overlay {
       some(:story(id)) => <Story id={id}/>
+      some(:closing) => <Closing/>
+      some(:week) => <Week/>
       none => {}
     }
     <tooltips.Tooltips/>
+    <dialog.ConfirmDialog/>
     <toasts.ToastList/>
   </main>
 }

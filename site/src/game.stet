@@ -1,5 +1,6 @@
 // The day that's being played, its clock, and what the baker has in hand.
 import widgets/toasts
+import ./records
 import ./rules/bakery { Move }
 import ./rules/days { Day }
 import ./rules/dough { Dough }
@@ -12,7 +13,7 @@ import ./rules/shelves { Slot }
 pub data Stroke { number: Int, patch: Patch, drawn_out: Dough? }
 
 // The clock stands still while one of these is open.
-pub type Overlay = story(item: Int)
+pub type Overlay = story(item: Int) | closing | week
 
 const overnight_tray = Slot { shelf: :cool, position: 0 }
 
@@ -46,6 +47,24 @@ fn pass_minute() {
   waiting = @shop.orders_that_are(:waiting)
   @shop.pass_minute()
   for id in waiting { announce(id) }
+  close_if_done()
+}
+
+fn close_if_done() {
+  if not @shop.is_closed() { return }
+  records.enter(@day, @shop.profit())
+  @is_running = false
+  @overlay = :closing
+}
+
+pub fn begin(chosen: Day) {
+  @day = chosen
+  @shop = chosen.open()
+  @is_running = false
+  @is_fast = false
+  @held = overnight_tray
+  @stroke = none
+  @overlay = none
 }
 
 // Says how an order has ended, if it has.
@@ -71,7 +90,9 @@ task pause_when_hidden {
   }
 }
 
-pub fn toggle_clock() { @is_running = not @is_running }
+pub fn toggle_clock() {
+  if @shop.is_closed() { @overlay = :closing } else { @is_running = not @is_running }
+}
 
 pub fn toggle_speed() { @is_fast = not @is_fast }
 
@@ -79,6 +100,7 @@ pub fn toggle_speed() { @is_fast = not @is_fast }
 fn attempt(move: Move) -> Bool {
   @shop.play(move) catch Refusal(refusal) { return refuse(refusal) }
   if @held_dough is none { @held = none }
+  close_if_done()
   true
 }
 

@@ -98,6 +98,7 @@ pub fn Bakery.play(edit self, move: Move) {
     @kitchen.items[id].dough.history.is_empty() and @kitchen.items[id].place is :shelf(_)
   }
 
+  if @is_closed() { fail Refusal.closed }
   match move {
     :mix(recipe) => {
       @kitchen.mix(recipe)

@@ -31,7 +31,7 @@ fn with_three_baguettes(orders: List<Order>) -> Bakery {
 fn places(bakery: Bakery) -> List<item.Place> { bakery.kitchen.items.map(item => item.place) }
 
 test "the fixture bakes what it says" {
-  items = with_three_baguettes([]).kitchen.items
+  items = with_three_baguettes([baguettes(1, :either)]).kitchen.items
   expect items.map(item => item.dough.fault()) == [:doughy, none, none]
   expect items.map(item => item.dough.shade()) == [:pale, :golden, :dark]
 }
@@ -55,6 +55,7 @@ test "an easy customer leaves the crust that a particular one is waiting for" {
   bakery.play(:serve(1))
   expect places(bakery) == [:window(50), :sold(0, 6), :sold(1, 8)]
   expect bakery.is_closed()
+  expect bakery.play(:mix(:bun)) fails Refusal.closed
 }
 
 test "the tip lasts for fifteen minutes" {

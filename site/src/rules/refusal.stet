@@ -13,4 +13,5 @@ pub table Refusal | message: Str {
   not_on_show     | "That isn't in the window any more."
   not_waiting     | "That customer isn't waiting."
   too_few         | "The window doesn't have enough that meet this order."
+  closed          | "The shop has closed for the day."
 }

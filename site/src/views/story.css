@@ -19,4 +19,3 @@ polyline { fill: none; stroke-width: 2.5; shape-rendering: auto; vector-effect: 
 .heat-key::before { content: "▮ "; }
 .rise-key::before, .color-key::before { content: "━ "; }
 figcaption { text-wrap: balance; }
-footer { display: flex; gap: 8px; justify-content: end; }

@@ -17,7 +17,9 @@ pub view TopBar() {
     </p>
     <div class="controls">
       <button class="run" class.primary={not game.is_running} on.click={game.toggle_clock()}>
-        if game.is_running {
+        if game.shop.is_closed() {
+          "See the takings"
+        } else if game.is_running {
           <Icon name={icons.pause}/>"Pause"
         } else {
           <Icon name={icons.play}/>
@@ -27,10 +29,19 @@ pub view TopBar() {
       <button
         class="icon"
         aria-label="Hurry the clock"
+        data-tip="Hurry the clock"
         aria-pressed={game.is_fast}
         on.click={game.toggle_speed()}
       >
         <Icon name={icons.fast_forward}/>
+      </button>
+      <button
+        class="icon"
+        aria-label="Choose a day"
+        data-tip="Choose a day"
+        on.click={game.open_overlay(:week)}
+      >
+        <Icon name={icons.calendar_days}/>
       </button>
     </div>
   </header>

@@ -1,0 +1,76 @@
+import test_tabs { BrowserTab, css, open_tab }
+import ../playing { bake_two, pass }
+
+with test_tabs
+
+fn click_each(tab: BrowserTab, targets: [Str]) {
+  for target in targets { tab.click(target) }
+}
+
+// Bakes four baguettes and a tray of loaves, and serves three of Monday's customers.
+fn play_monday(tab: BrowserTab) {
+  front = ["Lane 1, front", "Lane 2, front", "Lane 3, front"]
+  tab.click("Mix loaves")
+  click_each(tab, front)
+  click_each(tab, [css("#tray-cool-2"), "Lane 4, front"])
+  pass(tab, 16)
+  click_each(tab, front)
+  click_each(tab, ["Lane 4, front", "Serve Bastien the smith", "Serve Mayor Gaspard"])
+  pass(tab, 24)
+  tab.click(css("#tray-warm-1"))
+  click_each(tab, front)
+  pass(tab, 26)
+  click_each(tab, front)
+  tab.click("Serve Father Anselm")
+  pass(tab, 134)
+}
+
+test "closing time adds up the day, and the week remembers the best" {
+  set_time_limit(120s)
+  tab = open_tab("/")
+  play_monday(tab)
+
+  // Four baguettes at 5 and two loaves at 6, all with a tip. The orders are worth 64, so the stars
+  // are at 16, 28 and 38.
+  expect tab.texts(css(".closing dd")) == ["3 of 8", "38 sous", "4 sous", "34 sous"]
+  expect tab.name_of(css(".award .stars")) == "2 of 3 stars"
+  expect tab.is_visible("The next star takes a profit of 38 sous.")
+  expect tab.count(css(".crusts .bread")) == 7
+
+  // A worse second try leaves the record alone.
+  tab.click("Try Monday again")
+  expect tab.texts(css("header time")) == ["5:00"] and tab.is_visible("Sold today: 0")
+  pass(tab, 200)
+  expect tab.is_visible("The hens ate well today")
+  tab.click("On to Tuesday")
+  expect tab.texts(css(".wish strong")) == ["3 baguettes", "2 baguettes", "3 loaves"]
+  tab.reload()
+  tab.click("Choose a day")
+  expect tab.texts(css(".best small"))[..2] == ["best 34 sous", "not played"]
+  expect tab.name_of(css("#day-monday .stars")) == "2 of 3 stars"
+}
+
+test "the order book says who paid what, and a closed shop takes no more moves" {
+  set_time_limit(120s)
+  tab = open_tab("/")
+  bake_two(tab)
+  tab.click("Serve Mayor Gaspard")
+  pass(tab, 184)
+  tab.click("The order book")
+  expect tab.texts(css("tbody td"))[..6]
+    == ["Bastien the smith", "2 baguettes", "0", "Mayor Gaspard", "2 baguettes", "12"]
+  tab.press("escape")
+  tab.click("Mix buns")
+  expect tab.is_visible("The shop has closed for the day.")
+  tab.click("See the takings")
+  expect tab.texts(css(".closing dd"))[3] == "12 sous"
+}
+
+test "leaving a day that's under way asks first" {
+  tab = open_tab("/")
+  pass(tab, 3)
+  click_each(tab, ["Choose a day", css("#day-friday"), "Keep baking"])
+  expect tab.texts(css(".clock")) == ["Monday 5:03"]
+  click_each(tab, ["Choose a day", css("#day-friday"), "Give up"])
+  expect tab.texts(css(".clock")) == ["Friday 5:00"]
+}

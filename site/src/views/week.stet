@@ -1,0 +1,54 @@
+// The list of days to choose from, with the best that's been done on each.
+import widgets/dialog
+import ../game
+import ../records
+import ../rules/days { Day }
+import ./stars { Stars }
+import ./words
+
+action choose(day: Day) {
+  skip if running
+
+  is_under_way = game.kitchen.minute > 0 and not game.shop.is_closed()
+  if is_under_way {
+    is_sure = await dialog.confirm(
+      "Give up on this {game.day.title}?",
+      detail: "Today's baking will be lost.",
+      accept: "Give up",
+      decline: "Keep baking",
+    )
+    if not is_sure { return game.close_overlay() }
+  }
+
+  game.begin(day)
+}
+
+pub view Week() {
+  <dialog.Dialog class="broad" aria-label="The week" on.close={game.close_overlay()}>
+    <h2>"The week"</h2>
+    <ul>
+      for day in Day.all { <li><DayButton day={day}/></li> }
+    </ul>
+    <footer><button on.click={game.close_overlay()}>"Close"</button></footer>
+  </dialog.Dialog>
+}
+
+view DayButton(day: Day) {
+  best = records.best_profit(day)
+
+  <button
+    id="day-{day.name}"
+    class="plain day"
+    class.today={day == game.day}
+    on.click={choose(day)}
+  >
+    <strong>{day.title}</strong>
+    <span class="story">{day.story}</span>
+    <span class="best">
+      <Stars count={best.map(profit => day.stars(profit)) else 0}/>
+      <small>
+        if best is some(profit) { "best {words.sous(profit)}" } else { "not played" }
+      </small>
+    </span>
+  </button>
+}
