@@ -1,4 +1,7 @@
+import json
 import test_tabs { css, open_tab, wait }
+import ./playing { bake_two }
+import ./rules/journal { Entry, Journal }
 
 with test_tabs
 
@@ -26,4 +29,37 @@ test "leaving the tab stops the clock" {
   wait(60s)
   tab.show()
   expect tab.texts(css("header time")) == ["5:02"] and tab.is_visible("Carry on")
+}
+
+test "a reload brings back the day as it was, paused" {
+  tab = open_tab("/")
+  tab.click("Choose a day")
+  tab.click(css("#day-tuesday"))
+  tab.click("Mix loaves")
+  bake_two(tab)
+  tab.click("Serve Rémy the shepherd")
+  tab.click("Lane 3, back")
+  tab.click("Carry on")
+  wait(3.1s)
+  tab.reload()
+  wait(5s)
+  expect tab.texts(css(".clock")) == ["Tuesday 5:19"]
+  expect tab.texts(css(".purse strong")) == ["8 sous"]
+  expect tab.texts(css(".tray .contents")) == ["3 loaves", "3 baguettes"]
+  expect tab.count(css(".baking")) == 1
+
+  // What's done after a reload is added to what was done before it.
+  tab.click("Mix buns")
+  tab.reload()
+  expect tab.texts(css(".purse strong")) == ["6 sous"]
+}
+
+test "a saved day that can't be read or replayed starts afresh" {
+  tab = open_tab("/")
+  refused = json.encode(Journal { entries: [Entry { minute: 9, move: :rake_out }], minute: 20 })
+  for saved in ["\{ not JSON", refused] {
+    tab.store(:local, "journal", saved)
+    tab.reload()
+    expect tab.texts(css(".clock")) == ["Monday 5:00"]
+  }
 }

@@ -1,10 +1,12 @@
 // The day that's being played, its clock, and what the baker has in hand.
+import storage
 import widgets/toasts
 import ./records
 import ./rules/bakery { Move }
 import ./rules/days { Day }
 import ./rules/dough { Dough }
 import ./rules/floor { Patch }
+import ./rules/journal { Entry, Journal }
 import ./rules/recipe { Recipe }
 import ./rules/refusal { Refusal }
 import ./rules/shelves { Slot }
@@ -25,12 +27,29 @@ pub var held: Slot? = overnight_tray
 pub var stroke: Stroke? = none
 pub var overlay: Overlay? = none
 
+var entries: List<Entry> = []
+live journal = storage.slot("journal", Journal {}, shows_notice: false)
+
 pub live kitchen = @shop.kitchen
 
 pub live held_dough: Dough? = if @held is some(slot) {
   @kitchen.tray_at(slot).first()
 } else {
   none
+}
+
+// A day that was left half done comes back paused.
+task resume {
+  saved = @journal.value
+  @day = saved.day
+  @shop = saved.day.open()
+  @shop = saved.replay() else return
+  @entries = saved.entries
+  if not @entries.is_empty() { @held = none }
+}
+
+fn save() {
+  @journal.set(Journal { day: @day, entries: @entries, minute: @kitchen.minute })
 }
 
 task keep_time {
@@ -47,6 +66,7 @@ fn pass_minute() {
   waiting = @shop.orders_that_are(:waiting)
   @shop.pass_minute()
   for id in waiting { announce(id) }
+  save()
   close_if_done()
 }
 
@@ -65,6 +85,8 @@ pub fn begin(chosen: Day) {
   @held = overnight_tray
   @stroke = none
   @overlay = none
+  @entries = []
+  save()
 }
 
 // Says how an order has ended, if it has.
@@ -100,6 +122,8 @@ pub fn toggle_speed() { @is_fast = not @is_fast }
 fn attempt(move: Move) -> Bool {
   @shop.play(move) catch Refusal(refusal) { return refuse(refusal) }
   if @held_dough is none { @held = none }
+  @entries.push(Entry { minute: @kitchen.minute, move })
+  save()
   close_if_done()
   true
 }

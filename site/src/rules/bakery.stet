@@ -1,4 +1,5 @@
 // One day's trade. The baker changes it only by `play`, and the clock only by `pass_minute`.
+import json { Json }
 import ./dough { Dough }
 import ./floor { Patch }
 import ./item { Item }
@@ -20,6 +21,8 @@ pub type Move =
   | light_fire
   | rake_out
   | serve(order: Int)
+
+pub Move is Json
 
 pub type Status = unplaced | waiting | served | missed
 

@@ -1,4 +1,5 @@
 // The oven's floor is a grid of patches. The paddle goes straight in along a lane, from the door.
+import json { Json }
 
 pub const lane_count = 4
 pub const patch_count = 12
@@ -13,6 +14,7 @@ pub table Row | depth: Int | draught: Int {
 }
 
 pub data Patch { lane: Lane, row: Row }
+pub Patch is Json
 
 // Back to front, which is the order in which they're drawn.
 pub const patches: List<Patch> = list_patches()

@@ -1,4 +1,5 @@
 // Trays wait on two shelves: a warm one against the oven's wall, and a cool one in the larder.
+import json { Json }
 import ./dough { Degrees }
 import ./oven { Oven }
 
@@ -7,6 +8,7 @@ pub const slots_per_shelf = 3
 pub type Shelf = warm | cool
 pub type Position = Int where 0 <= it < slots_per_shelf
 pub data Slot { shelf: Shelf, position: Position }
+pub Slot is Json
 
 pub fn Shelf.other(self) -> Shelf {
   if self == :warm { :cool } else { :warm }
