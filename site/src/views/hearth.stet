@@ -4,6 +4,7 @@ import ../game
 import ../rules/bakery { firewood_cost }
 import ../rules/floor { Patch, patches }
 import ../rules/forecast
+import ./old_baker { OldBaker }
 import ./oven_picture { OvenPicture }
 import ./perspective
 import ./tag { Tag }
@@ -29,6 +30,7 @@ pub view Hearth() {
         if @is_firing { "Rake out the fire" } else { "Refire for {words.sous(firewood_cost)}" }
       </button>
     </div>
+    <OldBaker/>
   </section>
 }
 

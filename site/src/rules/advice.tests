@@ -1,0 +1,63 @@
+import ./days { Day }
+import ./floor { Patch }
+import ./shelves { Slot }
+
+const overnight = Slot { shelf: :cool, position: 0 }
+
+fn wait(edit bakery: Bakery, minutes: Int) {
+  for _ in 0..minutes { bakery.pass_minute() }
+}
+
+fn wanting(recipe: Recipe, crust: order.Crust = :either) -> Bakery {
+  Bakery([Order { customer: :remy, recipe, count: 1, crust, placed: 0, due: 300 }])
+}
+
+test "she takes an order from the bowl to the counter" {
+  var bakery = wanting(:bun)
+  patch = Patch { lane: 0, row: :front }
+  expect advise(bakery) == :mix(:bun)
+  bakery.play(:mix(:bun))
+  expect advise(bakery) == :wait
+  wait(edit bakery, 30)
+  expect advise(bakery) == :chill(:bun)
+  bakery.play(:shift(Slot { shelf: :warm, position: 0 }))
+  wait(edit bakery, 50)
+  expect advise(bakery) == :load(:bun)
+  bakery.play(:load(overnight, patch))
+  expect advise(bakery) == :wait
+  wait(edit bakery, 15)
+  expect advise(bakery) == :take_out(:bun)
+  bakery.play(:unload(patch))
+  expect advise(bakery) == :serve(:remy)
+}
+
+test "she asks for a fire when the oven has fallen too far, and says when it's enough" {
+  var bakery = wanting(:loaf)
+  wait(edit bakery, 100)
+  bakery.play(:mix(:loaf))
+  expect advise(bakery) == :refire(:loaf)
+  bakery.play(:light_fire)
+  expect advise(bakery) == :let_burn
+  wait(edit bakery, 9)
+  expect advise(bakery) == :rake_out(:loaf)
+}
+
+test "she notices a loaf that's done behind another" {
+  var bakery = Day.monday.open()
+  bakery.play(:load(overnight, Patch { lane: 0, row: :back }))
+  wait(edit bakery, 10)
+  bakery.play(:load(overnight, Patch { lane: 0, row: :front }))
+  wait(edit bakery, 6)
+  expect advise(bakery) == :dig_out(:baguette)
+}
+
+test "she leaves a golden baguette in for a customer who wants it dark" {
+  var bakery = Bakery(wanting(:baguette, crust: :dark).orders, overnight: [
+    Day.monday.open().kitchen.items[0].dough,
+  ])
+  bakery.play(:load(overnight, Patch { lane: 0, row: :back }))
+  wait(edit bakery, 16)
+  expect advise(bakery) == :wait
+  wait(edit bakery, 4)
+  expect advise(bakery) == :take_out(:baguette)
+}

@@ -1,0 +1,40 @@
+// Old Marthe, who ran the oven before you and can't keep quiet about it.
+import ../game
+import ../rules/advice { Advice, advise }
+
+pub view OldBaker() {
+  <p class="advice"><strong>"Old Marthe"</strong> <span>{remark()}</span></p>
+}
+
+fn remark() -> Text {
+  if game.shop.is_closed() { return "That's the day done. Sweep the floor." }
+  advice = advise(game.shop)
+  if advice is :wait | :let_burn and not game.is_running {
+    return if game.kitchen.minute == 0 {
+      "Now open the shop, and watch those crusts."
+    } else {
+      "Nothing moves until you carry on."
+    }
+  }
+
+  sentence(advice)
+}
+
+fn sentence(advice: Advice) -> Text {
+  match advice {
+    :take_out(recipe) => "There's a {recipe.name} done. Click it to draw it out."
+    :dig_out(recipe) => "There's a {recipe.name} done, and it's stuck behind something."
+    :serve(customer) => "Serve {customer.title}. There's a tip in it while it's warm."
+    :rake_out(recipe) => "That's heat enough for {recipe.plural()}. Rake it out."
+    :chill(recipe) => "Move those {recipe.plural()} to the cool shelf before they overblow."
+    :load(recipe)
+      if game.held_dough is some(held) and held.recipe == recipe and held.ripeness() == :ripe =>
+        "Click the oven floor to slide in a {recipe.name}. Start at the back."
+    :load(recipe) => "The heat is right for {recipe.plural()}. Pick up a tray that's ready."
+    :mix(recipe) if recipe.has_yeast() => "Mix {recipe.plural()} now. They need time to rise."
+    :mix(recipe) => "Mix {recipe.plural()}. They can go in as soon as the oven is gentle."
+    :refire(recipe) => "The oven has fallen too far for {recipe.plural()}. Refire it."
+    :let_burn => "Nothing bakes while it burns, but the dough is still rising."
+    :wait => "Patience. Hurry the clock if you must."
+  }
+}
