@@ -3,19 +3,21 @@ import widgets/dialog
 import widgets/toasts
 import widgets/tooltips
 import ./game
+import ./keys
 import ./views/bench { Bench }
 import ./views/bread { BreadPaints }
 import ./views/closing { Closing }
 import ./views/counter { Counter }
 import ./views/heat_chart { HeatChart }
 import ./views/hearth { Hearth }
+import ./views/help { Help }
 import ./views/shop_window { ShopWindow }
 import ./views/story { Story }
 import ./views/top_bar { TopBar }
 import ./views/week { Week }
 
 view Page() {
-  <main class="bakery dark">
+  <main class="bakery dark" on.keydown={keys.press(event)}>
     <BreadPaints/>
     <TopBar/>
     <Bench/>
@@ -27,6 +29,7 @@ view Page() {
       some(:story(id)) => <Story id={id}/>
       some(:closing) => <Closing/>
       some(:week) => <Week/>
+      some(:help) => <Help/>
       none => {}
     }
     <tooltips.Tooltips/>

@@ -15,7 +15,7 @@ import ./rules/shelves { Slot }
 pub data Stroke { number: Int, patch: Patch, drawn_out: Dough? }
 
 // The clock stands still while one of these is open.
-pub type Overlay = story(item: Int) | closing | week
+pub type Overlay = story(item: Int) | closing | week | help
 
 const overnight_tray = Slot { shelf: :cool, position: 0 }
 

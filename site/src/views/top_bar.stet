@@ -43,6 +43,14 @@ pub view TopBar() {
       >
         <Icon name={icons.calendar_days}/>
       </button>
+      <button
+        class="icon"
+        aria-label="How to play"
+        data-tip="How to play"
+        on.click={game.open_overlay(:help)}
+      >
+        <Icon name={icons.circle_help}/>
+      </button>
     </div>
   </header>
 }

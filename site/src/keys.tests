@@ -1,0 +1,29 @@
+import test_tabs { css, open_tab, wait }
+
+with test_tabs
+
+test "keys mix, refire and run the clock, once for each press" {
+  tab = open_tab("/")
+  tab.key_down("3")
+  tab.key_repeat("3")
+  tab.key_up("3")
+  expect tab.texts(css(".warm .contents")) == ["3 buns"]
+  tab.press("p")
+  tab.press("h")
+  wait(5.1s)
+  tab.press("f")
+  expect tab.texts(css("header time")) == ["5:20"] and tab.is_visible("Rake out the fire")
+  expect tab.texts(css(".purse strong")) == ["-7 sous"]
+}
+
+test "the help stops the clock and the keys, and gives each recipe" {
+  tab = open_tab("/")
+  tab.press("p")
+  tab.press("?")
+  tab.press("1")
+  wait(10s)
+  expect tab.texts(css("article:nth-child(2) :is(h3, p)"))
+    == ["Loaf, 6 sous", "Oven at 230–255°", "Rises in about 45 min", "Bakes in about 24 min"]
+  tab.click("Back to the oven")
+  expect tab.texts(css("header time")) == ["5:00"] and tab.count(css(".warm .tray")) == 0
+}
