@@ -1,6 +1,6 @@
 import json
 import test_tabs { css, open_tab, wait }
-import ./playing { bake_two }
+import ./playing { bake_two, open_at }
 import ./rules/journal { Entry, Journal }
 
 with test_tabs
@@ -62,4 +62,18 @@ test "a saved day that can't be read or replayed starts afresh" {
     tab.reload()
     expect tab.texts(css(".clock")) == ["Monday 5:00"]
   }
+}
+
+test "a busy morning fits across a phone, a tablet and a laptop" {
+  set_time_limit(120s)
+  tab = open_at(:saturday, 122)
+  for width in [360, 800, 1280] {
+    tab.resize(width, 800)
+    expect not tab.overflows_horizontally(css("html"))
+  }
+}
+
+test "clicking and reloading at random breaks nothing" {
+  set_time_limit(120s)
+  open_at(:wednesday, 70).run_random_steps(120)
 }

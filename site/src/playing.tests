@@ -1,5 +1,8 @@
 // Steps that the page tests share.
-import test_tabs { BrowserTab, css, wait }
+import json
+import test_tabs { BrowserTab, css, open_tab, wait }
+import ./rules/apprentice
+import ./rules/days { Day }
 
 // Bakes two of the overnight baguettes to golden, which takes until 5:16.
 pub fn bake_two(tab: BrowserTab) {
@@ -15,4 +18,12 @@ pub fn pass(tab: BrowserTab, minutes: Int) {
   tab.click(css(".run"))
   wait(1s * minutes + 100ms)
   if tab.is_visible("Pause") { tab.click("Pause") }
+}
+
+// Opens the page on a day that the apprentice has played up to some minute.
+pub fn open_at(day: Day, minute: Int) -> BrowserTab {
+  tab = open_tab("/")
+  tab.store(:local, "journal", json.encode(apprentice.play(day, until: minute)))
+  tab.reload()
+  tab
 }

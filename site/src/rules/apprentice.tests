@@ -1,17 +1,26 @@
 // A plain-minded player, which shows that each day can be won with what the page tells a person.
 import ./bakery { Bakery, Move }
+import ./days { Day }
 import ./dough { Dough }
 import ./floor { Patch, patches }
 import ./forecast
+import ./journal { Entry, Journal }
 import ./order { Order }
 import ./recipe { Recipe }
 import ./shelves { Shelf, Slot }
 
-pub fn play_day(edit bakery: Bakery) {
-  while not bakery.is_closed() {
-    while next_move(bakery) is some(move) { bakery.play(move) }
+pub fn play(day: Day, until: Int = 1000) -> Journal {
+  var bakery = day.open(), entries = List<Entry>()
+  while not bakery.is_closed() and bakery.kitchen.minute < until {
+    while not bakery.is_closed() and next_move(bakery) is some(move) {
+      bakery.play(move)
+      entries.push(Entry { minute: bakery.kitchen.minute, move })
+    }
+
     bakery.pass_minute()
   }
+
+  Journal { day, entries, minute: bakery.kitchen.minute }
 }
 
 fn next_move(bakery: Bakery) -> Move? {

@@ -2,8 +2,7 @@ import ./apprentice
 
 test "every day can be played to three stars" {
   day = Day.all[each(0..7)]
-  var bakery = day.open()
-  apprentice.play_day(edit bakery)
+  bakery = apprentice.play(day).replay() else panic("the apprentice keeps to the rules")
   expect day.stars(bakery.profit()) == 3
 }
 
