@@ -33,29 +33,30 @@ h2 {
   color: var(--cream);
   grid-template:
     "bar bar bar" auto
-    "bench hearth counter" auto
-    "window window chart" 1fr
+    "bench hearth side" min-content
+    "window window side" 1fr
     / minmax(280px, 1fr) minmax(0, 2.05fr) minmax(280px, 1fr);
   gap: 12px 18px;
   max-width: 1500px;
-  min-height: 100dvh;
+  min-height: min(100dvh, 56rem);
   margin: 0 auto;
   padding: 0 18px;
   font-variant-numeric: tabular-nums;
 }
 
+.side { grid-area: side; display: flex; flex-direction: column; gap: 10px; min-width: 0; padding-bottom: 10px; }
+
 @media (max-width: 1080px) {
   .bakery {
-    grid-template: "bar bar" auto "hearth hearth" auto "bench counter" 1fr "bench chart" auto "window window" auto / 1fr 1fr;
+    grid-template: "bar bar" auto "hearth hearth" auto "bench side" auto "window window" 1fr / 1fr 1fr;
     max-width: 760px;
   }
+
+  .side { flex-direction: column-reverse; justify-content: start; }
 }
 
 @media (max-width: 640px) {
-  .bakery {
-    grid-template: "bar" auto "hearth" auto "bench" auto "counter" auto "chart" auto "window" 1fr / minmax(0, 1fr);
-    padding: 0 10px;
-  }
+  .bakery { display: flex; flex-direction: column; padding: 0 10px; }
 }
 
 @media (prefers-reduced-motion: reduce) {
@@ -66,6 +67,9 @@ h2 {
 }
 
 dialog {
+  --background: var(--wall);
+  --card: var(--wall);
+  --popover: var(--wall);
   border: 1px solid #c59b5566;
   background: var(--wall);
   color: var(--cream);

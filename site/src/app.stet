@@ -20,11 +20,10 @@ view Page() {
   <main class="bakery dark" on.keydown={keys.press(event)}>
     <BreadPaints/>
     <TopBar/>
-    <Bench/>
     <Hearth/>
-    <Counter/>
+    <Bench/>
+    <div class="side"><HeatChart/><Counter/></div>
     <ShopWindow/>
-    <HeatChart/>
     match game.overlay {
       some(:story(id)) => <Story id={id}/>
       some(:closing) => <Closing/>

@@ -14,7 +14,7 @@ const least_notice = 90
 // Orders come in rounds of one recipe. One in every `picky_odds` asks for a particular crust.
 pub table Day | title: Str  | per_round: Int | largest: Int | picky_odds: Int | story: Str {
   monday      | "Monday"    | 2              | 2            | 0               | "A quiet start. One firing will see you through."
-  tuesday     | "Tuesday"   | 2              | 3            | 0               | "The inn wants a second bake. You'll have to refire."
+  tuesday     | "Tuesday"   | 2              | 3            | 0               | "The village wants a second bake. You'll have to refire."
   wednesday   | "Wednesday" | 2              | 3            | 3               | "Word has got round, and people have views on crust."
   thursday    | "Thursday"  | 2              | 4            | 3               | "The threshers are in the village, and hungry."
   friday      | "Friday"    | 2              | 4            | 2               | "Nobody orders in the oven's order. Think ahead."

@@ -1,4 +1,4 @@
-.counter { grid-area: counter; min-width: 0; }
+.counter { min-width: 0; }
 h2 { display: flex; align-items: baseline; justify-content: space-between; margin-bottom: 6px; }
 h2 small { color: var(--dim); font: 0.8rem var(--font-sans); }
 ul { display: grid; gap: 6px; margin: 0; padding: 0; list-style: none; outline: none; }
@@ -33,3 +33,8 @@ ul { display: grid; gap: 6px; margin: 0; padding: 0; list-style: none; outline: 
 .urgent .patience { background: #c8321e; }
 
 @keyframes pin { from { translate: 30px; opacity: 0; } }
+
+.slate { margin-top: 12px; padding: 8px 10px; border: 4px solid #6b4527; border-radius: 4px; background: #222a26; text-align: center; }
+.slate p { margin: 0 0 4px; font: italic 0.88rem/1.3 var(--font-heading); text-wrap: balance; }
+.goals { display: flex; justify-content: space-around; color: var(--dim); font-size: 0.78rem; }
+.goals > span { display: grid; gap: 3px; justify-items: center; }

@@ -2,6 +2,7 @@
 import ../game
 import ../rules/days { clock_time }
 import ./portrait { Portrait }
+import ./stars { Stars }
 import ./words
 
 const worry_minutes = 20
@@ -22,6 +23,7 @@ pub view Counter() {
         if @coming > 0 { "Nobody is waiting just now." } else { "That's everyone for today." }
       </p>
     }
+    <Slate/>
   </section>
 }
 
@@ -51,4 +53,16 @@ view Ticket(id: Int) {
     }
     <div class="patience" style.width="{100 * left / (order.due - order.placed)}%"></div>
   </li>
+}
+
+// What kind of day it is, and the profit that earns each star.
+view Slate() {
+  <aside class="slate">
+    <p>{game.day.story}</p>
+    <div class="goals">
+      for stars, goal in game.day.goals() key stars {
+        <span><Stars count={stars + 1}/>" {words.sous(goal)}"</span>
+      }
+    </div>
+  </aside>
 }

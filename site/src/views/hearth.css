@@ -33,9 +33,14 @@
 .contents { position: absolute; inset: 0 0 3%; display: flex; flex-direction: column; align-items: center; justify-content: end; }
 .degrees { margin: auto; color: #ffe9c9; font-size: max(2.4cqw, 0.7rem); line-height: 1; text-shadow: 0 1px 3px #000; }
 .blocked .degrees { opacity: 0.4; }
-.lock { position: absolute; bottom: 4%; left: 2%; font-size: max(1.9cqw, 0.6rem); line-height: 1; opacity: 0.75; }
+.lock { position: absolute; top: 6%; left: 12%; font-size: max(1.9cqw, 0.6rem); line-height: 1; opacity: 0.75; }
 
 @media (max-width: 640px) {
   .patch :global(.tag) { padding: 0 0.3em; font-size: 0.58rem; }
   .fire-button { min-height: 0; padding: 0.4em 0.5em; gap: 0.2em; }
+}
+
+/* On a tall phone the oven stays in sight, while the shelves and orders scroll under it. */
+@media (max-width: 640px) and (min-height: 720px) {
+  .hearth { position: sticky; top: 76px; z-index: 2; gap: 2px; margin: 0 -10px; padding: 4px 10px 0; background: var(--soot); }
 }

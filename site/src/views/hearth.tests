@@ -23,7 +23,7 @@ test "a baguette goes from dough to golden to burnt, and its drawing follows" {
     seen.extend(tab.texts(css("#patch-1-back .tag")))
   }
 
-  expect seen == ["54% baked", "golden", "dark", "burnt"]
+  expect seen == ["54%", "golden", "dark", "burnt"]
   expect tab.attribute(css(".baking .bread"), "transform") == "scale(0.98 1.15)"
 }
 

@@ -1,7 +1,7 @@
-.chart { grid-area: chart; min-width: 0; margin-bottom: 10px; }
+.chart { min-width: 0; }
 h2 { display: flex; align-items: baseline; justify-content: space-between; }
 h2 small { color: var(--dim); font: 0.8rem var(--font-sans); }
-svg { display: block; width: 100%; overflow: visible; }
+.chart > svg { display: block; width: 100%; overflow: visible; }
 text { fill: var(--dim); font-size: 10px; }
 .recipe { fill: var(--cream); font: italic 11px var(--font-heading); }
 

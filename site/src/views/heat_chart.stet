@@ -7,7 +7,6 @@ import ../rules/recipe { Recipe, band }
 const left = 28.0
 const right = 312.0
 const top_degrees = 285
-const bottom_degrees = 140
 const plot_height = 145
 
 live last_minute = game.shop.orders.map(order => order.due).max() else 1
@@ -15,7 +14,7 @@ live last_minute = game.shop.orders.map(order => order.due).max() else 1
 fn x_of(minute: Int) -> F64 { left + (right - left) * F64(minute) / F64(@last_minute) }
 
 // One unit of the picture is one degree.
-fn y_of(degrees: Int) -> Int { top_degrees - max(degrees, bottom_degrees) }
+fn y_of(degrees: Int) -> Int { top_degrees - degrees }
 
 fn line(first_minute: Int, temperatures: [Int]) -> Text {
   var points = List<Text>()
@@ -43,13 +42,16 @@ pub view HeatChart() {
         <path class="hour" d="M{x_of(minute)} 5V{plot_height}"/>
         <text x={x_of(minute)} y="157" text-anchor="middle">{clock_time(minute)}</text>
       }
-      <polyline class="coming" points={line(@now, @coming)}/>
-      <polyline class="past" points={line(0, game.kitchen.past_degrees + [@degrees])}/>
-      for id in game.shop.orders_that_are(:waiting) {
-        order = game.shop.orders[id]
-        <circle class="due" cx={x_of(order.due)} cy={y_of(band(order.recipe).low + 7)} r="3.5"/>
-      }
-      <circle class="now" cx={x_of(@now)} cy={y_of(@degrees)} r="4.5"/>
+      // This inner picture cuts off whatever falls below the chart.
+      <svg height={plot_height}>
+        <polyline class="coming" points={line(@now, @coming)}/>
+        <polyline class="past" points={line(0, game.kitchen.past_degrees + [@degrees])}/>
+        for id in game.shop.orders_that_are(:waiting) {
+          order = game.shop.orders[id]
+          <circle class="due" cx={x_of(order.due)} cy={y_of(band(order.recipe).low + 7)} r="3.5"/>
+        }
+        <circle class="now" cx={x_of(@now)} cy={y_of(@degrees)} r="4.5"/>
+      </svg>
     </svg>
   </section>
 }

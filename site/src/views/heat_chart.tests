@@ -18,5 +18,5 @@ test "the chart draws the heat so far, the fall to come and the orders that are 
   expect tab.attribute(css(".due:nth-of-type(3)"), "cy") == "48"
   expect tab.attribute(css(".band-loaf"), "y") == "30"
   pass(tab, 58)
-  expect tab.name_of(css(".chart svg")) == "The oven is at 236°, which suits loaves"
+  expect tab.name_of(css(".chart > svg")) == "The oven is at 236°, which suits loaves"
 }

@@ -34,7 +34,8 @@ const sky_ramp: List<Stop> = [
   stop(45, 0x4b3f6e),
   stop(90, 0xd98a72),
   stop(140, 0xe9c79a),
-  stop(200, 0x9ccbe6),
+  stop(155, 0xc4e0ee),
+  stop(220, 0x8cc4e8),
 ]
 
 fn blend(ramp: [Stop], value: Int) -> Color {

@@ -13,6 +13,7 @@ pub view ShopWindow() {
   <section class="window" aria-label="The shop window">
     <div class="awning"></div>
     <div class="glass" style.background-color="rgb({@sky.red} {@sky.green} {@sky.blue})">
+      <div class="sun" style.bottom="{game.kitchen.minute / 3 - 30}%"></div>
       <Street/>
       if not game.kitchen.items.any(item => item.is_in_window()) {
         <p class="sign">"What you take from the oven goes on show here."</p>
@@ -67,11 +68,8 @@ view Street() {
     preserveAspectRatio="xMidYMax slice"
     aria-hidden="true"
   >
-    <path d="M0 100V62Q130 30 290 58T600 50T1000 56V100Z" opacity="0.25"/>
-    <path
-      d="M0 100V66L36 44L72 66V74H96V58L104 48H124V38H132V48H170L180 58V80H230V62L264 40L298 62V76H340V66L352 52H420L432 66V84H560V70L590 52L620 70H650V40L668 6L686 40V58H750L764 74V82H810V60L842 40L874 60V72H900V62L910 50H930V41H938V50H985L1000 64V100Z"
-      opacity="0.55"
-    />
+    <path d="M0 100V62Q130 30 290 58T600 50T1000 56V100Z" fill="#2a2c45" opacity="0.55"/>
+    <path d="M0 100V66L36 44L72 66V74H96V58L104 48H124V38H132V48H170L180 58V80H230V62L264 40L298 62V76H340V66L352 52H420L432 66V84H560V70L590 52L620 70H650V40L668 6L686 40V58H750L764 74V82H810V60L842 40L874 60V72H900V62L910 50H930V41H938V50H985L1000 64V100Z"/>
     <path
       d="M31 70h9v11h-9ZM120 64h9v11h-9ZM150 64h9v11h-9ZM259 62h10v12h-10ZM380 68h9v10h-9ZM664 42h8v13h-8ZM837 62h10v12h-10ZM950 66h9v11h-9Z"
       fill="#ffd37a"

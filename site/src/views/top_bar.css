@@ -17,11 +17,13 @@ time, strong { color: var(--cream); font: 700 1.3rem var(--font-heading); }
 [aria-pressed="true"] { border-color: var(--gold); color: var(--gold); }
 
 @media (max-width: 1080px) {
-  header { position: sticky; top: 0; z-index: 2; gap: 4px 12px; background: var(--soot); }
+  header { position: sticky; top: 0; z-index: 3; gap: 4px 12px; background: var(--soot); }
+  .controls { flex: 1 0 100%; }
+  .run { flex: 1; min-width: 0; }
 }
 
 @media (max-width: 640px) {
-  h1 { font-size: 1.15rem; }
-  .controls { flex: 1 0 100%; }
-  .run { flex: 1; min-width: 0; }
+  header { top: -30px; justify-content: space-between; height: 106px; margin: 0 -10px -12px; padding: 4px 10px; border: 0; }
+  h1 { width: 100%; font-size: 1.15rem; text-align: center; }
+  time, strong { font-size: 1.05rem; }
 }

@@ -19,7 +19,7 @@ pub fn verdict(piece: Dough) -> Label {
 // The same, except that more time in the oven may still mend it.
 pub fn progress(piece: Dough) -> Label {
   match piece.fault() {
-    some(:doughy) => Label { text: "{piece.bake_percent()}% baked", tone: :neutral }
+    some(:doughy) => Label { text: "{piece.bake_percent()}%", tone: :neutral }
     some(:pale) => Label { text: "still pale", tone: :neutral }
     else => verdict(piece)
   }
@@ -28,7 +28,7 @@ pub fn progress(piece: Dough) -> Label {
 pub fn prospect(outlook: Outlook) -> Label {
   match outlook {
     :good(minutes) => Label { text: "{minutes} min", tone: :good }
-    :hot(_) => Label { text: "bakes dark", tone: :dark }
+    :hot(_) => Label { text: "runs hot", tone: :dark }
     :too_hot => Label { text: "too hot", tone: :bad }
     :too_cool => Label { text: "too cool", tone: :bad }
   }
