@@ -2,7 +2,7 @@
 import ./dough { Dough }
 import ./floor { Patch }
 import ./item { Item }
-import ./oven { Oven }
+import ./oven { Oven, full_degrees }
 import ./recipe { Recipe, tray_size }
 import ./refusal { Refusal }
 import ./shelves { Position, Shelf, Slot }
@@ -124,6 +124,7 @@ pub fn Kitchen.sell(edit self, id: Int, order: Int, coins: Int) {
 pub fn Kitchen.light_fire(edit self) {
   if @oven.is_firing() { fail Refusal.firing }
   if @items.any(item => item.is_in_oven()) { fail Refusal.not_empty }
+  if @oven.degrees() == full_degrees { fail Refusal.full_heat }
   @oven.light()
 }
 

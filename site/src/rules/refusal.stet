@@ -9,6 +9,7 @@ pub table Refusal | message: Str {
   too_wet         | "It hasn't set yet, and the paddle would tear it."
   firing          | "Nothing bakes during a firing. Rake out the fire first."
   not_empty       | "Empty the oven before you light a fire in it."
+  full_heat       | "The oven is as hot as it gets."
   no_fire         | "There's no fire to rake out."
   not_on_show     | "That isn't in the window any more."
   not_waiting     | "That customer isn't waiting."

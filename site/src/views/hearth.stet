@@ -25,7 +25,11 @@ pub view Hearth() {
       if not @is_firing {
         for patch in patches key patch.index() { <PatchButton patch={patch}/> }
       }
-      <button class="fire-button" class.primary={@is_firing} on.click={game.tend_fire()}>
+      <button
+        class="fire-button"
+        class.primary={@is_firing}
+        on.click={if is_single(event) { game.tend_fire() }}
+      >
         <Icon name={icons.flame}/>
         if @is_firing { "Rake out the fire" } else { "Refire for {words.sous(firewood_cost)}" }
       </button>
@@ -54,7 +58,7 @@ view PatchButton(patch: Patch) {
     style.width="{100.0 * (right - left) / perspective.width}%"
     style.top="{100.0 * top / perspective.height}%"
     style.height="{100.0 * (bottom - top) / perspective.height}%"
-    on.click={game.use_paddle(patch)}
+    on.click={if is_single(event) { game.use_paddle(patch) }}
   >
     <span id="on-patch-{patch.index()}" class="contents">
       if @piece is some(baking) {
@@ -76,3 +80,7 @@ fn patch_label(patch: Patch) -> Label? {
   held = try game.held_dough
   words.prospect(forecast.outlook(game.kitchen, held.recipe, patch))
 }
+
+// The second half of a double click would put dough where a loaf just came out, or rake out a fire
+// that was just paid for.
+fn is_single(click: PointerEvent) -> Bool { click.click_count < 2 }

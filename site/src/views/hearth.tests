@@ -29,7 +29,8 @@ test "a baguette goes from dough to golden to burnt, and its drawing follows" {
 
 test "the paddle won't reach past a loaf, or lift one that was just put in" {
   tab = open_tab("/")
-  tab.double_click("Lane 2, middle")
+  tab.click("Lane 2, middle")
+  tab.click("Lane 2, middle")
   expect tab.is_visible("It hasn't set yet, and the paddle would tear it.")
   tab.click("Lane 2, back")
   expect tab.is_visible("The paddle can't reach through another loaf.")
@@ -49,4 +50,16 @@ test "a fire needs an empty oven, and takes the floor away until it's raked out"
   pass(tab, 4)
   tab.click("Rake out the fire")
   expect tab.texts(css(".thermometer strong")) == ["245°"] and tab.count(css(".patch")) == 12
+}
+
+test "a double click counts once, and an oven at full heat takes no wood" {
+  tab = open_tab("/")
+  tab.click("Refire for 5 sous")
+  expect tab.is_visible("The oven is as hot as it gets.")
+  tab.click("Lane 1, front")
+  pass(tab, 16)
+  tab.double_click("Lane 1, front")
+  expect tab.count(css(".baking")) == 0 and tab.count(css(".crust")) == 1
+  tab.double_click("Refire for 5 sous")
+  expect tab.is_visible("Rake out the fire") and tab.texts(css(".purse strong")) == ["-5 sous"]
 }
