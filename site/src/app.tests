@@ -77,3 +77,10 @@ test "clicking and reloading at random breaks nothing" {
   set_time_limit(120s)
   open_at(:wednesday, 70).run_random_steps(120)
 }
+
+test "the bells stay muted after a reload" {
+  tab = open_tab("/")
+  tab.click("Mute the bells")
+  tab.reload()
+  expect tab.attribute("Mute the bells", "aria-pressed") == "true"
+}

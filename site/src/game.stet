@@ -1,6 +1,7 @@
 // The day that's being played, its clock, and what the baker has in hand.
 import storage
 import widgets/toasts
+import ./chimes
 import ./records
 import ./rules/bakery { Move }
 import ./rules/days { Day }
@@ -64,10 +65,17 @@ task keep_time {
 
 fn pass_minute() {
   waiting = @shop.orders_that_are(:waiting)
+  baked = baked_count()
   @shop.pass_minute()
+  if baked_count() > baked { chimes.ring(:baked) }
+  if @shop.orders.any(order => order.placed == @kitchen.minute) { chimes.ring(:order) }
   for id in waiting { announce(id) }
   save()
   close_if_done()
+}
+
+fn baked_count() -> Int {
+  @kitchen.items.count(item => item.is_in_oven() and item.dough.fault() is none)
 }
 
 fn close_if_done() {
@@ -92,15 +100,13 @@ pub fn begin(chosen: Day) {
 // Says how an order has ended, if it has.
 fn announce(id: Int) {
   order = @shop.orders[id]
-  match @shop.status(id) {
-    :served => toasts.show(
-      "{order.customer.title} pays {@shop.paid_for(id)} sous.",
-      kind: :success,
-      duration: 3s,
-    )
-    :missed =>
-      toasts.show("{order.customer.title} leaves with no {order.recipe.plural()}.", kind: :warning)
-    :unplaced | :waiting => return
+  name = order.customer.title
+  if @shop.status(id) == :served {
+    toasts.show("{name} pays {@shop.paid_for(id)} sous.", kind: :success, duration: 3s)
+    chimes.ring(:paid)
+  } else if @shop.status(id) == :missed {
+    toasts.show("{name} leaves with no {order.recipe.plural()}.", kind: :warning)
+    chimes.ring(:missed)
   }
 }
 
