@@ -3,6 +3,7 @@ import json
 import test_tabs { BrowserTab, css, open_tab, wait }
 import ./rules/apprentice
 import ./rules/days { Day }
+import ./rules/journal { Journal }
 
 // Bakes two of the overnight baguettes to golden, which takes until 5:16.
 pub fn bake_two(tab: BrowserTab) {
@@ -26,4 +27,11 @@ pub fn open_at(day: Day, minute: Int) -> BrowserTab {
   tab.store(:local, "journal", json.encode(apprentice.play(day, until: minute)))
   tab.reload()
   tab
+}
+
+// Leaves the bakery alone until some minute, without drawing the minutes between.
+pub fn skip_to(tab: BrowserTab, minute: Int) {
+  saved = tab.stored(:local, "journal") else panic("nothing has been saved")
+  tab.store(:local, "journal", json.encode(Journal { ..json.decode<Journal>(saved), minute }))
+  tab.reload()
 }

@@ -36,6 +36,10 @@ pub type Bakery {
   claim every item in @kitchen.items {
     if item.place is :sold(id, _) { 0 <= id < @orders.size and @orders[id].accepts(item.dough) }
   }
+  // Nobody pays less than the price, or more than that and a tip.
+  claim every item in @kitchen.items {
+    if item.place is :sold(id, coins) { 0 <= coins - @orders[id].unit_price() <= tip }
+  }
   // They take the whole order or nothing, and never take it twice.
   claim every id, order in @orders {
     sold = @kitchen.items.count(item => item.is_sold_to(id))
@@ -133,6 +137,11 @@ spec fn is_in_reach(item: Item, items: [Item]) -> Bool {
 
 // A customer whose time is up takes the order from the window if it's there, and leaves either way.
 pub fn Bakery.pass_minute(edit self) {
+  claim @kitchen.minute == old @kitchen.minute + 1
+    and @kitchen.items.size == old @kitchen.items.size
+
+  // Time takes nothing out of the oven, and puts nothing in.
+  claim every id, was in old @kitchen.items { @kitchen.items[id].patch() == was.patch() }
   claim every id, was in old @kitchen.items {
     if was.is_sold() { @kitchen.items[id] == was }
   }
@@ -163,7 +172,11 @@ fn Bakery.hand_over(edit self, id: Int) {
     invariant @kitchen.items.size == old @kitchen.items.size
     invariant every at, was in old @kitchen.items {
       now = @kitchen.items[at]
-      now == was or (order.can_take(was) and now.dough == was.dough and now.is_sold_to(id))
+      now == was
+        or (order.can_take(was)
+          and now.dough == was.dough
+          and now.is_sold_to(id)
+          and 0 <= now.coins() - order.unit_price() <= tip)
     }
 
     invariant every other in 0..@orders.size {

@@ -2,7 +2,7 @@
 import ./dough { Dough }
 import ./floor { Patch }
 import ./item { Item }
-import ./oven { Oven, full_degrees }
+import ./oven { Oven, full_degrees, room_degrees }
 import ./recipe { Recipe, tray_size }
 import ./refusal { Refusal }
 import ./shelves { Position, Shelf, Slot }
@@ -146,6 +146,15 @@ pub fn Kitchen.pass_minute(edit self) {
         now.dough.history == was.dough.history + [:baking((old @oven).degrees_at(patch))]
       else => now == was
     }
+  }
+
+  // The oven falls unless it's being fired, and each loaf chills the patch that it's on.
+  claim if not old @oven.is_firing() {
+    @oven.heat < old @oven.heat or @oven.degrees() == room_degrees
+  }
+
+  claim every item in @items {
+    if item.place is :oven(patch) { @oven.is_chilled_since(old @oven, patch) }
   }
 
   // Nothing bakes during a firing.

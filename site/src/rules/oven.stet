@@ -66,9 +66,7 @@ pub fn Oven.pass_minute(edit self, loaded: [Patch]) {
   claim if old @is_firing() { @heat > old @heat or @heat == full_degrees * degree }
 
   // A loaf chills its own patch, down to a limit, and no other.
-  claim every patch in loaded {
-    @chills[patch.index()] > old @chills[patch.index()] or @chills[patch.index()] == deepest_chill
-  }
+  claim every patch in loaded { @is_chilled_since(old self, patch) }
 
   claim every index in 0..patch_count {
     loaded.any(patch => patch.index() == index) or @chills[index] <= old @chills[index]
@@ -84,6 +82,10 @@ pub fn Oven.pass_minute(edit self, loaded: [Patch]) {
   for index, edit chill in @chills {
     chill = next_chill(chill, loaded.any(patch => patch.index() == index))
   }
+}
+
+pub spec fn Oven.is_chilled_since(self, before: Oven, patch: Patch) -> Bool {
+  @chills[patch.index()] > before.chills[patch.index()] or @chills[patch.index()] == deepest_chill
 }
 
 // A fire is slow to catch, so one long firing gives more heat than two short ones.

@@ -1,5 +1,5 @@
 import test_tabs { BrowserTab, css, open_tab }
-import ../playing { bake_two, pass }
+import ../playing { bake_two, pass, skip_to }
 
 with test_tabs
 
@@ -22,7 +22,8 @@ fn play_monday(tab: BrowserTab) {
   pass(tab, 26)
   click_each(tab, front)
   tab.click("Serve Father Anselm")
-  pass(tab, 134)
+  skip_to(tab, 199)
+  pass(tab, 1)
 }
 
 test "closing time adds up the day, and the week remembers the best" {
@@ -40,7 +41,8 @@ test "closing time adds up the day, and the week remembers the best" {
   // A worse second try leaves the record alone.
   tab.click("Try Monday again")
   expect tab.texts(css("header time")) == ["5:00"] and tab.is_visible("Sold today: 0")
-  pass(tab, 200)
+  skip_to(tab, 199)
+  pass(tab, 1)
   expect tab.is_visible("The hens ate well today")
   tab.click("On to Tuesday")
   expect tab.texts(css(".wish strong")) == ["3 baguettes", "2 baguettes", "3 loaves"]
@@ -55,7 +57,8 @@ test "the order book says who paid what, and a closed shop takes no more moves" 
   tab = open_tab("/")
   bake_two(tab)
   tab.click("Serve Mayor Gaspard")
-  pass(tab, 184)
+  skip_to(tab, 199)
+  pass(tab, 1)
   tab.click("The order book")
   expect tab.texts(css("tbody td"))[..6]
     == ["Bastien the smith", "2 baguettes", "0", "Mayor Gaspard", "2 baguettes", "12"]
