@@ -23,6 +23,7 @@ test "the gauge shows the rise" {
   pass(tab, 10)
   expect tab.attribute(css("#tray-warm-1 .rise"), "width") == "23"
   expect tab.attribute(css("#tray-cool-1 .rise"), "width") == "94"
+  expect tab.texts(css(".shelf h2 small")) == ["31°, rises fast", "8°, rises slowly"]
 }
 
 test "the tray in hand follows its move, and is let go when it's empty" {

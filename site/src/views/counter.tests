@@ -1,5 +1,5 @@
 import test_tabs { css, open_tab }
-import ../playing { bake_two, pass }
+import ../playing { bake_two, open_at, pass }
 
 with test_tabs
 
@@ -45,4 +45,14 @@ test "at the due time one customer takes the cold bread, and the next goes witho
   pass(tab, 10)
   expect tab.is_visible("Mayor Gaspard leaves with no baguettes.")
   expect tab.texts(css(".purse strong")) == ["10 sous"]
+}
+
+test "a particular order names its crust and pays more, and turns urgent near its time" {
+  tab = open_at(:wednesday, 0)
+  expect tab.texts(css(".wish strong")) == ["1 baguette", "2 baguettes", "1 dark loaf"]
+  expect tab.texts(css(".tally small")) == ["5 sous", "10 sous", "8 sous"]
+  pass(tab, 34)
+  expect tab.count(css(".urgent")) == 0
+  pass(tab, 1)
+  expect tab.texts(css(".urgent .wish strong")) == ["1 baguette"]
 }

@@ -63,3 +63,18 @@ test "a double click counts once, and an oven at full heat takes no wood" {
   tab.double_click("Refire for 5 sous")
   expect tab.is_visible("Rake out the fire") and tab.texts(css(".purse strong")) == ["-5 sous"]
 }
+
+test "a loaf is drawn on its own patch, in its own color, over a patch that it has chilled" {
+  tab = open_tab("/")
+  tab.click("Lane 3, back")
+  pass(tab, 4)
+
+  // The third lane's middle is half of 132 to the right of 320.
+  expect tab.attribute(css(".baking > g"), "transform") == "translate(386 372)"
+  expect tab.attribute(css(".baking"), "style") == "--reach: 0.665;"
+
+  // Its color is 20%, which is four fifths of the way from f3e7cb to efd59e.
+  expect tab.attribute(css(".baking .bread"), "fill") == "rgb(240 217 167)"
+  expect tab.count(css(".chill[opacity='0']")) == 11
+  expect tab.attribute(css(".chill:not([opacity='0'])"), "cx")?.starts_with("363.89") == true
+}
