@@ -78,7 +78,11 @@ fn patch_label(patch: Patch) -> Label? {
   if game.kitchen.dough_at(patch) is some(baking) { return words.progress(baking) }
   if not game.kitchen.can_reach(patch) { return none }
   held = try game.held_dough
-  words.prospect(forecast.outlook(game.kitchen, held.recipe, patch))
+  match held.ripeness() {
+    :young => Label { text: "not risen", tone: :bad }
+    :overblown => Label { text: "overblown", tone: :bad }
+    :ripe => words.prospect(forecast.outlook(game.kitchen, held.recipe, patch))
+  }
 }
 
 // The second half of a double click would put dough where a loaf just came out, or rake out a fire

@@ -78,3 +78,12 @@ test "a loaf is drawn on its own patch, in its own color, over a patch that it h
   expect tab.count(css(".chill[opacity='0']")) == 11
   expect tab.attribute(css(".chill:not([opacity='0'])"), "cx")?.starts_with("363.89") == true
 }
+
+test "the floor promises nothing for dough that isn't ripe" {
+  tab = open_tab("/")
+  tab.click("Mix baguettes")
+  tab.click(css("#tray-warm-1"))
+  expect tab.texts(css("#patch-1-back .tag")) == ["not risen"]
+  pass(tab, 50)
+  expect tab.texts(css("#patch-1-back .tag")) == ["overblown"]
+}
