@@ -1,12 +1,43 @@
-import test_tabs { css, open_tab }
+import test_tabs { BrowserTab, css, open_tab }
+import ../playing { pass }
+
+const speech = css(".advice span")
+
+// Reads what she says with the clock running, and leaves it paused.
+fn said(tab: BrowserTab) -> Text {
+  tab.click(css(".run"))
+  words = tab.texts(speech).join("")
+  tab.click("Pause")
+  words
+}
 
 test "Old Marthe talks a newcomer through the first moves" with test_tabs {
   tab = open_tab("/")
-  remark = css(".advice span")
-  expect tab.texts(remark) == ["Click the oven floor to slide in a baguette. Start at the back."]
+  expect tab.texts(speech) == ["Click the oven floor to slide in a baguette. Start at the back."]
   for lane in 1..=3 { tab.click("Lane {lane}, back") }
-  expect tab.texts(remark) == ["The heat is right for baguettes. Pick up a tray that's ready."]
+  expect tab.texts(speech) == ["The heat is right for baguettes. Pick up a tray that's ready."]
   tab.click(css("#tray-cool-2"))
   tab.click("Lane 4, back")
-  expect tab.texts(remark) == ["Now open the shop, and watch those crusts."]
+  expect tab.texts(speech) == ["Now open the shop, and watch those crusts."]
+}
+
+test "she says when there's no room to mix, and what to give the hens" with test_tabs {
+  tab = open_tab("/")
+  for _ in 0..4 { tab.click("Mix buns") }
+  for lane in 1..=2 { tab.click("Lane {lane}, back") }
+  tab.click(css("#tray-cool-2"))
+  for lane in 3..=4 { tab.click("Lane {lane}, back") }
+  pass(tab, 16)
+  for lane in 1..=4 { tab.click("Lane {lane}, back") }
+  tab.click("Serve Bastien the smith")
+  tab.click("Serve Mayor Gaspard")
+  pass(tab, 4)
+  expect said(tab) == "There's no room to mix loaves. Both shelves are full."
+  expect tab.texts(speech) == ["There's no room to mix loaves. Both shelves are full."]
+
+  pass(tab, 25)
+  expect said(tab) == "Give the overblown buns on the warm shelf to the hens."
+  expect tab.texts(speech) == ["Give the overblown buns on the warm shelf to the hens."]
+  tab.click("Give warm tray 2 to the hens")
+  expect said(tab) == "Mix loaves now. They need time to rise."
 }
