@@ -1,6 +1,8 @@
 // What the old baker would point out first, if she were looking over your shoulder.
 import ./bakery { Bakery }
 import ./dough { Dough }
+import ./item { Item }
+import ./kitchen { Kitchen }
 import ./order { Customer, Order }
 import ./recipe { Recipe, band }
 
@@ -17,11 +19,21 @@ pub type Advice =
   | wait
 
 pub fn advise(bakery: Bakery) -> Advice {
+  claim is_sound(bakery, result)
+
   about_oven(bakery)
     else about_counter(bakery)
     else about_orders(bakery)
     else about_shelves(bakery)
     else if bakery.kitchen.oven.is_firing() { :let_burn } else { :wait }
+}
+
+// What a baker who does as she says is relying on.
+spec fn is_sound(bakery: Bakery, advice: Advice) -> Bool {
+  match advice {
+    :wait | :let_burn => every order in waiting(bakery) { not lacks_dough(bakery, order.recipe) }
+    else => true
+  }
 }
 
 fn waiting(bakery: Bakery) -> List<Order> {
@@ -57,14 +69,8 @@ fn about_orders(bakery: Bakery) -> Advice? {
   kitchen = bakery.kitchen
   short = waiting(bakery).map(order => order.recipe).filter(recipe => shortfall(bakery, recipe) > 0)
   for turn, recipe in short {
-    shelved = kitchen.items.filter(item => {
-      item.place is :shelf(_)
-        and item.dough.recipe == recipe
-        and item.dough.ripeness() != :overblown
-    })
-
     (degrees, suited) = (kitchen.oven.degrees(), band(recipe))
-    is_ripe = shelved.any(item => item.dough.ripeness() == :ripe)
+    is_ripe = shelved(kitchen, recipe).any(item => item.dough.ripeness() == :ripe)
     if kitchen.oven.is_firing() {
       if turn == 0 and degrees >= suited.high - 5 { return :rake_out(recipe) }
     } else if is_ripe and suited.low <= degrees <= suited.high {
@@ -72,12 +78,23 @@ fn about_orders(bakery: Bakery) -> Advice? {
     }
 
     has_room = kitchen.free_slot(:warm) is not none or kitchen.free_slot(:cool) is not none
-    if shelved.size < shortfall(bakery, recipe) and has_room { return :mix(recipe) }
+    if lacks_dough(bakery, recipe) and has_room { return :mix(recipe) }
     can_fire = not kitchen.oven.is_firing() and kitchen.loaded_patches().is_empty()
     if turn == 0 and degrees < suited.low and can_fire { return :refire(recipe) }
   }
 
   none
+}
+
+// The pieces on the shelves that are fit to bake, or will be.
+fn shelved(kitchen: Kitchen, recipe: Recipe) -> List<Item> {
+  kitchen.items.filter(item => {
+    item.place is :shelf(_) and item.dough.recipe == recipe and item.dough.ripeness() != :overblown
+  })
+}
+
+fn lacks_dough(bakery: Bakery, recipe: Recipe) -> Bool {
+  shelved(bakery.kitchen, recipe).size < shortfall(bakery, recipe)
 }
 
 // How many more of a recipe have to go into the oven.
