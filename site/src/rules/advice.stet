@@ -1,10 +1,11 @@
 // What the old baker would point out first, if she were looking over your shoulder.
 import ./bakery { Bakery }
-import ./dough { Dough }
+import ./dough { Dough, Ripeness }
 import ./item { Item }
 import ./kitchen { Kitchen }
 import ./order { Customer, Order }
 import ./recipe { Recipe, band }
+import ./shelves { Shelf }
 
 pub type Advice =
   | take_out(Recipe)
@@ -14,7 +15,9 @@ pub type Advice =
   | chill(Recipe)
   | load(Recipe)
   | mix(Recipe)
+  | feed_hens(Shelf, Recipe)
   | refire(Recipe)
+  | no_room(Recipe)
   | let_burn
   | wait
 
@@ -25,14 +28,40 @@ pub fn advise(bakery: Bakery) -> Advice {
     else about_counter(bakery)
     else about_orders(bakery)
     else about_shelves(bakery)
+    else about_room(bakery)
     else if bakery.kitchen.oven.is_firing() { :let_burn } else { :wait }
 }
 
 // What a baker who does as she says is relying on.
 spec fn is_sound(bakery: Bakery, advice: Advice) -> Bool {
+  kitchen = bakery.kitchen
   match advice {
     :wait | :let_burn => every order in waiting(bakery) { not lacks_dough(bakery, order.recipe) }
+    :no_room(recipe) =>
+      lacks_dough(bakery, recipe) and is_jammed(kitchen, :warm) and is_jammed(kitchen, :cool)
+    :feed_hens(shelf, recipe) => has_tray(kitchen, shelf, recipe, :overblown)
     else => true
+  }
+}
+
+spec fn has_tray(kitchen: Kitchen, shelf: Shelf, recipe: Recipe, ripeness: Ripeness) -> Bool {
+  any item in kitchen.items {
+    item.is_on(shelf) and item.dough.recipe == recipe and item.dough.ripeness() == ripeness
+  }
+}
+
+// The shelf is full, and everything on it is too good for the hens.
+spec fn is_jammed(kitchen: Kitchen, shelf: Shelf) -> Bool {
+  kitchen.free_slot(shelf) is none
+    and every item in kitchen.items { not item.is_on(shelf) or item.dough.ripeness() != :overblown }
+}
+
+// Any dough that the recipe's orders lack is held up by shelves that she can't clear.
+spec fn is_seen_to(bakery: Bakery, recipe: Recipe) -> Bool {
+  if lacks_dough(bakery, recipe) {
+    is_jammed(bakery.kitchen, :warm) and is_jammed(bakery.kitchen, :cool)
+  } else {
+    true
   }
 }
 
@@ -41,6 +70,8 @@ fn waiting(bakery: Bakery) -> List<Order> {
 }
 
 fn about_oven(bakery: Bakery) -> Advice? {
+  claim if result is some(advice) { is_sound(bakery, advice) }
+
   var trapped: Advice? = none
   for item in bakery.kitchen.items {
     patch = item.patch() else continue
@@ -66,9 +97,16 @@ fn about_counter(bakery: Bakery) -> Advice? {
 
 // Looks at each recipe that's short, in the order that they're due.
 fn about_orders(bakery: Bakery) -> Advice? {
+  claim if result is some(advice) { is_sound(bakery, advice) }
+  claim if result is none {
+    every order in waiting(bakery) { is_seen_to(bakery, order.recipe) }
+  }
+
   kitchen = bakery.kitchen
   short = waiting(bakery).map(order => order.recipe).filter(recipe => shortfall(bakery, recipe) > 0)
   for turn, recipe in short {
+    invariant every earlier in short[..turn] { is_seen_to(bakery, earlier) }
+
     (degrees, suited) = (kitchen.oven.degrees(), band(recipe))
     is_ripe = shelved(kitchen, recipe).any(item => item.dough.ripeness() == :ripe)
     if kitchen.oven.is_firing() {
@@ -77,13 +115,31 @@ fn about_orders(bakery: Bakery) -> Advice? {
       return :load(recipe)
     }
 
-    has_room = kitchen.free_slot(:warm) is not none or kitchen.free_slot(:cool) is not none
-    if lacks_dough(bakery, recipe) and has_room { return :mix(recipe) }
+    if about_dough(bakery, recipe) is some(advice) { return advice }
     can_fire = not kitchen.oven.is_firing() and kitchen.loaded_patches().is_empty()
     if turn == 0 and degrees < suited.low and can_fire { return :refire(recipe) }
   }
 
   none
+}
+
+// Gets enough dough on its way, and clears out an overblown tray if it takes the room.
+fn about_dough(bakery: Bakery, recipe: Recipe) -> Advice? {
+  claim if result is some(advice) { is_sound(bakery, advice) }
+  claim (result is none) == is_seen_to(bakery, recipe)
+
+  kitchen = bakery.kitchen
+  if not lacks_dough(bakery, recipe) { return none }
+  has_room = kitchen.free_slot(:warm) is not none or kitchen.free_slot(:cool) is not none
+  if has_room { :mix(recipe) } else { for_hens(kitchen, :warm) else for_hens(kitchen, :cool) }
+}
+
+fn for_hens(kitchen: Kitchen, shelf: Shelf) -> Advice? {
+  spoiled = try kitchen.items.first_where(item => {
+    item.is_on(shelf) and item.dough.ripeness() == :overblown
+  })
+
+  :feed_hens(shelf, spoiled.dough.recipe)
 }
 
 // The pieces on the shelves that are fit to bake, or will be.
@@ -115,4 +171,10 @@ fn about_shelves(bakery: Bakery) -> Advice? {
   })
 
   :chill(item.dough.recipe)
+}
+
+// If dough is still lacking, it's because about_orders found no way to make room for it.
+fn about_room(bakery: Bakery) -> Advice? {
+  order = try waiting(bakery).first_where(order => lacks_dough(bakery, order.recipe))
+  :no_room(order.recipe)
 }

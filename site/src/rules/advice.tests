@@ -61,3 +61,24 @@ test "she leaves a golden baguette in for a customer who wants it dark" {
   wait(edit bakery, 4)
   expect advise(bakery) == :take_out(:baguette)
 }
+
+test "with no room, she names what's due first, even while a fire burns" {
+  var bakery = Bakery(wanting(:loaf).orders + [Order { ..wanting(:bun).orders[0], due: 310 }])
+  for _ in 0..6 { bakery.play(:mix(:custard)) }
+  expect advise(bakery) == :no_room(:loaf)
+  wait(edit bakery, 100)
+  bakery.play(:light_fire)
+  expect advise(bakery) == :no_room(:loaf)
+}
+
+test "she finds an overblown tray on the cool shelf, behind good ones" {
+  var bakery = wanting(:loaf)
+  bakery.play(:mix(:bun))
+  wait(edit bakery, 45)
+  for _ in 0..2 { bakery.play(:mix(:custard)) }
+  bakery.play(:shift(Slot { shelf: :warm, position: 0 }))
+  for _ in 0..3 { bakery.play(:mix(:bun)) }
+  expect advise(bakery) == :feed_hens(:cool, :bun)
+  bakery.play(:discard_tray(Slot { shelf: :cool, position: 2 }))
+  expect advise(bakery) == :mix(:loaf)
+}

@@ -2,7 +2,7 @@
 // list of items from first to last, so it can't be lost, or be in two places at once.
 import ./dough { Dough }
 import ./floor { Patch }
-import ./shelves { Slot }
+import ./shelves { Shelf, Slot }
 
 pub type Place =
   | shelf(Slot)
@@ -16,6 +16,8 @@ pub data Item { dough: Dough, place: Place }
 pub fn Item.patch(self) -> Patch? {
   if @place is :oven(patch) { patch } else { none }
 }
+
+pub fn Item.is_on(self, shelf: Shelf) -> Bool { @place is :shelf(slot) and slot.shelf == shelf }
 
 pub fn Item.is_in_oven(self) -> Bool { @place is :oven(_) }
 pub fn Item.is_in_window(self) -> Bool { @place is :window(_) }
