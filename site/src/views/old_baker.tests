@@ -41,3 +41,20 @@ test "she says when there's no room to mix, and what to give the hens" with test
   tab.click("Give warm tray 2 to the hens")
   expect said(tab) == "Mix loaves now. They need time to rise."
 }
+
+test "she has dough that's needed moved to the warm shelf" with test_tabs {
+  tab = open_tab("/")
+  for lane in 1..=3 { tab.click("Lane {lane}, back") }
+  tab.click(css("#tray-cool-2"))
+  tab.click("Lane 4, back")
+  tab.click("Mix loaves")
+  tab.click("Move warm tray 1 to the cool shelf")
+  pass(tab, 5)
+  expect tab.texts(css("#tray-cool-1 .tag")) == ["231 min to go"]
+  expect said(tab) == "Move the unripe loaves to the warm shelf. They're needed."
+  expect tab.texts(speech) == ["Move the unripe loaves to the warm shelf. They're needed."]
+
+  tab.click("Move cool tray 1 to the warm shelf")
+  pass(tab, 1)
+  expect said(tab) == "Patience. Hurry the clock if you must."
+}
