@@ -36,7 +36,10 @@ pub fn advise(bakery: Bakery) -> Advice {
 spec fn is_sound(bakery: Bakery, advice: Advice) -> Bool {
   kitchen = bakery.kitchen
   match advice {
-    :wait | :let_burn => every order in waiting(bakery) { not lacks_dough(bakery, order.recipe) }
+    :wait | :let_burn => every order in waiting(bakery) {
+      not lacks_dough(bakery, order.recipe)
+        and (not needs_warming(bakery, order.recipe) or is_jammed(kitchen, :warm))
+    }
     :no_room(recipe) =>
       lacks_dough(bakery, recipe) and is_jammed(kitchen, :warm) and is_jammed(kitchen, :cool)
     :feed_hens(shelf, recipe) => has_tray(kitchen, shelf, recipe, :overblown)
@@ -151,6 +154,13 @@ fn shelved(kitchen: Kitchen, recipe: Recipe) -> List<Item> {
 
 fn lacks_dough(bakery: Bakery, recipe: Recipe) -> Bool {
   shelved(bakery.kitchen, recipe).size < shortfall(bakery, recipe)
+}
+
+// Whether the orders are counting on dough that's still unripe on the cool shelf.
+fn needs_warming(bakery: Bakery, recipe: Recipe) -> Bool {
+  pieces = shelved(bakery.kitchen, recipe)
+  slow = pieces.count(item => item.is_on(:cool) and item.dough.ripeness() == :young)
+  slow > 0 and pieces.size - slow < shortfall(bakery, recipe)
 }
 
 // How many more of a recipe have to go into the oven.
