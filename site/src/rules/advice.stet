@@ -15,6 +15,7 @@ pub type Advice =
   | chill(Recipe)
   | load(Recipe)
   | mix(Recipe)
+  | warm_up(Recipe)
   | feed_hens(Shelf, Recipe)
   | refire(Recipe)
   | no_room(Recipe)
@@ -37,12 +38,14 @@ spec fn is_sound(bakery: Bakery, advice: Advice) -> Bool {
   kitchen = bakery.kitchen
   match advice {
     :wait | :let_burn => every order in waiting(bakery) {
-      not lacks_dough(bakery, order.recipe)
-        and (not needs_warming(bakery, order.recipe) or is_jammed(kitchen, :warm))
+      not lacks_dough(bakery, order.recipe) and is_seen_to(bakery, order.recipe)
     }
     :no_room(recipe) =>
       lacks_dough(bakery, recipe) and is_jammed(kitchen, :warm) and is_jammed(kitchen, :cool)
     :feed_hens(shelf, recipe) => has_tray(kitchen, shelf, recipe, :overblown)
+    :warm_up(recipe) => needs_warming(bakery, recipe)
+      and has_tray(kitchen, :cool, recipe, :young)
+      and kitchen.free_slot(:warm) is not none
     else => true
   }
 }
@@ -59,13 +62,11 @@ spec fn is_jammed(kitchen: Kitchen, shelf: Shelf) -> Bool {
     and every item in kitchen.items { not item.is_on(shelf) or item.dough.ripeness() != :overblown }
 }
 
-// Any dough that the recipe's orders lack is held up by shelves that she can't clear.
+// Whatever mixing or warming the recipe needs is held up by shelves that she can't clear.
 spec fn is_seen_to(bakery: Bakery, recipe: Recipe) -> Bool {
-  if lacks_dough(bakery, recipe) {
-    is_jammed(bakery.kitchen, :warm) and is_jammed(bakery.kitchen, :cool)
-  } else {
-    true
-  }
+  (warm, cool) = (is_jammed(bakery.kitchen, :warm), is_jammed(bakery.kitchen, :cool))
+  (warm or not needs_warming(bakery, recipe))
+    and ((warm and cool) or not lacks_dough(bakery, recipe))
 }
 
 fn waiting(bakery: Bakery) -> List<Order> {
@@ -126,12 +127,18 @@ fn about_orders(bakery: Bakery) -> Advice? {
   none
 }
 
-// Gets enough dough on its way, and clears out an overblown tray if it takes the room.
+// Gets enough dough rising, and clears out an overblown tray if that's in the way. Dough that's
+// already mixed has first call on the warm shelf.
 fn about_dough(bakery: Bakery, recipe: Recipe) -> Advice? {
   claim if result is some(advice) { is_sound(bakery, advice) }
   claim (result is none) == is_seen_to(bakery, recipe)
 
   kitchen = bakery.kitchen
+  if needs_warming(bakery, recipe) {
+    if kitchen.free_slot(:warm) is not none { return :warm_up(recipe) }
+    if for_hens(kitchen, :warm) is some(advice) { return advice }
+  }
+
   if not lacks_dough(bakery, recipe) { return none }
   has_room = kitchen.free_slot(:warm) is not none or kitchen.free_slot(:cool) is not none
   if has_room { :mix(recipe) } else { for_hens(kitchen, :warm) else for_hens(kitchen, :cool) }

@@ -82,3 +82,24 @@ test "she finds an overblown tray on the cool shelf, behind good ones" {
   bakery.play(:discard_tray(Slot { shelf: :cool, position: 2 }))
   expect advise(bakery) == :mix(:loaf)
 }
+
+test "she leaves a spare tray in the cool, and fetches it once the orders need it" {
+  later = Order { ..wanting(:loaf).orders[0], count: 3, placed: 5 }
+  var bakery = Bakery(wanting(:loaf).orders + [later])
+  for _ in 0..2 { bakery.play(:mix(:loaf)) }
+  bakery.play(:shift(Slot { shelf: :warm, position: 0 }))
+  expect advise(bakery) == :wait
+  wait(edit bakery, 5)
+  expect advise(bakery) == :warm_up(:loaf)
+}
+
+test "she makes room on the warm shelf only when a tray there is overblown" {
+  var bakery = wanting(:loaf)
+  for recipe in [Recipe.bun, :bun, :bun, :loaf, :custard, :custard] { bakery.play(:mix(recipe)) }
+  wait(edit bakery, 35)
+  expect advise(bakery) == :wait
+  wait(edit bakery, 10)
+  expect advise(bakery) == :feed_hens(:warm, :bun)
+  bakery.play(:discard_tray(Slot { shelf: :warm, position: 1 }))
+  expect advise(bakery) == :warm_up(:loaf)
+}

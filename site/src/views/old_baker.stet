@@ -33,6 +33,7 @@ fn sentence(advice: Advice) -> Text {
     :load(recipe) => "The heat is right for {recipe.plural()}. Pick up a tray that's ready."
     :mix(recipe) if recipe.has_yeast() => "Mix {recipe.plural()} now. They need time to rise."
     :mix(recipe) => "Mix {recipe.plural()}. They can go in as soon as the oven is gentle."
+    :warm_up(recipe) => "Move the unripe {recipe.plural()} to the warm shelf. They're needed."
     :feed_hens(shelf, recipe) =>
       "Give the overblown {recipe.plural()} on the {shelf.name} shelf to the hens."
     :refire(recipe) => "The oven has fallen too far for {recipe.plural()}. Refire it."
