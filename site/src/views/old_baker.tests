@@ -58,3 +58,22 @@ test "she has dough that's needed moved to the warm shelf" with test_tabs {
   pass(tab, 1)
   expect said(tab) == "Patience. Hurry the clock if you must."
 }
+
+test "she calls for no fire without dough to bake" with test_tabs {
+  tab = open_tab("/")
+  for tray in 1..=2 { tab.click("Give cool tray {tray} to the hens") }
+  for _ in 0..6 { tab.click("Mix custards") }
+  pass(tab, 35)
+  expect tab.texts(css(".thermometer strong")) == ["253°"]
+  expect said(tab) == "There's no room to mix baguettes. Both shelves are full."
+}
+
+test "she calls for no fire without time to bake" with test_tabs {
+  tab = open_tab("/")
+  pass(tab, 39)
+  expect said(tab) == "The oven has fallen too far for baguettes. Refire it."
+  for minutes in [1, 10] {
+    pass(tab, minutes)
+    expect said(tab) == "Mix loaves now. They need time to rise."
+  }
+}
