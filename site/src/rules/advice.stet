@@ -46,6 +46,15 @@ spec fn is_sound(bakery: Bakery, advice: Advice) -> Bool {
     :warm_up(recipe) => needs_warming(bakery, recipe)
       and has_tray(kitchen, :cool, recipe, :young)
       and kitchen.free_slot(:warm) is not none
+    :refire(recipe) => {
+      has_dough = any shelf: Shelf {
+        has_tray(kitchen, shelf, recipe, :young) or has_tray(kitchen, shelf, recipe, :ripe)
+      }
+
+      has_dough and any order in waiting(bakery) {
+        order.recipe == recipe and kitchen.minute + 10 + recipe.baking_minutes <= order.due
+      }
+    }
     else => true
   }
 }
