@@ -7,6 +7,9 @@ import ./order { Customer, Order }
 import ./recipe { Recipe, band }
 import ./shelves { Shelf }
 
+// What she allows for a fire, on top of the baking.
+const firing_minutes = 10
+
 pub type Advice =
   | take_out(Recipe)
   | dig_out(Recipe)
@@ -108,7 +111,7 @@ fn about_counter(bakery: Bakery) -> Advice? {
   :serve(bakery.orders[id].customer)
 }
 
-// Looks at each recipe that's short, in the order that they're due.
+// Looks at each order whose recipe is short, in the order that they're due.
 fn about_orders(bakery: Bakery) -> Advice? {
   claim if result is some(advice) { is_sound(bakery, advice) }
   claim if result is none {
@@ -116,24 +119,35 @@ fn about_orders(bakery: Bakery) -> Advice? {
   }
 
   kitchen = bakery.kitchen
-  short = waiting(bakery).map(order => order.recipe).filter(recipe => shortfall(bakery, recipe) > 0)
-  for turn, recipe in short {
-    invariant every earlier in short[..turn] { is_seen_to(bakery, earlier) }
+  short = waiting(bakery).filter(order => shortfall(bakery, order.recipe) > 0)
 
+  // One order decides both when a fire is lit and when it's raked out, or she'd undo her own fires.
+  fire_turn = short.find_where(order => is_worth_a_fire(kitchen, order))
+  for turn, order in short {
+    invariant every earlier in short[..turn] { is_seen_to(bakery, earlier.recipe) }
+
+    recipe = order.recipe
     (degrees, suited) = (kitchen.oven.degrees(), band(recipe))
     is_ripe = shelved(kitchen, recipe).any(item => item.dough.ripeness() == :ripe)
     if kitchen.oven.is_firing() {
-      if turn == 0 and degrees >= suited.high - 5 { return :rake_out(recipe) }
+      if turn == (fire_turn else 0) and degrees >= suited.high - 5 { return :rake_out(recipe) }
     } else if is_ripe and suited.low <= degrees <= suited.high {
       return :load(recipe)
     }
 
     if about_dough(bakery, recipe) is some(advice) { return advice }
     can_fire = not kitchen.oven.is_firing() and kitchen.loaded_patches().is_empty()
-    if turn == 0 and degrees < suited.low and can_fire { return :refire(recipe) }
+    if turn == fire_turn and degrees < suited.low and can_fire { return :refire(recipe) }
   }
 
   none
+}
+
+// A fire that's burning is already using up its minutes, so they count from when it was lit.
+fn is_worth_a_fire(kitchen: Kitchen, order: Order) -> Bool {
+  lit = kitchen.minute - (kitchen.oven.fire_minutes else 0)
+  has_time = order.due - lit >= firing_minutes + order.recipe.baking_minutes
+  has_time and not shelved(kitchen, order.recipe).is_empty()
 }
 
 // Gets enough dough rising, and clears out an overblown tray if that's in the way. Dough that's

@@ -9,7 +9,11 @@ fn wait(edit bakery: Bakery, minutes: Int) {
 }
 
 fn wanting(recipe: Recipe, crust: order.Crust = :either) -> Bakery {
-  Bakery([Order { customer: :remy, recipe, count: 1, crust, placed: 0, due: 300 }])
+  Bakery([Order { ..one(recipe, due: 300), crust }])
+}
+
+fn one(recipe: Recipe, due: Int) -> Order {
+  Order { customer: :remy, recipe, count: 1, crust: :either, placed: 0, due }
 }
 
 test "she takes an order from the bowl to the counter" {
@@ -63,7 +67,7 @@ test "she leaves a golden baguette in for a customer who wants it dark" {
 }
 
 test "with no room, she names what's due first, even while a fire burns" {
-  var bakery = Bakery(wanting(:loaf).orders + [Order { ..wanting(:bun).orders[0], due: 310 }])
+  var bakery = Bakery([one(:loaf, due: 300), one(:bun, due: 310)])
   for _ in 0..6 { bakery.play(:mix(:custard)) }
   expect advise(bakery) == :no_room(:loaf)
   wait(edit bakery, 100)
@@ -84,8 +88,7 @@ test "she finds an overblown tray on the cool shelf, behind good ones" {
 }
 
 test "she leaves a spare tray in the cool, and fetches it once the orders need it" {
-  later = Order { ..wanting(:loaf).orders[0], count: 3, placed: 5 }
-  var bakery = Bakery(wanting(:loaf).orders + [later])
+  var bakery = Bakery([one(:loaf, due: 300), Order { ..one(:loaf, due: 310), count: 3, placed: 5 }])
   for _ in 0..2 { bakery.play(:mix(:loaf)) }
   bakery.play(:shift(Slot { shelf: :warm, position: 0 }))
   expect advise(bakery) == :wait
@@ -102,4 +105,55 @@ test "she makes room on the warm shelf only when a tray there is overblown" {
   expect advise(bakery) == :feed_hens(:warm, :bun)
   bakery.play(:discard_tray(Slot { shelf: :warm, position: 1 }))
   expect advise(bakery) == :warm_up(:loaf)
+}
+
+// Lights a fire, and gives the first thing that she says other than to let it burn.
+fn burn(edit bakery: Bakery) -> Advice {
+  bakery.play(:light_fire)
+  while advise(bakery) == :let_burn { bakery.pass_minute() }
+  advise(bakery)
+}
+
+test "a fire takes the baking time and ten minutes more" {
+  (recipe, minutes) =
+    each((Recipe.baguette, 26), (Recipe.loaf, 34), (Recipe.bun, 24), (Recipe.custard, 30))
+  var bakery = wanting(recipe)
+  wait(edit bakery, 300 - minutes)
+  bakery.play(:mix(recipe))
+  expect advise(bakery) == :refire(recipe)
+  wait(edit bakery, 1)
+  expect advise(bakery) == :wait
+}
+
+test "she lights no fire for the second order while the first has the heat that it needs" {
+  var bakery = Bakery([one(:loaf, due: 150), one(:baguette, due: 160)])
+  wait(edit bakery, 50)
+  for recipe in [Recipe.loaf, :baguette] { bakery.play(:mix(recipe)) }
+  expect advise(bakery) == :wait
+}
+
+test "a fire is raked out for its own order, and not for one that she passed over" {
+  (late, next) = each((Recipe.bun, Recipe.baguette), (Recipe.baguette, Recipe.loaf))
+  var bakery = Bakery([one(late, due: 120), one(next, due: 200)])
+  wait(edit bakery, 99)
+  for recipe in [late, next] { bakery.play(:mix(recipe)) }
+  expect advise(bakery) == :refire(next)
+  expect burn(edit bakery) == :rake_out(next)
+  expect bakery.kitchen.oven.degrees() == if next == :baguette { 275 } else { 254 }
+}
+
+test "she sees a fire through, though it was lit at the last moment" {
+  var bakery = Day.monday.open()
+  wait(edit bakery, 39)
+  for _ in 0..2 { bakery.play(:mix(:loaf)) }
+  expect advise(bakery) == :refire(:baguette)
+  expect burn(edit bakery) == :rake_out(:baguette)
+}
+
+test "she still says when to rake out a fire that she didn't ask for" {
+  var bakery = wanting(:loaf)
+  wait(edit bakery, 270)
+  bakery.play(:mix(:loaf))
+  expect advise(bakery) == :wait
+  expect burn(edit bakery) == :rake_out(:loaf)
 }
