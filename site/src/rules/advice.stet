@@ -46,6 +46,8 @@ spec fn is_sound(bakery: Bakery, advice: Advice) -> Bool {
     :no_room(recipe) =>
       lacks_dough(bakery, recipe) and is_jammed(kitchen, :warm) and is_jammed(kitchen, :cool)
     :feed_hens(shelf, recipe) => has_tray(kitchen, shelf, recipe, :overblown)
+    :chill(recipe) =>
+      has_tray(kitchen, :warm, recipe, :ripe) and kitchen.free_slot(:cool) is not none
     :warm_up(recipe) => needs_warming(bakery, recipe)
       and has_tray(kitchen, :cool, recipe, :young)
       and kitchen.free_slot(:warm) is not none

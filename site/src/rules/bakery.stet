@@ -105,6 +105,17 @@ pub fn Bakery.play(edit self, move: Move) {
     @kitchen.items[id].dough.history.is_empty() and @kitchen.items[id].place is :shelf(_)
   }
 
+  // While the shop is open, any tray can go to the hens, or to the other shelf if that has room.
+  claim if move is :discard_tray(slot) and not old @is_closed() {
+    succeeds == before.items.any(item => item.place == :shelf(slot))
+  }
+
+  claim if move is :shift(slot) and not old @is_closed() {
+    succeeds
+      == (before.items.any(item => item.place == :shelf(slot))
+        and before.free_slot(slot.shelf.other()) is not none)
+  }
+
   if @is_closed() { fail Refusal.closed }
   match move {
     :mix(recipe) => {
