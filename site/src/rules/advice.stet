@@ -51,14 +51,8 @@ spec fn is_sound(bakery: Bakery, advice: Advice) -> Bool {
     :warm_up(recipe) => needs_warming(bakery, recipe)
       and has_tray(kitchen, :cool, recipe, :young)
       and kitchen.free_slot(:warm) is not none
-    :refire(recipe) => {
-      has_dough = any shelf: Shelf {
-        has_tray(kitchen, shelf, recipe, :young) or has_tray(kitchen, shelf, recipe, :ripe)
-      }
-
-      has_dough and any order in waiting(bakery) {
-        order.recipe == recipe and kitchen.minute + 10 + recipe.baking_minutes <= order.due
-      }
+    :refire(recipe) => any order in waiting(bakery) {
+      order.recipe == recipe and has_dough_and_time(kitchen, order)
     }
     else => true
   }
@@ -67,6 +61,12 @@ spec fn is_sound(bakery: Bakery, advice: Advice) -> Bool {
 spec fn has_tray(kitchen: Kitchen, shelf: Shelf, recipe: Recipe, ripeness: Ripeness) -> Bool {
   any item in kitchen.items {
     item.is_on(shelf) and item.dough.recipe == recipe and item.dough.ripeness() == ripeness
+  }
+}
+
+spec fn has_dough_and_time(kitchen: Kitchen, order: Order) -> Bool {
+  kitchen.minute + 10 + order.recipe.baking_minutes <= order.due and any shelf: Shelf {
+    has_tray(kitchen, shelf, order.recipe, :young) or has_tray(kitchen, shelf, order.recipe, :ripe)
   }
 }
 
@@ -129,27 +129,41 @@ fn about_orders(bakery: Bakery) -> Advice? {
     invariant every earlier in short[..turn] { is_seen_to(bakery, earlier.recipe) }
 
     recipe = order.recipe
-    (degrees, suited) = (kitchen.oven.degrees(), band(recipe))
-    is_ripe = shelved(kitchen, recipe).any(item => item.dough.ripeness() == :ripe)
     if kitchen.oven.is_firing() {
-      if turn == (fire_turn else 0) and degrees >= suited.high - 5 { return :rake_out(recipe) }
-    } else if is_ripe and suited.low <= degrees <= suited.high {
+      if turn == (fire_turn else 0) and is_hot_enough(kitchen, recipe) { return :rake_out(recipe) }
+    } else if is_ready(kitchen, recipe) {
       return :load(recipe)
     }
 
     if about_dough(bakery, recipe) is some(advice) { return advice }
     can_fire = not kitchen.oven.is_firing() and kitchen.loaded_patches().is_empty()
-    if turn == fire_turn and degrees < suited.low and can_fire { return :refire(recipe) }
+    is_cold = kitchen.oven.degrees() < band(recipe).low
+    if turn == fire_turn and is_cold and can_fire { return :refire(recipe) }
   }
 
   none
 }
 
-// A fire that's burning is already using up its minutes, so they count from when it was lit.
+fn is_hot_enough(kitchen: Kitchen, recipe: Recipe) -> Bool {
+  kitchen.oven.degrees() >= band(recipe).high - 5
+}
+
+// The dough is ripe, and the heat suits it.
+fn is_ready(kitchen: Kitchen, recipe: Recipe) -> Bool {
+  band(recipe).low <= kitchen.oven.degrees() <= band(recipe).high
+    and shelved(kitchen, recipe).any(item => item.dough.ripeness() == :ripe)
+}
+
+// A fire that's burning is using up its own minutes, so they don't count against the order. But if
+// the heat has come and the dough can't go in, the fire is better left to the next order.
 fn is_worth_a_fire(kitchen: Kitchen, order: Order) -> Bool {
-  lit = kitchen.minute - (kitchen.oven.fire_minutes else 0)
-  has_time = order.due - lit >= firing_minutes + order.recipe.baking_minutes
-  has_time and not shelved(kitchen, order.recipe).is_empty()
+  claim if not kitchen.oven.is_firing() { result == has_dough_and_time(kitchen, order) }
+
+  recipe = order.recipe
+  has_missed_heat = is_hot_enough(kitchen, recipe) and not is_ready(kitchen, recipe)
+  burnt = if has_missed_heat { 0 } else { kitchen.oven.fire_minutes else 0 }
+  has_time = order.due - kitchen.minute + burnt >= firing_minutes + recipe.baking_minutes
+  has_time and not shelved(kitchen, recipe).is_empty()
 }
 
 // Gets enough dough rising, and clears out an overblown tray if that's in the way. Dough that's

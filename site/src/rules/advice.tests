@@ -150,6 +150,16 @@ test "she sees a fire through, though it was lit at the last moment" {
   expect burn(edit bakery) == :rake_out(:baguette)
 }
 
+test "she doesn't have a fire raked out only to light another" {
+  var bakery = Bakery([one(:bun, due: 160), one(:baguette, due: 220)])
+  wait(edit bakery, 135)
+  for recipe in [Recipe.bun, :baguette] { bakery.play(:mix(recipe)) }
+  expect advise(bakery) == :refire(:bun)
+
+  // By the time that there's heat for the buns, they're unripe and out of time.
+  expect burn(edit bakery) == :rake_out(:baguette)
+}
+
 test "she still says when to rake out a fire that she didn't ask for" {
   var bakery = wanting(:loaf)
   wait(edit bakery, 270)

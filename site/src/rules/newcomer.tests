@@ -1,0 +1,154 @@
+// A player who does just what Old Marthe says, and holds her to account. It counts the dough for
+// itself, so that a slip in her counting shows.
+import ./advice { Advice, advise }
+import ./bakery { Bakery, Move }
+import ./days { Day }
+import ./dough { Ripeness }
+import ./floor { patches }
+import ./order { Order }
+import ./recipe { Recipe }
+import ./refusal { Refusal }
+import ./shelves { Shelf, Slot }
+
+type Minutes = Int where 1 <= it <= 45
+type Step = meddle(Move) | fill_shelves(Recipe) | dawdle(Minutes) | obey(Minutes)
+type Steps = List<Step> where it.size <= 16
+
+test "her advice holds up, whatever the baker did before" (day: Day, steps: Steps) {
+  var bakery = day.open()
+  for step in steps {
+    match step {
+      :meddle(move) => _ = bakery.play(move) catch Refusal(_) {}
+      :fill_shelves(recipe) => for _ in 0..6 {
+        _ = bakery.play(:mix(recipe)) catch Refusal(_) {}
+      }
+      :dawdle(minutes) => for _ in 0..minutes { bakery.pass_minute() }
+      :obey(minutes) => obey(edit bakery, minutes)
+    }
+
+    if bakery.is_closed() { return }
+    check(bakery, advise(bakery))
+  }
+}
+
+test "her advice holds up through every day of the week" {
+  var bakery = Day.all[each(0..7)].open()
+  obey(edit bakery, 400)
+  expect bakery.is_closed()
+}
+
+fn obey(edit bakery: Bakery, minutes: Int) {
+  for _ in 0..minutes {
+    var fire_moves = List<Move>()
+    while not bakery.is_closed() {
+      advice = advise(bakery)
+      check(bakery, advice)
+      move = move_for(bakery, advice) else break
+      bakery.play(move)
+
+      // She doesn't undo a fire, or its raking, in the same minute. Only new dough can make a fire
+      // worth lighting again.
+      if move is :mix(_) { fire_moves.retain(made => made != :rake_out) }
+      if move is :light_fire | :rake_out { fire_moves.push(move) }
+      expect fire_moves.size <= 1
+    }
+
+    bakery.pass_minute()
+  }
+}
+
+fn move_for(bakery: Bakery, advice: Advice) -> Move? {
+  kitchen = bakery.kitchen
+  in_reach = patches.filter(patch => kitchen.can_reach(patch))
+  match advice {
+    :take_out(recipe) => :unload(
+      try in_reach
+        .filter(patch => kitchen.dough_at(patch)?.recipe == recipe)
+        .max_by(patch => kitchen.dough_at(patch)?.bake else 0)
+    )
+    :serve(_) =>
+      :serve(try bakery.orders_that_are(:waiting).first_where(id => bakery.can_serve(id)))
+    :load(recipe) => {
+      ripe = trays(bakery, :warm, recipe, :ripe) + trays(bakery, :cool, recipe, :ripe)
+      :load(ripe[0], try in_reach.first_where(patch => kitchen.dough_at(patch) is none))
+    }
+    :mix(recipe) => :mix(recipe)
+    :chill(recipe) => :shift(trays(bakery, :warm, recipe, :ripe)[0])
+    :warm_up(recipe) => :shift(trays(bakery, :cool, recipe, :young)[0])
+    :feed_hens(shelf, recipe) => :discard_tray(trays(bakery, shelf, recipe, :overblown)[0])
+    :refire(_) => :light_fire
+    :rake_out(_) => :rake_out
+    :dig_out(_) | :no_room(_) | :let_burn | :wait => none
+  }
+}
+
+fn check(bakery: Bakery, advice: Advice) {
+  orders = waiting(bakery)
+  wanted = orders.map(order => order.recipe)
+  lacking =
+    wanted.filter(recipe => uncovered(bakery, recipe) > pieces(bakery, :cool, recipe, :young))
+  cold = wanted.filter(
+    recipe => uncovered(bakery, recipe) > 0 and pieces(bakery, :cool, recipe, :young) > 0
+  )
+  if bakery.orders_that_are(:waiting).any(id => bakery.can_serve(id)) {
+    expect advice is :take_out(_) | :dig_out(_) | :serve(_)
+  }
+
+  match advice {
+    :wait | :let_burn =>
+      expect lacking.is_empty() and (cold.is_empty() or good_trays(bakery, :warm) == 3)
+    :no_room(recipe) => expect lacking.first() == recipe
+      and good_trays(bakery, :warm) + good_trays(bakery, :cool) == 6
+    :mix(recipe) => expect lacking.has(recipe)
+    :warm_up(recipe) => expect cold.has(recipe)
+    :feed_hens(shelf, _) => {
+      expect bakery.kitchen.free_slot(:warm) is none
+      expect (shelf == :warm and not cold.is_empty())
+        or (bakery.kitchen.free_slot(:cool) is none and not lacking.is_empty())
+    }
+    :refire(recipe) => {
+      expect Shelf.all.any(
+        shelf => pieces(bakery, shelf, recipe, :young) + pieces(bakery, shelf, recipe, :ripe) > 0
+      )
+      expect orders.any(
+        order => order.recipe == recipe
+          and order.due - bakery.kitchen.minute >= recipe.baking_minutes + 10
+      )
+    }
+    else => {}
+  }
+}
+
+fn waiting(bakery: Bakery) -> List<Order> {
+  bakery.orders_that_are(:waiting).map(id => bakery.orders[id]).sorted_by(order => order.due)
+}
+
+// What's ordered, less what's fit in the window, baking, ripe, or unripe on the warm shelf.
+fn uncovered(bakery: Bakery, recipe: Recipe) -> Int {
+  orders = waiting(bakery).filter(order => order.recipe == recipe)
+  orders.sum(order => order.count) - bakery.kitchen.items.count(item => {
+    item.dough.recipe == recipe and match item.place {
+      :window(_) => orders.any(order => order.accepts(item.dough))
+      :oven(_) => true
+      :shelf(slot) => (item.dough.ripeness(), slot.shelf) is (:ripe, _) | (:young, :warm)
+      else => false
+    }
+  })
+}
+
+fn trays(bakery: Bakery, shelf: Shelf, recipe: Recipe, ripeness: Ripeness) -> List<Slot> {
+  shelf.slots().filter(slot => {
+    tray = bakery.kitchen.tray_at(slot)
+    not tray.is_empty()
+      and tray.all(piece => piece.recipe == recipe and piece.ripeness() == ripeness)
+  })
+}
+
+fn pieces(bakery: Bakery, shelf: Shelf, recipe: Recipe, ripeness: Ripeness) -> Int {
+  trays(bakery, shelf, recipe, ripeness).sum(slot => bakery.kitchen.tray_at(slot).size)
+}
+
+fn good_trays(bakery: Bakery, shelf: Shelf) -> Int {
+  shelf.slots()
+    .count(slot => bakery.kitchen.tray_at(slot).any(piece => piece.ripeness() != :overblown))
+}
