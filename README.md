@@ -21,6 +21,25 @@ each with the same orders every time and three stars to earn by profit. Click an
 window to see the temperatures that made it. The day in progress and your best profits are kept in
 the browser.
 
+## Old Marthe
+
+She looks only at the orders now waiting, and plans for none that are still to come, so doing just
+as she says won't win every day. Drawing out and serving come first, and then the orders by when
+they're due.
+
+- If an order needs more dough and both shelves are full, she has an overblown tray given to the
+  hens, from the warm shelf if it has one. If there's none, and nothing else to do, she says what
+  there's no room to mix.
+- She has an unripe tray moved from the cool shelf to the warm one when the rest of the dough and
+  bread won't cover its orders. If the warm shelf is full, an overblown tray there goes to the hens
+  first, and if they're all good she leaves it.
+- She calls for a fire only for an order that has dough on a shelf that isn't overblown, and that's
+  due in no less than the help card's baking time plus ten minutes. That's 26 minutes for baguettes.
+  The first such order decides, and she passes over the ones before it.
+- She has the fire raked out for that same order, and the minutes that it has burnt don't count
+  against the order. If the heat comes when the order is out of time and its dough can't go in, the
+  next order takes the fire over. If no order is worth a fire, she goes by the first that's short.
+
 ## The rules
 
 These are **proved**, for every sequence of moves and minutes:
@@ -35,6 +54,12 @@ These are **proved**, for every sequence of moves and minutes:
 - **The oven is always cooling** unless there's a fire, until it's as cool as the room. Each loaf
   chills its own patch, down to a limit.
 - A refused move changes nothing.
+- **Old Marthe never says just to wait** while a waiting order needs more dough mixed, or needs a
+  tray warmed and the warm shelf has room or an overblown tray. Counting what's needed is only tested.
+- **She never calls for a fire** without both the dough and the time for a waiting order. Listing
+  the waiting orders is only tested.
+- **When she says to move a tray or give one to the hens,** there's such a tray, and while the shop
+  is open the rules accept that move. What she picks for the hens is overblown.
 
 These are **only tested**:
 
@@ -43,7 +68,8 @@ These are **only tested**:
   suits which recipe.
 - Which items a customer is handed, when a tip is earned, what happens when an order falls due, and
   the profit and the stars.
-- The forecasts on the floor and the trays, and Old Marthe's advice.
+- The forecasts on the floor and the trays, and the rest of Old Marthe's advice: what comes first,
+  that she does call for a fire when one would help, when she has it raked out, and her words.
 - That every day can be played to three stars, which a simple automatic player does.
 - Everything that the page draws and does, including saving and reloading. How the bells sound isn't tested.
 
