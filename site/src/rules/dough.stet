@@ -88,15 +88,30 @@ pub fn Dough.rise_percent(self) -> Int { @rise / percent }
 pub fn Dough.bake_percent(self) -> Int { @bake / percent }
 pub fn Dough.color_percent(self) -> Int { @color / percent }
 
-pub fn Dough.is_set(self) -> Bool { @bake_percent() >= set_from }
+// The claims below spell out each edge, so that a slip in a constant can't move its claim too.
+pub fn Dough.is_set(self) -> Bool {
+  claim result == (@bake >= 25_00)
+
+  @bake_percent() >= set_from
+}
 
 pub fn Dough.ripeness(self) -> Ripeness {
+  claim (result == :young) == (@recipe != :custard and @rise < 80_00)
+  claim (result == :overblown) == (@recipe != :custard and @rise >= 140_00)
+
   if not @recipe.has_yeast() { return :ripe }
   if @rise_percent() < ripe_from { return :young }
   if @rise_percent() < ripe_until { :ripe } else { :overblown }
 }
 
 pub fn Dough.shade(self) -> Shade {
+  claim match result {
+    :pale => @color < 40_00
+    :golden => 40_00 <= @color < 65_00
+    :dark => 65_00 <= @color < 92_00
+    :burnt => 92_00 <= @color
+  }
+
   color = @color_percent()
   if color < golden_from { return :pale }
   if color < dark_from { return :golden }

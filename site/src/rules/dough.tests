@@ -70,3 +70,14 @@ test "dough turns ripe, and then overblown, on the minute that it says" {
 
   expect bun.minutes_to_turn(degrees) is none and Dough(:custard).minutes_to_turn(degrees) is none
 }
+
+test "a crust changes shade on the minute that its color crosses an edge" {
+  // A minute at 200° adds 0.95% to a loaf's color, so it stops at least once in each whole percent.
+  shades = [42, 43, 68, 69, 96, 97].map(minutes => {
+    loaf = proved_and_baked(:loaf, minutes, 200)
+    (loaf.color_percent(), loaf.shade())
+  })
+
+  expect shades
+    == [(39, :pale), (40, :golden), (64, :golden), (65, :dark), (91, :dark), (92, :burnt)]
+}
