@@ -48,8 +48,9 @@ pub fn Dough.spend(edit self, minute: Minute) {
   // Nothing that happens to dough can be undone.
   claim @rise >= old @rise and @bake >= old @bake and @color >= old @color
 
-  // It only bakes and browns in the oven.
+  // It only bakes and browns in the oven, and only rises outside it.
   claim if minute is :resting(_) { @bake == old @bake and @color == old @color }
+  claim if minute is :baking(_) { @rise == old @rise }
 
   // Yeast works on any shelf that's warmer than 4°.
   claim if minute is :resting(degrees) and degrees > 4 and @recipe.has_yeast() { @rise > old @rise }
@@ -82,6 +83,28 @@ fn color_in(recipe: Recipe, minute: Minute) -> Int {
   :baking(degrees) = minute else return 0
   excess = max(degrees - (recipe.best_heat - 70), 0)
   45 * percent * excess * excess / (70 * 70 * recipe.baking_minutes)
+}
+
+// Temperature counts, and the right way round.
+pub proof fn heat_hurries_dough(recipe: Recipe, lower: Degrees, higher: Degrees) {
+  require lower <= higher
+  claim rise_in(recipe, :resting(lower)) <= rise_in(recipe, :resting(higher))
+  claim bake_in(recipe, :baking(lower)) <= bake_in(recipe, :baking(higher))
+  claim color_in(recipe, :baking(lower)) <= color_in(recipe, :baking(higher))
+
+  // Each degree tells, on any shelf and on any floor that's near the recipe's best heat or over it.
+  claim if 4 <= lower < higher and recipe != :custard {
+    rise_in(recipe, :resting(lower)) < rise_in(recipe, :resting(higher))
+  }
+
+  claim if recipe.best_heat - 50 <= lower < higher {
+    bake_in(recipe, :baking(lower)) < bake_in(recipe, :baking(higher))
+      and color_in(recipe, :baking(lower)) < color_in(recipe, :baking(higher))
+  } by {
+    cases recipe
+    (less, more) = (lower - recipe.best_heat + 70, higher - recipe.best_heat + 70)
+    prove more * more >= less * less + 41
+  }
 }
 
 pub fn Dough.rise_percent(self) -> Int { @rise / percent }

@@ -30,6 +30,12 @@ fn list_patches() -> List<Patch> {
 
 pub fn Patch.index(self) -> Int { @row.depth * lane_count + @lane }
 
+// So a loaf can't chill any patch but its own.
+pub proof fn no_two_patches_share_an_index(a: Patch, b: Patch) {
+  claim 0 <= a.index() < patch_count
+  claim (a.index() == b.index()) == (a == b)
+}
+
 pub fn Patch.is_in_front_of(self, other: Patch) -> Bool {
   @lane == other.lane and @row.depth < other.row.depth
 }

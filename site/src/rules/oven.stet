@@ -36,14 +36,30 @@ pub fn Oven.new() -> Oven {
 
 pub fn Oven.is_firing(self) -> Bool { @fire_minutes is not none }
 
-pub fn Oven.degrees(self) -> Degrees { @heat / degree }
+pub fn Oven.degrees(self) -> Degrees {
+  claim result == @heat / 100
+
+  @heat / degree
+}
 
 pub fn Oven.chill_at(self, patch: Patch) -> Int { @chills[patch.index()] / degree }
 
 pub fn Oven.degrees_at(self, patch: Patch) -> Degrees {
   claim room_degrees <= result <= @degrees()
+  claim result == @reading_at(patch)
 
   max(@degrees() - @chill_at(patch) - patch.row.draught, room_degrees)
+}
+
+// A patch reads the bricks' heat, less its own chill and its row's draught, or else the room's.
+pub spec fn Oven.reading_at(self, patch: Patch) -> Int {
+  draught = match patch.row {
+    :front => 8
+    :middle => 4
+    :back => 0
+  }
+
+  max(@heat / 100 - @chills[patch.index()] / 100 - draught, 20)
 }
 
 pub fn Oven.light(edit self) {
@@ -64,13 +80,11 @@ pub fn Oven.pass_minute(edit self, loaded: [Patch]) {
   claim if not old @is_firing() { @heat < old @heat or @heat == room_degrees * degree }
   claim if not old @is_firing() { not @is_firing() }
   claim if old @is_firing() { @heat > old @heat or @heat == full_degrees * degree }
+  claim if old @is_firing() { @is_firing() == (@heat < 280_00) }
 
-  // A loaf chills its own patch, down to a limit, and no other.
+  // A loaf chills its own patch, down to a limit, and every other patch recovers.
   claim every patch in loaded { @is_chilled_since(old self, patch) }
-
-  claim every index in 0..patch_count {
-    loaded.any(patch => patch.index() == index) or @chills[index] <= old @chills[index]
-  }
+  claim every patch: Patch { loaded.has(patch) or @has_recovered_since(old self, patch) }
 
   if @fire_minutes is some(minutes) {
     @heat = warmed(@heat, minutes)
@@ -84,8 +98,15 @@ pub fn Oven.pass_minute(edit self, loaded: [Patch]) {
   }
 }
 
+// The chill has deepened, and the loaf feels it: its patch reads at least 3° below the bricks.
 pub spec fn Oven.is_chilled_since(self, before: Oven, patch: Patch) -> Bool {
-  @chills[patch.index()] > before.chills[patch.index()] or @chills[patch.index()] == deepest_chill
+  chill = @chills[patch.index()]
+  (chill > before.chills[patch.index()] or chill == 22_00)
+    and @reading_at(patch) <= max(@heat / 100 - 3, 20)
+}
+
+pub spec fn Oven.has_recovered_since(self, before: Oven, patch: Patch) -> Bool {
+  @chills[patch.index()] < before.chills[patch.index()] or @chills[patch.index()] == 0
 }
 
 // A fire is slow to catch, so one long firing gives more heat than two short ones.

@@ -18,5 +18,7 @@ pub fn Shelf.slots(self) -> List<Slot> { [0, 1, 2].map(position => Slot { shelf:
 
 // The warm shelf borrows its heat from the oven, so it falls too.
 pub fn Shelf.degrees(self, oven: Oven) -> Degrees {
+  claim if self == :warm { 22 <= result <= 32 } else { result == 8 }
+
   if self == :warm { 22 + oven.degrees() / 28 } else { 8 }
 }
