@@ -5,6 +5,7 @@ import ./floor { Patch }
 import ./item { Item }
 import ./kitchen { Kitchen }
 import ./order { Order, is_warm, tip }
+import ./oven { Oven }
 import ./recipe { Recipe }
 import ./refusal { Refusal }
 import ./shelves { Slot }
@@ -148,6 +149,7 @@ spec fn is_in_reach(item: Item, items: [Item]) -> Bool {
 
 // A customer whose time is up takes the order from the window if it's there, and leaves either way.
 pub fn Bakery.pass_minute(edit self) {
+  spec before = old @kitchen
   claim @kitchen.minute == old @kitchen.minute + 1
     and @kitchen.items.size == old @kitchen.items.size
 
@@ -157,11 +159,55 @@ pub fn Bakery.pass_minute(edit self) {
     if was.is_sold() { @kitchen.items[id] == was }
   }
 
+  // Each item's history gains the temperature of the place where it is.
+  claim every id, was in before.items { has_aged(was, @kitchen.items[id].dough, before.oven) }
+
+  // The oven falls unless it's being fired, and no fire lights itself.
+  claim if not before.oven.is_firing() {
+    not @kitchen.oven.is_firing()
+      and (@kitchen.oven.heat < before.oven.heat or @kitchen.oven.heat == 20_00)
+  }
+
+  // A fire heats it until it's full, and nothing bakes meanwhile.
+  claim if before.oven.is_firing() {
+    (@kitchen.oven.heat > before.oven.heat or @kitchen.oven.heat == 280_00)
+      and @kitchen.oven.is_firing() == (@kitchen.oven.heat < 280_00)
+  }
+
+  claim if before.oven.is_firing() {
+    every id, was in before.items {
+      now = @kitchen.items[id].dough
+      now.bake == was.dough.bake and now.color == was.dough.color
+    }
+  }
+
+  // Each loaf chills the patch that it's on, and the bare ones recover.
+  claim every patch: Patch {
+    if before.items.any(item => item.place == :oven(patch)) {
+      @kitchen.oven.is_chilled_since(before.oven, patch)
+    } else {
+      @kitchen.oven.has_recovered_since(before.oven, patch)
+    }
+  }
+
   for id in 0..@orders.size {
+    invariant every at, was in before.items {
+      now = @kitchen.items[at]
+      now == was or (was.is_in_window() and now.is_sold() and now.dough == was.dough)
+    }
+
     if @orders[id].due == @kitchen.minute + 1 and @can_serve(id) { @hand_over(id) }
   }
 
   @kitchen.pass_minute()
+}
+
+spec fn has_aged(was: Item, now: Dough, oven: Oven) -> Bool {
+  now.recipe == was.dough.recipe and match was.place {
+    :shelf(slot) => now.history == was.dough.history + [:resting(slot.shelf.degrees(oven))]
+    :oven(patch) => now.history == was.dough.history + [:baking(oven.degrees_at(patch))]
+    else => now == was.dough
+  }
 }
 
 fn Bakery.serve(edit self, id: Int) {
