@@ -5,9 +5,9 @@ import ./floor { Patch }
 import ./item { Item }
 import ./kitchen { Kitchen }
 import ./order { Order, is_warm, tip }
-import ./oven { Oven }
 import ./recipe { Recipe }
 import ./refusal { Refusal }
+import ./rulebook { goes_forward, has_aged, is_in_reach, may_leave }
 import ./shelves { Slot }
 
 pub const firewood_cost = 5
@@ -45,6 +45,12 @@ pub type Bakery {
   claim every id, order in @orders {
     sold = @kitchen.items.count(item => item.is_sold_to(id))
     sold == 0 or sold == order.count
+  }
+  // Nothing is lost, and nothing goes back the way that it came.
+  claim every pub method {
+    @kitchen.items.size >= old @kitchen.items.size and every id, was in old @kitchen.items {
+      goes_forward(was, @kitchen.items[id], old @kitchen.minute)
+    }
   }
 
 pub fn Bakery.new(orders: List<Order>, overnight: [Dough] = []) -> Bakery {
@@ -95,6 +101,15 @@ pub fn Bakery.play(edit self, move: Move) {
     if was.is_sold() { @kitchen.items[id] == was }
   }
 
+  // A move takes only what it names, and only to where it says.
+  claim if succeeds {
+    every id in 0..before.items.size { may_leave(move, before, id, @kitchen.items[id].place) }
+  }
+
+  claim if succeeds and move is :load(_, patch) {
+    @kitchen.items.any(item => item.place == :oven(patch))
+  }
+
   // Nothing enters or leaves the oven past another loaf.
   claim every id, was in before.items {
     now = @kitchen.items[id]
@@ -134,16 +149,6 @@ pub fn Bakery.play(edit self, move: Move) {
     }
     :rake_out => @kitchen.rake_out()
     :serve(id) => @serve(id)
-  }
-}
-
-// This is worded apart from Kitchen.can_reach, so that one slip can't change both.
-spec fn is_in_reach(item: Item, items: [Item]) -> Bool {
-  :oven(patch) = item.place else return true
-  every other in items {
-    if other.place is :oven(near) and near.lane == patch.lane {
-      near.row == patch.row or near.row == :back or patch.row == :front
-    }
   }
 }
 
@@ -200,14 +205,6 @@ pub fn Bakery.pass_minute(edit self) {
   }
 
   @kitchen.pass_minute()
-}
-
-spec fn has_aged(was: Item, now: Dough, oven: Oven) -> Bool {
-  now.recipe == was.dough.recipe and match was.place {
-    :shelf(slot) => now.history == was.dough.history + [:resting(slot.shelf.degrees(oven))]
-    :oven(patch) => now.history == was.dough.history + [:baking(oven.degrees_at(patch))]
-    else => now == was.dough
-  }
 }
 
 fn Bakery.serve(edit self, id: Int) {

@@ -93,3 +93,22 @@ test "no run of moves panics, or sells more than was ordered" (steps: List<(Move
 
   expect bakery.kitchen.items.count(item => item.is_sold()) <= 2
 }
+
+test "bread in the window gets no fresher when more goes into the oven" {
+  var bakery = with_three_baguettes([baguettes(1, :either)])
+  bakery.play(:mix(:custard))
+  wait(edit bakery, 15)
+  bakery.play(:load(Slot { shelf: :cool, position: 0 }, back(0)))
+  bakery.play(:serve(0))
+  expect places(bakery)[..3] == [:window(50), :window(58), :sold(0, 5)]
+}
+
+test "what the hens were given stays given when a tray is moved" {
+  var bakery = Bakery([baguettes(1, :either)])
+  for move in [Move.mix(:bun), :discard_tray(warm_tray), :mix(:loaf), :shift(warm_tray)] {
+    bakery.play(move)
+  }
+
+  cool_tray = item.Place.shelf(Slot { shelf: :cool, position: 0 })
+  expect places(bakery) == [:hens, :hens, :hens, cool_tray, cool_tray, cool_tray]
+}

@@ -1,0 +1,61 @@
+// What the bakery's claims hold a move or a minute to. None of this runs, and it's worded apart
+// from the code, so that one slip can't change both.
+import ./bakery { Move }
+import ./dough { Dough }
+import ./item { Item, Place }
+import ./kitchen { Kitchen }
+import ./oven { Oven }
+
+// Whether a move may leave this item in that place.
+pub spec fn may_leave(move: Move, before: Kitchen, id: Int, now: Place) -> Bool {
+  require 0 <= id < before.items.size
+
+  was = before.items[id].place
+  match move {
+    :mix(_) | :light_fire | :rake_out => now == was
+    :shift(from) => if was == :shelf(from) {
+      now is :shelf(to) and to.shelf != from.shelf and is_bare(before, now)
+    } else {
+      now == was
+    }
+    :discard_tray(slot) => now == if was == :shelf(slot) { :hens } else { was }
+    :load(slot, patch) => now == was or (was == :shelf(slot) and now == :oven(patch))
+    :unload(patch) => now == if was == :oven(patch) { :window(before.minute) } else { was }
+    :discard(chosen) => if id == chosen { was is :window(_) and now == :hens } else { now == was }
+    :serve(order) => now == was or (was is :window(_) and now is :sold(buyer, _) and buyer == order)
+  }
+}
+
+// Bread only goes forward. So it gets no second bake, it's never fresher than when it left the
+// oven, and nothing comes back from a customer or the hens.
+pub spec fn goes_forward(was: Item, now: Item, minute: Int) -> Bool {
+  match was.place {
+    :shelf(_) => now.place is :shelf(_) | :oven(_) | :hens
+    :oven(_) => now.place == was.place or now.place == :window(minute)
+    :window(_) =>
+      now.dough == was.dough and (now.place == was.place or now.place is :sold(_, _) | :hens)
+    :sold(_, _) | :hens => now == was
+  }
+}
+
+pub spec fn is_bare(kitchen: Kitchen, place: Place) -> Bool {
+  every item in kitchen.items { item.place != place }
+}
+
+pub spec fn is_in_reach(item: Item, items: [Item]) -> Bool {
+  :oven(patch) = item.place else return true
+  every other in items {
+    if other.place is :oven(near) and near.lane == patch.lane {
+      near.row == patch.row or near.row == :back or patch.row == :front
+    }
+  }
+}
+
+// The dough has spent one minute at the temperature of its shelf or its patch.
+pub spec fn has_aged(was: Item, now: Dough, oven: Oven) -> Bool {
+  now.recipe == was.dough.recipe and match was.place {
+    :shelf(slot) => now.history == was.dough.history + [:resting(slot.shelf.degrees(oven))]
+    :oven(patch) => now.history == was.dough.history + [:baking(oven.degrees_at(patch))]
+    else => now == was.dough
+  }
+}
