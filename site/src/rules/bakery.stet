@@ -7,7 +7,7 @@ import ./kitchen { Kitchen }
 import ./order { Order, is_warm, tip }
 import ./recipe { Recipe }
 import ./refusal { Refusal }
-import ./rulebook { goes_forward, has_aged, is_in_reach, may_leave }
+import ./rulebook { bill, cost, goes_forward, has_aged, is_in_reach, may_leave, paid }
 import ./shelves { Slot }
 
 pub const firewood_cost = 5
@@ -52,14 +52,38 @@ pub type Bakery {
       goes_forward(was, @kitchen.items[id], old @kitchen.minute)
     }
   }
+  // There are no refunds, and no free dough or fire.
+  claim every pub method {
+    is_lit = @kitchen.oven.is_firing() and not old @kitchen.oven.is_firing()
+    @spent >= old @spent
+      and (@spent > old @spent or (@kitchen.items.size == old @kitchen.items.size and not is_lit))
+  }
+  // Each sale is at the order's price, with a tip just when the bread is still warm.
+  claim every pub method {
+    every id, was in old @kitchen.items {
+      if not was.is_sold() and @kitchen.items[id].place is :sold(order, coins) {
+        coins == bill(@orders[order], was, old @kitchen.minute)
+      }
+    }
+  }
 
 pub fn Bakery.new(orders: List<Order>, overnight: [Dough] = []) -> Bakery {
+  claim result.orders == orders and result.spent == 0
+
   Bakery { kitchen: Kitchen(overnight: overnight), orders, spent: 0 }
 }
 
-pub fn Bakery.takings(self) -> Int { @kitchen.items.sum(item => item.coins()) }
+pub fn Bakery.takings(self) -> Int {
+  claim result == @kitchen.items.sum(paid)
 
-pub fn Bakery.profit(self) -> Int { @takings() - @spent }
+  @kitchen.items.sum(item => item.coins())
+}
+
+pub fn Bakery.profit(self) -> Int {
+  claim result == @kitchen.items.sum(paid) - @spent
+
+  @takings() - @spent
+}
 
 pub fn Bakery.status(self, id: Int) -> Status {
   if @kitchen.items.any(item => item.is_sold_to(id)) { return :served }
@@ -121,6 +145,16 @@ pub fn Bakery.play(edit self, move: Move) {
     @kitchen.items[id].dough.history.is_empty() and @kitchen.items[id].place is :shelf(_)
   }
 
+  // Only a tray or a fire costs anything, and a tray is three pieces of what was paid for.
+  claim if succeeds { @spent == old @spent + cost(move) }
+  claim if succeeds {
+    @kitchen.items.size == before.items.size + if move is :mix(_) { 3 } else { 0 }
+  }
+
+  claim every id in before.items.size..@kitchen.items.size {
+    move == :mix(@kitchen.items[id].dough.recipe)
+  }
+
   // While the shop is open, any tray can go to the hens, or to the other shelf if that has room.
   claim if move is :discard_tray(slot) and not old @is_closed() {
     succeeds == before.items.any(item => item.place == :shelf(slot))
@@ -157,6 +191,8 @@ pub fn Bakery.pass_minute(edit self) {
   spec before = old @kitchen
   claim @kitchen.minute == old @kitchen.minute + 1
     and @kitchen.items.size == old @kitchen.items.size
+
+  claim @orders == old @orders and @spent == old @spent
 
   // Time takes nothing out of the oven, and puts nothing in.
   claim every id, was in old @kitchen.items { @kitchen.items[id].patch() == was.patch() }
@@ -198,7 +234,11 @@ pub fn Bakery.pass_minute(edit self) {
   for id in 0..@orders.size {
     invariant every at, was in before.items {
       now = @kitchen.items[at]
-      now == was or (was.is_in_window() and now.is_sold() and now.dough == was.dough)
+      now == was
+        or (was.is_in_window()
+          and now.dough == was.dough
+          and now.place is :sold(order, coins)
+          and coins == bill(@orders[order], was, before.minute))
     }
 
     if @orders[id].due == @kitchen.minute + 1 and @can_serve(id) { @hand_over(id) }
@@ -230,7 +270,7 @@ fn Bakery.hand_over(edit self, id: Int) {
         or (order.can_take(was)
           and now.dough == was.dough
           and now.is_sold_to(id)
-          and 0 <= now.coins() - order.unit_price() <= tip)
+          and now.coins() == bill(order, was, @kitchen.minute))
     }
 
     invariant every other in 0..@orders.size {
@@ -266,5 +306,9 @@ fn staleness(item: Item) -> Int {
 
 // What an order's customer paid, with tips.
 pub fn Bakery.paid_for(self, id: Int) -> Int {
+  claim result == @kitchen.items.sum(item => {
+    if item.place is :sold(buyer, coins) and buyer == id { coins } else { 0 }
+  })
+
   @kitchen.items.filter(item => item.is_sold_to(id)).sum(item => item.coins())
 }

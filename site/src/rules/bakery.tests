@@ -112,3 +112,11 @@ test "what the hens were given stays given when a tray is moved" {
   cool_tray = item.Place.shelf(Slot { shelf: :cool, position: 0 })
   expect places(bakery) == [:hens, :hens, :hens, cool_tray, cool_tray, cool_tray]
 }
+
+test "the hens pay nothing for a tray or a crust" {
+  var bakery = with_three_baguettes([baguettes(1, :either)])
+  for move in [Move.mix(:loaf), :discard_tray(warm_tray), :discard(0)] { bakery.play(move) }
+
+  // Baguettes at 3, wood at 5 and loaves at 4.
+  expect (bakery.spent, bakery.profit()) == (12, -12)
+}

@@ -4,6 +4,7 @@ import ./bakery { Move }
 import ./dough { Dough }
 import ./item { Item, Place }
 import ./kitchen { Kitchen }
+import ./order { Order }
 import ./oven { Oven }
 
 // Whether a move may leave this item in that place.
@@ -58,4 +59,25 @@ pub spec fn has_aged(was: Item, now: Dough, oven: Oven) -> Bool {
     :oven(patch) => now.history == was.dough.history + [:baking(oven.degrees_at(patch))]
     else => now == was.dough
   }
+}
+
+pub spec fn cost(move: Move) -> Int {
+  match move {
+    :mix(:baguette) | :mix(:custard) => 3
+    :mix(:loaf) => 4
+    :mix(:bun) => 2
+    :light_fire => 5
+    else => 0
+  }
+}
+
+// What this order's customer owes for an item that's taken from the window at this minute.
+pub spec fn bill(order: Order, item: Item, minute: Int) -> Int {
+  price = match order.recipe { :baguette => 5; :loaf => 6; :bun => 3; :custard => 4 }
+  extra = match order.crust { :either => 0; :golden => 1; :dark => 2 }
+  price + extra + if item.place is :window(since) and minute < since + 15 { 1 } else { 0 }
+}
+
+pub spec fn paid(item: Item) -> Int {
+  if item.place is :sold(_, coins) { coins } else { 0 }
 }
