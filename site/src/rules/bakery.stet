@@ -7,7 +7,7 @@ import ./kitchen { Kitchen }
 import ./order { Order, is_warm, tip }
 import ./recipe { Recipe }
 import ./refusal { Refusal }
-import ./rulebook { bill, cost, goes_forward, has_aged, is_in_reach, may_leave, paid }
+import ./rulebook
 import ./shelves { Slot }
 
 pub const firewood_cost = 5
@@ -49,7 +49,7 @@ pub type Bakery {
   // Nothing is lost, and nothing goes back the way that it came.
   claim every pub method {
     @kitchen.items.size >= old @kitchen.items.size and every id, was in old @kitchen.items {
-      goes_forward(was, @kitchen.items[id], old @kitchen.minute)
+      rulebook.goes_forward(was, @kitchen.items[id], old @kitchen.minute)
     }
   }
   // There are no refunds, and no free dough or fire.
@@ -58,11 +58,12 @@ pub type Bakery {
     @spent >= old @spent
       and (@spent > old @spent or (@kitchen.items.size == old @kitchen.items.size and not is_lit))
   }
-  // Each sale is at the order's price, with a tip just when the bread is still warm.
+  // Each sale is to someone who's waiting, at the order's price, with a tip just when it's warm.
   claim every pub method {
     every id, was in old @kitchen.items {
       if not was.is_sold() and @kitchen.items[id].place is :sold(order, coins) {
-        coins == bill(@orders[order], was, old @kitchen.minute)
+        rulebook.is_waiting(old self, order)
+          and coins == rulebook.bill(@orders[order], was, old @kitchen.minute)
       }
     }
   }
@@ -74,24 +75,31 @@ pub fn Bakery.new(orders: List<Order>, overnight: [Dough] = []) -> Bakery {
 }
 
 pub fn Bakery.takings(self) -> Int {
-  claim result == @kitchen.items.sum(paid)
+  claim result == @kitchen.items.sum(rulebook.paid)
 
   @kitchen.items.sum(item => item.coins())
 }
 
 pub fn Bakery.profit(self) -> Int {
-  claim result == @kitchen.items.sum(paid) - @spent
+  claim result == @kitchen.items.sum(rulebook.paid) - @spent
 
   @takings() - @spent
 }
 
 pub fn Bakery.status(self, id: Int) -> Status {
+  require 0 <= id < @orders.size
+  claim (result == :served) == rulebook.is_served(self, id)
+  claim (result == :waiting) == rulebook.is_waiting(self, id)
+  claim (result == :unplaced) == (@kitchen.minute < @orders[id].placed and result != :served)
+
   if @kitchen.items.any(item => item.is_sold_to(id)) { return :served }
   if @kitchen.minute < @orders[id].placed { return :unplaced }
   if @kitchen.minute < @orders[id].due { :waiting } else { :missed }
 }
 
 pub fn Bakery.orders_that_are(self, status: Status) -> List<Int> {
+  claim result == range_list(0, @orders.size).filter(id => @status(id) == status)
+
   var found = List<Int>()
   for id in 0..@orders.size {
     if @status(id) == status { found.push(id) }
@@ -101,6 +109,8 @@ pub fn Bakery.orders_that_are(self, status: Status) -> List<Int> {
 }
 
 pub fn Bakery.is_closed(self) -> Bool {
+  claim result == not rulebook.is_open(self)
+
   @orders_that_are(:unplaced).is_empty() and @orders_that_are(:waiting).is_empty()
 }
 
@@ -110,6 +120,8 @@ pub fn Bakery.ready_for(self, id: Int) -> Int {
 }
 
 pub fn Bakery.can_serve(self, id: Int) -> Bool {
+  claim result == (rulebook.is_waiting(self, id) and rulebook.can_fill(@kitchen, @orders[id]))
+
   0 <= id < @orders.size and @status(id) == :waiting and @ready_for(id) >= @orders[id].count
 }
 
@@ -127,9 +139,12 @@ pub fn Bakery.play(edit self, move: Move) {
 
   // A move takes only what it names, and only to where it says.
   claim if succeeds {
-    every id in 0..before.items.size { may_leave(move, before, id, @kitchen.items[id].place) }
+    every id in 0..before.items.size {
+      rulebook.may_leave(move, before, id, @kitchen.items[id].place)
+    }
   }
 
+  claim if succeeds and move is :serve(id) { rulebook.is_served(self, id) }
   claim if succeeds and move is :load(_, patch) {
     @kitchen.items.any(item => item.place == :oven(patch))
   }
@@ -137,7 +152,8 @@ pub fn Bakery.play(edit self, move: Move) {
   // Nothing enters or leaves the oven past another loaf.
   claim every id, was in before.items {
     now = @kitchen.items[id]
-    now.place == was.place or (is_in_reach(was, before.items) and is_in_reach(now, before.items))
+    now.place == was.place
+      or (rulebook.is_in_reach(was, before.items) and rulebook.is_in_reach(now, before.items))
   }
 
   // What's newly mixed has no history, and starts on a shelf.
@@ -146,7 +162,7 @@ pub fn Bakery.play(edit self, move: Move) {
   }
 
   // Only a tray or a fire costs anything, and a tray is three pieces of what was paid for.
-  claim if succeeds { @spent == old @spent + cost(move) }
+  claim if succeeds { @spent == old @spent + rulebook.cost(move) }
   claim if succeeds {
     @kitchen.items.size == before.items.size + if move is :mix(_) { 3 } else { 0 }
   }
@@ -194,6 +210,19 @@ pub fn Bakery.pass_minute(edit self) {
 
   claim @orders == old @orders and @spent == old @spent
 
+  // It sells only to someone whose time is up, who never leaves while the window has their order.
+  claim every id, was in before.items {
+    if not was.is_sold() and @kitchen.items[id].place is :sold(order, _) {
+      @orders[order].due == @kitchen.minute
+    }
+  }
+
+  claim every id, order in @orders {
+    if rulebook.is_waiting(old self, id) and order.due == @kitchen.minute {
+      rulebook.is_served(self, id) or not rulebook.can_fill(@kitchen, order)
+    }
+  }
+
   // Time takes nothing out of the oven, and puts nothing in.
   claim every id, was in old @kitchen.items { @kitchen.items[id].patch() == was.patch() }
   claim every id, was in old @kitchen.items {
@@ -201,7 +230,9 @@ pub fn Bakery.pass_minute(edit self) {
   }
 
   // Each item's history gains the temperature of the place where it is.
-  claim every id, was in before.items { has_aged(was, @kitchen.items[id].dough, before.oven) }
+  claim every id, was in before.items {
+    rulebook.has_aged(was, @kitchen.items[id].dough, before.oven)
+  }
 
   // The oven falls unless it's being fired, and no fire lights itself.
   claim if not before.oven.is_firing() {
@@ -238,7 +269,15 @@ pub fn Bakery.pass_minute(edit self) {
         or (was.is_in_window()
           and now.dough == was.dough
           and now.place is :sold(order, coins)
-          and coins == bill(@orders[order], was, before.minute))
+          and rulebook.is_waiting(old self, order)
+          and @orders[order].due == before.minute + 1
+          and coins == rulebook.bill(@orders[order], was, before.minute))
+    }
+
+    invariant every earlier in 0..id {
+      if rulebook.is_waiting(old self, earlier) and @orders[earlier].due == before.minute + 1 {
+        rulebook.is_served(self, earlier) or not rulebook.can_fill(@kitchen, @orders[earlier])
+      }
     }
 
     if @orders[id].due == @kitchen.minute + 1 and @can_serve(id) { @hand_over(id) }
@@ -270,7 +309,7 @@ fn Bakery.hand_over(edit self, id: Int) {
         or (order.can_take(was)
           and now.dough == was.dough
           and now.is_sold_to(id)
-          and now.coins() == bill(order, was, @kitchen.minute))
+          and now.coins() == rulebook.bill(order, was, @kitchen.minute))
     }
 
     invariant every other in 0..@orders.size {

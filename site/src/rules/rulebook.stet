@@ -1,6 +1,6 @@
 // What the bakery's claims hold a move or a minute to. None of this runs, and it's worded apart
 // from the code, so that one slip can't change both.
-import ./bakery { Move }
+import ./bakery { Bakery, Move }
 import ./dough { Dough }
 import ./item { Item, Place }
 import ./kitchen { Kitchen }
@@ -73,11 +73,43 @@ pub spec fn cost(move: Move) -> Int {
 
 // What this order's customer owes for an item that's taken from the window at this minute.
 pub spec fn bill(order: Order, item: Item, minute: Int) -> Int {
-  price = match order.recipe { :baguette => 5; :loaf => 6; :bun => 3; :custard => 4 }
-  extra = match order.crust { :either => 0; :golden => 1; :dark => 2 }
+  price = match order.recipe {
+    :baguette => 5
+    :loaf => 6
+    :bun => 3
+    :custard => 4
+  }
+
+  extra = match order.crust {
+    :either => 0
+    :golden => 1
+    :dark => 2
+  }
+
   price + extra + if item.place is :window(since) and minute < since + 15 { 1 } else { 0 }
 }
 
 pub spec fn paid(item: Item) -> Int {
   if item.place is :sold(_, coins) { coins } else { 0 }
+}
+
+pub spec fn is_served(bakery: Bakery, id: Int) -> Bool {
+  any item in bakery.kitchen.items { item.place is :sold(buyer, _) and buyer == id }
+}
+
+pub spec fn is_waiting(bakery: Bakery, id: Int) -> Bool {
+  0 <= id < bakery.orders.size
+    and bakery.orders[id].placed <= bakery.kitchen.minute < bakery.orders[id].due
+    and not is_served(bakery, id)
+}
+
+// Someone is still waiting, or still to come.
+pub spec fn is_open(bakery: Bakery) -> Bool {
+  any id, order in bakery.orders {
+    bakery.kitchen.minute < max(order.placed, order.due) and not is_served(bakery, id)
+  }
+}
+
+pub spec fn can_fill(kitchen: Kitchen, order: Order) -> Bool {
+  kitchen.items.count(item => item.place is :window(_) and order.accepts(item.dough)) >= order.count
 }
