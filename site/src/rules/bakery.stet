@@ -127,9 +127,20 @@ pub fn Bakery.can_serve(self, id: Int) -> Bool {
 
 pub fn Bakery.play(edit self, move: Move) {
   spec before = old @kitchen
+  claim succeeds == rulebook.allows(old self, move)
   claim if fails { identical(self, old self) }
   claim @kitchen.minute == before.minute and @kitchen.oven.heat == before.oven.heat
   claim @orders == old @orders and @kitchen.items.size >= before.items.size
+
+  // No move touches the oven, except to light its fire or rake it out.
+  claim @kitchen.oven.chills == before.oven.chills
+  claim if succeeds {
+    @kitchen.oven.fire_minutes == match move {
+      :light_fire => some(0)
+      :rake_out => none
+      else => before.oven.fire_minutes
+    }
+  }
 
   // No move changes any dough, and each item sells once.
   claim every id, was in before.items { @kitchen.items[id].dough == was.dough }
@@ -169,17 +180,6 @@ pub fn Bakery.play(edit self, move: Move) {
 
   claim every id in before.items.size..@kitchen.items.size {
     move == :mix(@kitchen.items[id].dough.recipe)
-  }
-
-  // While the shop is open, any tray can go to the hens, or to the other shelf if that has room.
-  claim if move is :discard_tray(slot) and not old @is_closed() {
-    succeeds == before.items.any(item => item.place == :shelf(slot))
-  }
-
-  claim if move is :shift(slot) and not old @is_closed() {
-    succeeds
-      == (before.items.any(item => item.place == :shelf(slot))
-        and before.free_slot(slot.shelf.other()) is not none)
   }
 
   if @is_closed() { fail Refusal.closed }

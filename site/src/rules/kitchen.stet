@@ -5,6 +5,7 @@ import ./item { Item }
 import ./oven { Oven, full_degrees, room_degrees }
 import ./recipe { Recipe, tray_size }
 import ./refusal { Refusal }
+import ./rulebook
 import ./shelves { Position, Shelf, Slot }
 
 pub type Kitchen {
@@ -22,6 +23,13 @@ pub type Kitchen {
   claim every a in 0..@items.size {
     every b in 0..a {
       not @items[a].is_in_oven() or @items[a].place != @items[b].place
+    }
+  }
+  // A tray holds three pieces at most, and they're alike, so the page can show one for them all.
+  claim every slot: Slot { @items.count(item => item.place == :shelf(slot)) <= 3 }
+  claim every a in @items {
+    every b in @items {
+      if a.place is :shelf(_) and a.place == b.place { a.dough == b.dough }
     }
   }
 
@@ -47,6 +55,9 @@ pub fn Kitchen.dough_at(self, patch: Patch) -> Dough? {
 }
 
 pub fn Kitchen.free_slot(self, shelf: Shelf) -> Slot? {
+  claim (result is not none) == rulebook.has_room(self, shelf)
+  claim if result is some(slot) { slot.shelf == shelf and rulebook.is_bare(self, :shelf(slot)) }
+
   shelf.slots().first_where(slot => not @items.any(item => item.place == :shelf(slot)))
 }
 

@@ -2,10 +2,35 @@
 // from the code, so that one slip can't change both.
 import ./bakery { Bakery, Move }
 import ./dough { Dough }
+import ./floor { Patch }
 import ./item { Item, Place }
 import ./kitchen { Kitchen }
 import ./order { Order }
 import ./oven { Oven }
+import ./shelves { Shelf, Slot }
+
+// The moves that have to be accepted. All the rest have to be refused.
+pub spec fn allows(bakery: Bakery, move: Move) -> Bool {
+  kitchen = bakery.kitchen
+  is_open(bakery) and match move {
+    :mix(_) => has_room(kitchen, :warm) or has_room(kitchen, :cool)
+    :shift(slot) => not is_bare(kitchen, :shelf(slot))
+      and has_room(kitchen, if slot.shelf == :cool { :warm } else { :cool })
+    :discard_tray(slot) => not is_bare(kitchen, :shelf(slot))
+    :load(slot, patch) => kitchen.oven.fire_minutes is none
+      and not is_bare(kitchen, :shelf(slot))
+      and is_bare(kitchen, :oven(patch))
+      and is_clear_to(patch, kitchen.items)
+    :unload(patch) => is_clear_to(patch, kitchen.items)
+      and any item in kitchen.items { item.place == :oven(patch) and item.dough.bake >= 25_00 }
+    :discard(id) => 0 <= id < kitchen.items.size and kitchen.items[id].place is :window(_)
+    :light_fire => kitchen.oven.fire_minutes is none
+      and kitchen.oven.heat < 280_00
+      and every item in kitchen.items { item.place is not :oven(_) }
+    :rake_out => kitchen.oven.fire_minutes is not none
+    :serve(id) => is_waiting(bakery, id) and can_fill(kitchen, bakery.orders[id])
+  }
+}
 
 // Whether a move may leave this item in that place.
 pub spec fn may_leave(move: Move, before: Kitchen, id: Int, now: Place) -> Bool {
@@ -43,8 +68,15 @@ pub spec fn is_bare(kitchen: Kitchen, place: Place) -> Bool {
   every item in kitchen.items { item.place != place }
 }
 
+pub spec fn has_room(kitchen: Kitchen, shelf: Shelf) -> Bool {
+  any position in 0..3 { is_bare(kitchen, :shelf(Slot { shelf, position })) }
+}
+
 pub spec fn is_in_reach(item: Item, items: [Item]) -> Bool {
-  :oven(patch) = item.place else return true
+  if item.place is :oven(patch) { is_clear_to(patch, items) } else { true }
+}
+
+spec fn is_clear_to(patch: Patch, items: [Item]) -> Bool {
   every other in items {
     if other.place is :oven(near) and near.lane == patch.lane {
       near.row == patch.row or near.row == :back or patch.row == :front
