@@ -7,7 +7,7 @@ import ./rules/bakery { Move }
 import ./rules/days { Day }
 import ./rules/dough { Dough }
 import ./rules/floor { Patch }
-import ./rules/journal { Entry, Journal }
+import ./rules/journal { Journal, Workday }
 import ./rules/recipe { Recipe }
 import ./rules/refusal { Refusal }
 import ./rules/shelves { Slot }
@@ -20,17 +20,17 @@ pub type Overlay = story(item: Int) | closing | week | help
 
 const overnight_tray = Slot { shelf: :cool, position: 0 }
 
-pub var day = Day.monday
-pub var shop = Day.monday.open()
 pub var is_running = false
 pub var is_fast = false
 pub var held: Slot? = overnight_tray
 pub var stroke: Stroke? = none
 pub var overlay: Overlay? = none
 
-var entries: List<Entry> = []
+var workday = Workday(:monday)
 live journal = storage.slot("journal", Journal {}, shows_notice: false)
 
+pub live day = @workday.journal.day
+pub live shop = @workday.bakery
 pub live kitchen = @shop.kitchen
 
 pub live held_dough: Dough? = if @held is some(slot) {
@@ -42,16 +42,11 @@ pub live held_dough: Dough? = if @held is some(slot) {
 // A day that was left half done comes back paused.
 task resume {
   saved = @journal.value
-  @day = saved.day
-  @shop = saved.day.open()
-  @shop = saved.replay() else return
-  @entries = saved.entries
-  if not @entries.is_empty() { @held = none }
+  @workday = Workday.resume(saved) else Workday(saved.day)
+  if not @workday.journal.entries.is_empty() { @held = none }
 }
 
-fn save() {
-  @journal.set(Journal { day: @day, entries: @entries, minute: @kitchen.minute })
-}
+fn save() { @journal.set(@workday.journal) }
 
 task keep_time {
   run while @is_running and @overlay is none and not @shop.is_closed()
@@ -66,7 +61,7 @@ task keep_time {
 fn pass_minute() {
   waiting = @shop.orders_that_are(:waiting)
   baked = baked_count()
-  @shop.pass_minute()
+  @workday.pass_minute()
   if baked_count() > baked { chimes.ring(:baked) }
   if @shop.orders.any(order => order.placed == @kitchen.minute) { chimes.ring(:order) }
   for id in waiting { announce(id) }
@@ -86,14 +81,12 @@ fn close_if_done() {
 }
 
 pub fn begin(chosen: Day) {
-  @day = chosen
-  @shop = chosen.open()
+  @workday = Workday(chosen)
   @is_running = false
   @is_fast = false
   @held = overnight_tray
   @stroke = none
   @overlay = none
-  @entries = []
   save()
 }
 
@@ -126,9 +119,8 @@ pub fn toggle_speed() { @is_fast = not @is_fast }
 
 // Makes a move, or else says why it can't be made and returns false.
 fn attempt(move: Move) -> Bool {
-  @shop.play(move) catch Refusal(refusal) { return refuse(refusal) }
+  @workday.play(move) catch Refusal(refusal) { return refuse(refusal) }
   if @held_dough is none { @held = none }
-  @entries.push(Entry { minute: @kitchen.minute, move })
   save()
   close_if_done()
   true

@@ -5,6 +5,7 @@ import json { Json }
 import ./bakery { Bakery, Move }
 import ./days { Day }
 import ./refusal { Refusal }
+import ./rulebook
 
 pub data Entry { minute: Int, move: Move }
 pub Entry is Json
@@ -12,12 +13,81 @@ pub Entry is Json
 pub data Journal { day: Day = :monday, entries: List<Entry> = [], minute: Int = 0 }
 pub Journal is Json
 
+// A day in play, and the journal that the page saves of it, which always replays to that very day.
+pub type Workday { pub readonly bakery: Bakery, pub readonly journal: Journal }
+  claim replayed(@journal) == some(@bakery)
+  claim @journal.minute == @bakery.kitchen.minute
+  claim every method { @journal.day == old @journal.day }
+
+pub fn Workday.new(day: Day) -> Workday {
+  claim result.journal == Journal { day }
+
+  Workday { bakery: day.open(), journal: Journal { day } }
+}
+
+// This is none if the rules refuse one of the moves.
+pub fn Workday.resume(saved: Journal) -> Workday? {
+  claim result?.bakery == replayed(saved)
+  claim if result is some(workday) {
+    workday.journal == Journal { ..saved, minute: workday.bakery.kitchen.minute }
+  }
+
+  bakery = try saved.replay()
+  proof if after_entries(saved.day, saved.entries) is some(played) {
+    wait_ends(played, saved.minute)
+  }
+
+  Workday { journal: Journal { ..saved, minute: bakery.kitchen.minute }, bakery }
+}
+
+// What's saved of a day in play is never refused, and nothing is lost on the way through JSON.
+pub proof fn a_reload_changes_nothing(workday: Workday) {
+  claim json.try_decode<Journal>(json.encode(workday.journal)) == some(workday.journal)
+  claim if Workday.resume(workday.journal) returns resumed { resumed == some(workday) }
+}
+
+pub fn Workday.play(edit self, move: Move) {
+  claim succeeds == rulebook.allows(old @bakery, move)
+  claim if fails {
+    identical(self, old self)
+  } else {
+    after_move(old @bakery, move) == some(@bakery)
+  }
+
+  @bakery.play(move)
+  @journal.entries.push(Entry { minute: @journal.minute, move })
+}
+
+// The clock stops at closing time, as it does in a replay.
+pub fn Workday.pass_minute(edit self) {
+  claim if rulebook.is_open(old @bakery) {
+    after_minute(old @bakery) == some(@bakery)
+  } else {
+    identical(self, old self)
+  }
+
+  if @bakery.is_closed() { return }
+  proof if after_entries(@journal.day, @journal.entries) is some(played) {
+    waits_add_up(played, @journal.minute, @journal.minute + 1)
+  }
+
+  @bakery.pass_minute()
+  @journal.minute += 1
+}
+
 // This is none if the rules refuse one of the moves.
 pub fn Journal.replay(self) -> Bakery? {
+  claim result == replayed(self)
+
   var bakery = @day.open()
-  for entry in @entries {
+  for done, entry in @entries {
+    invariant after_entries(@day, @entries[..done]) == some(bakery)
+
     wait_until(edit bakery, entry.minute)
-    bakery.play(entry.move) catch Refusal(_) { return none }
+    bakery.play(entry.move) catch Refusal(_) {
+      proof refusal_is_final(@day, @entries, done + 1)
+      return none
+    }
   }
 
   wait_until(edit bakery, @minute)
@@ -25,5 +95,78 @@ pub fn Journal.replay(self) -> Bakery? {
 }
 
 fn wait_until(edit bakery: Bakery, minute: Int) {
-  while bakery.kitchen.minute < minute and not bakery.is_closed() { bakery.pass_minute() }
+  claim bakery == waited(old bakery, minute)
+
+  while bakery.kitchen.minute < minute and not bakery.is_closed() {
+    invariant waited(bakery, minute) == waited(old bakery, minute)
+
+    bakery.pass_minute()
+  }
+}
+
+// What a journal stands for: the day as it opened, after each wait and each move in turn.
+spec fn replayed(journal: Journal) -> Bakery? {
+  waited(try after_entries(journal.day, journal.entries), journal.minute)
+}
+
+spec fn after_entries(day: Day, entries: [Entry]) -> Bakery? {
+  last = entries.last() else return opened(day)
+  before = try after_entries(day, entries[..entries.size - 1])
+  after_move(waited(before, last.minute), last.move)
+}
+
+spec fn waited(bakery: Bakery, minute: Int) -> Bakery {
+  decreases max(minute - bakery.kitchen.minute, 0)
+
+  if bakery.kitchen.minute >= minute or not rulebook.is_open(bakery) { return bakery }
+  next = after_minute(bakery) else return bakery
+  waited(next, minute)
+}
+
+proof fn refusal_is_final(day: Day, entries: [Entry], count: Int) {
+  require 0 <= count <= entries.size and after_entries(day, entries[..count]) is none
+  claim after_entries(day, entries) is none
+
+  if count < entries.size { refusal_is_final(day, entries[..entries.size - 1], count) }
+}
+
+// Waiting in two spells is the same as waiting in one.
+proof fn waits_add_up(bakery: Bakery, first: Int, second: Int) {
+  require first <= second
+  claim waited(waited(bakery, first), second) == waited(bakery, second)
+  decreases max(first - bakery.kitchen.minute, 0)
+
+  if bakery.kitchen.minute < first
+      and rulebook.is_open(bakery)
+      and after_minute(bakery) is some(next) {
+    waits_add_up(next, first, second)
+  }
+}
+
+// A wait that ended at some minute may as well have been until that minute.
+proof fn wait_ends(bakery: Bakery, minute: Int) {
+  spec end = waited(bakery, minute)
+  claim end.kitchen.minute >= bakery.kitchen.minute
+  claim waited(bakery, end.kitchen.minute) == end
+
+  decreases max(minute - bakery.kitchen.minute, 0)
+
+  if bakery.kitchen.minute < minute
+      and rulebook.is_open(bakery)
+      and after_minute(bakery) is some(next) {
+    wait_ends(next, minute)
+  }
+}
+
+// A claim can't call a method that edits, so it calls these. To a proof, each is none if it panics.
+fn opened(day: Day) -> Bakery? { day.open() }
+
+fn after_move(take bakery: Bakery, move: Move) -> Bakery? {
+  bakery.play(move) catch Refusal(_) { return none }
+  bakery
+}
+
+fn after_minute(take bakery: Bakery) -> Bakery? {
+  bakery.pass_minute()
+  bakery
 }
