@@ -4,6 +4,7 @@ import widgets/toasts
 import widgets/tooltips
 import ./game
 import ./keys
+import ./rules/journal { Workday }
 import ./views/bench { Bench }
 import ./views/bread { BreadPaints }
 import ./views/closing { Closing }
@@ -15,6 +16,10 @@ import ./views/shop_window { ShopWindow }
 import ./views/story { Story }
 import ./views/top_bar { TopBar }
 import ./views/week { Week }
+
+// No handler can make a move or pass a minute, except by the two functions that then save the day.
+claim never uses Workday.play except [game.attempt]
+claim never uses Workday.pass_minute except [game.pass_minute]
 
 view Page() {
   <main class="bakery dark" on.keydown={keys.press(event)}>

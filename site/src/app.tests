@@ -1,6 +1,6 @@
 import json
-import test_tabs { css, open_tab, wait }
-import ./playing { bake_two, open_at }
+import test_tabs { BrowserTab, css, open_tab, wait }
+import ./playing { bake_two, open_at, pass }
 import ./rules/journal { Entry, Journal }
 
 with test_tabs
@@ -52,6 +52,53 @@ test "a reload brings back the day as it was, paused" {
   tab.click("Mix buns")
   tab.reload()
   expect tab.texts(css(".purse strong")) == ["6 sous"]
+}
+
+// All that the page shows of the day itself, which leaves out the toasts and the tray in hand.
+fn day_on_screen(tab: BrowserTab) -> List<Text> {
+  tab.texts(css(".clock, .purse, .thermometer, .degrees, .baking, .bench, .counter, .window"))
+}
+
+fn check_reload(tab: BrowserTab, edit seen: List<List<Text>>) {
+  shown = day_on_screen(tab)
+  expect not seen.has(shown)
+  tab.reload()
+  expect day_on_screen(tab) == shown
+  seen.push(shown)
+}
+
+test "each kind of move is saved as it's made, and so is each minute and a new day" {
+  set_time_limit(120s)
+  tab = open_tab("/")
+  var seen = List<List<Text>>()
+  for target in ["Lane 1, front", "Lane 2, front", "Lane 3, front", "Mix buns"] {
+    tab.click(target)
+  }
+
+  check_reload(tab, edit seen)
+  tab.click(css("#tray-cool-2"))
+  tab.click("Lane 4, front")
+  check_reload(tab, edit seen)
+  pass(tab, 16)
+  check_reload(tab, edit seen)
+  for lane in 1..=3 { tab.click("Lane {lane}, front") }
+  for target in [
+    "Lane 4, front",
+    "Serve Mayor Gaspard",
+    "Move warm tray 1 to the cool shelf",
+    "Give cool tray 2 to the hens",
+    "Refire for 5 sous",
+    "Rake out the fire",
+  ] {
+    tab.click(target)
+    check_reload(tab, edit seen)
+  }
+
+  tab.click(css(".for-sale li:first-child .crust"))
+  tab.click("Give it to the hens")
+  check_reload(tab, edit seen)
+  for target in ["Choose a day", css("#day-friday"), "Give up"] { tab.click(target) }
+  check_reload(tab, edit seen)
 }
 
 test "a saved day that can't be read or replayed starts afresh" {

@@ -1,5 +1,7 @@
+import json
 import test_tabs { BrowserTab, css, open_tab }
 import ../playing { bake_two, pass, skip_to }
+import ../rules/apprentice
 
 with test_tabs
 
@@ -67,6 +69,22 @@ test "the order book says who paid what, and a closed shop takes no more moves" 
   expect tab.is_visible("The shop has closed for the day.")
   tab.click("See the takings")
   expect tab.texts(css(".closing dd"))[3] == "12 sous"
+}
+
+test "serving the last customer closes the shop there and then, and sets the record" {
+  set_time_limit(120s)
+  var journal = apprentice.play(:monday)
+  closed = journal.replay() else panic("the apprentice keeps to the rules")
+  expect journal.entries.pop()?.move is some(:serve(_))
+  journal.minute = closed.kitchen.minute
+  tab = open_tab("/")
+  tab.store(:local, "journal", json.encode(journal))
+  tab.reload()
+  tab.click(css(".serve"))
+  expect tab.texts(css(".closing dd"))[0] == "8 of 8"
+  tab.reload()
+  tab.click("Choose a day")
+  expect tab.texts(css(".best small"))[0] == "best {closed.profit()} sous"
 }
 
 test "leaving a day that's under way asks first" {
