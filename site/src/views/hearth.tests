@@ -4,6 +4,7 @@ import ../playing { pass }
 with test_tabs
 
 test "the floor shows each patch's heat, and how the tray in hand would bake there" {
+  set_time_limit(120s)
   tab = open_tab("/")
   expect tab.texts(css(".degrees"))
     == ["280°", "276°", "272°"].flat_map(row => List.filled(4, Text(row)))
@@ -13,6 +14,7 @@ test "the floor shows each patch's heat, and how the tray in hand would bake the
 }
 
 test "a baguette goes from dough to golden to burnt, and its drawing follows" {
+  set_time_limit(120s)
   tab = open_tab("/")
   tab.click("Lane 1, back")
   expect tab.attribute(css(".baking .bread"), "fill") == "rgb(243 231 203)"

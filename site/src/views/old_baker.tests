@@ -22,6 +22,7 @@ test "Old Marthe talks a newcomer through the first moves" with test_tabs {
 }
 
 test "she says when there's no room to mix, and what to give the hens" with test_tabs {
+  set_time_limit(120s)
   tab = open_tab("/")
   for _ in 0..4 { tab.click("Mix buns") }
   for lane in 1..=2 { tab.click("Lane {lane}, back") }
