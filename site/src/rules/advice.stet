@@ -5,7 +5,8 @@ import ./item { Item }
 import ./kitchen { Kitchen }
 import ./order { Customer, Order }
 import ./recipe { Recipe, band }
-import ./shelves { Shelf }
+import ./rulebook
+import ./shelves { Shelf, Slot }
 
 // What she allows for a fire, on top of the baking.
 const firing_minutes = 10
@@ -41,14 +42,14 @@ spec fn is_sound(bakery: Bakery, advice: Advice) -> Bool {
   kitchen = bakery.kitchen
   match advice {
     :wait | :let_burn => every order in waiting(bakery) {
-      not lacks_dough(bakery, order.recipe) and is_seen_to(bakery, order.recipe)
+      not must_mix(bakery, order.recipe) and is_seen_to(bakery, order.recipe)
     }
     :no_room(recipe) =>
-      lacks_dough(bakery, recipe) and is_jammed(kitchen, :warm) and is_jammed(kitchen, :cool)
+      must_mix(bakery, recipe) and is_jammed(kitchen, :warm) and is_jammed(kitchen, :cool)
     :feed_hens(shelf, recipe) => has_tray(kitchen, shelf, recipe, :overblown)
     :chill(recipe) =>
       has_tray(kitchen, :warm, recipe, :ripe) and kitchen.free_slot(:cool) is not none
-    :warm_up(recipe) => needs_warming(bakery, recipe)
+    :warm_up(recipe) => must_warm(bakery, recipe)
       and has_tray(kitchen, :cool, recipe, :young)
       and kitchen.free_slot(:warm) is not none
     :refire(recipe) => any order in waiting(bakery) {
@@ -79,11 +80,51 @@ spec fn is_jammed(kitchen: Kitchen, shelf: Shelf) -> Bool {
 // Whatever mixing or warming the recipe needs is held up by shelves that she can't clear.
 spec fn is_seen_to(bakery: Bakery, recipe: Recipe) -> Bool {
   (warm, cool) = (is_jammed(bakery.kitchen, :warm), is_jammed(bakery.kitchen, :cool))
-  (warm or not needs_warming(bakery, recipe))
-    and ((warm and cool) or not lacks_dough(bakery, recipe))
+  (warm or not must_warm(bakery, recipe)) and ((warm and cool) or not must_mix(bakery, recipe))
+}
+
+spec fn must_mix(bakery: Bakery, recipe: Recipe) -> Bool {
+  bakery.kitchen.items.count(item => is_usable(item, recipe)) < unbaked(bakery, recipe)
+}
+
+spec fn must_warm(bakery: Bakery, recipe: Recipe) -> Bool {
+  items = bakery.kitchen.items
+  slow = items.count(item => is_slow(item, recipe))
+  slow > 0 and items.count(item => is_usable(item, recipe)) - slow < unbaked(bakery, recipe)
+}
+
+spec fn is_usable(item: Item, recipe: Recipe) -> Bool {
+  item.dough.recipe == recipe
+    and item.place is :shelf(_)
+    and item.dough.ripeness() is :young | :ripe
+}
+
+spec fn is_slow(item: Item, recipe: Recipe) -> Bool {
+  item.dough.recipe == recipe
+    and item.place is :shelf(Slot { shelf: :cool, .. })
+    and item.dough.ripeness() == :young
+}
+
+// What the waiting orders ask for, less what's in the oven and what one of them would take now.
+spec fn unbaked(bakery: Bakery, recipe: Recipe) -> Int {
+  (orders, items) = (waiting(bakery), bakery.kitchen.items)
+  orders.sum(order => if order.recipe == recipe { order.count } else { 0 })
+    - items.count(item => item.dough.recipe == recipe and item.place is :oven(_))
+    - items.count(item => is_spoken_for(item, recipe, orders))
+}
+
+spec fn is_spoken_for(item: Item, recipe: Recipe, orders: [Order]) -> Bool {
+  item.dough.recipe == recipe
+    and item.place is :window(_)
+    and orders.any(order => order.accepts(item.dough))
 }
 
 fn waiting(bakery: Bakery) -> List<Order> {
+  claim result
+    == range_list(0, bakery.orders.size)
+      .filter(id => rulebook.is_waiting(bakery, id))
+      .map(id => bakery.orders[id])
+
   bakery.orders_that_are(:waiting).map(id => bakery.orders[id])
 }
 
@@ -199,21 +240,38 @@ fn shelved(kitchen: Kitchen, recipe: Recipe) -> List<Item> {
 }
 
 fn lacks_dough(bakery: Bakery, recipe: Recipe) -> Bool {
+  claim result == must_mix(bakery, recipe)
+
   shelved(bakery.kitchen, recipe).size < shortfall(bakery, recipe)
 }
 
 // Whether the orders are counting on dough that's still unripe on the cool shelf.
 fn needs_warming(bakery: Bakery, recipe: Recipe) -> Bool {
+  claim result == must_warm(bakery, recipe)
+
   pieces = shelved(bakery.kitchen, recipe)
   slow = pieces.count(item => item.is_on(:cool) and item.dough.ripeness() == :young)
+  prove pieces.size == bakery.kitchen.items.count(item => is_usable(item, recipe))
+  prove slow == bakery.kitchen.items.count(item => is_slow(item, recipe))
   slow > 0 and pieces.size - slow < shortfall(bakery, recipe)
 }
 
 // How many more of a recipe have to go into the oven.
 fn shortfall(bakery: Bakery, recipe: Recipe) -> Int {
+  claim result == unbaked(bakery, recipe)
+
   orders = waiting(bakery).filter(order => order.recipe == recipe)
   baking = bakery.kitchen.items.count(item => item.is_in_oven() and item.dough.recipe == recipe)
   baked = bakery.kitchen.items.count(item => orders.any(order => order.can_take(item)))
+  prove orders.sum(order => order.count)
+    == waiting(bakery).sum(order => if order.recipe == recipe { order.count } else { 0 })
+  prove baking
+    == bakery.kitchen.items.count(item => item.dough.recipe == recipe and item.place is :oven(_))
+  prove every item in bakery.kitchen.items {
+    orders.any(order => order.can_take(item)) == is_spoken_for(item, recipe, waiting(bakery))
+  }
+
+  prove baked == bakery.kitchen.items.count(item => is_spoken_for(item, recipe, waiting(bakery)))
   orders.sum(order => order.count) - baking - baked
 }
 
