@@ -8,7 +8,7 @@ import ./order { Order, is_warm, tip }
 import ./recipe { Recipe }
 import ./refusal { Refusal }
 import ./rulebook
-import ./shelves { Slot }
+import ./shelves { Shelf, Slot }
 
 pub const firewood_cost = 5
 
@@ -70,6 +70,7 @@ pub type Bakery {
 
 pub fn Bakery.new(orders: List<Order>, overnight: [Dough] = []) -> Bakery {
   claim result.orders == orders and result.spent == 0
+  claim result.kitchen.minute == 0 and result.kitchen.oven.heat == 280_00
 
   Bakery { kitchen: Kitchen(overnight: overnight), orders, spent: 0 }
 }
@@ -180,6 +181,15 @@ pub fn Bakery.play(edit self, move: Move) {
 
   claim every id in before.items.size..@kitchen.items.size {
     move == :mix(@kitchen.items[id].dough.recipe)
+  }
+
+  // It goes on the warm shelf if it has to rise and the cool one if not, unless that's full.
+  claim if move is :mix(recipe) {
+    best: Shelf = if recipe == :custard { :cool } else { :warm }
+    every id in before.items.size..@kitchen.items.size {
+      @kitchen.items[id].is_on(best) == rulebook.has_room(before, best)
+        and rulebook.is_bare(before, @kitchen.items[id].place)
+    }
   }
 
   if @is_closed() { fail Refusal.closed }
@@ -318,6 +328,9 @@ fn Bakery.hand_over(edit self, id: Int) {
           == (old @kitchen.items).count(item => item.is_sold_to(other))
     }
 
+    // The window never runs out partway through an order.
+    invariant @kitchen.items.count(item => order.can_take(item)) >= order.count - handed
+
     pick = best_pick(@kitchen.items, order, others) else panic("the window was counted first")
     coins = order.unit_price()
       + if is_warm(@kitchen.items[pick], @kitchen.minute) { tip } else { 0 }
@@ -328,9 +341,21 @@ fn Bakery.hand_over(edit self, id: Int) {
 // Spares what a more particular customer is waiting for, and otherwise picks the freshest.
 fn best_pick(items: [Item], order: Order, others: [Order]) -> Int? {
   claim if result is some(id) { 0 <= id < items.size and order.can_take(items[id]) }
+  claim (result is none) == (items.count(item => order.can_take(item)) == 0)
+  claim if result is some(id) {
+    every rival in 0..items.size {
+      if order.can_take(items[rival]) {
+        not rulebook.is_better_given(items[rival], items[id], others)
+      }
+    }
+  }
 
   var fitting = List<Int>()
   for id, item in items {
+    invariant every at: Int {
+      fitting.has(at) == (0 <= at < id and order.can_take(items[at]))
+    }
+
     if order.can_take(item) { fitting.push(id) }
   }
 

@@ -145,3 +145,11 @@ pub spec fn is_open(bakery: Bakery) -> Bool {
 pub spec fn can_fill(kitchen: Kitchen, order: Order) -> Bool {
   kitchen.items.count(item => item.place is :window(_) and order.accepts(item.dough)) >= order.count
 }
+
+// Fewer of the other customers would take it, or as many would and it's fresher.
+pub spec fn is_better_given(item: Item, than: Item, others: [Order]) -> Bool {
+  (:window(since), :window(rival_since)) = (item.place, than.place) else return false
+  takers = others.count(other => other.accepts(item.dough))
+  rival_takers = others.count(other => other.accepts(than.dough))
+  takers < rival_takers or (takers == rival_takers and since > rival_since)
+}
