@@ -273,6 +273,8 @@ pub fn Bakery.pass_minute(edit self) {
   }
 
   for id in 0..@orders.size {
+    // Serving leaves the oven alone. The proof is much slower without this.
+    invariant @kitchen.oven == before.oven
     invariant every at, was in before.items {
       now = @kitchen.items[at]
       now == was

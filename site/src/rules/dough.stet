@@ -101,7 +101,6 @@ pub proof fn heat_hurries_dough(recipe: Recipe, lower: Degrees, higher: Degrees)
     bake_in(recipe, :baking(lower)) < bake_in(recipe, :baking(higher))
       and color_in(recipe, :baking(lower)) < color_in(recipe, :baking(higher))
   } by {
-    cases recipe
     (less, more) = (lower - recipe.best_heat + 70, higher - recipe.best_heat + 70)
     prove more * more >= less * less + 41
   }
