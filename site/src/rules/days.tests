@@ -14,6 +14,24 @@ test "orders come in due order, and early enough to mix, raise and bake" {
   )
 }
 
+// These figures were recorded from the game. Saved days and best profits depend on them.
+test "each day has the orders that it always had" {
+  sums = Day.all.map(day => {
+    orders = day.orders()
+    (
+      orders.size,
+      orders.sum(order => order.price()),
+      orders.sum(order => order.placed),
+      orders.sum(order => order.due),
+    )
+  })
+
+  expect sums == [
+    (8, 64, 330, 1020), (10, 108, 697, 1580), (12, 134, 1056, 2150), (12, 175, 1154, 2230),
+    (12, 188, 1058, 2150), (21, 233, 2503, 4440), (21, 266, 2474, 4440),
+  ]
+}
+
 test "a day opens with enough ripe baguettes for the first round" {
   bakery = Day.monday.open()
   expect bakery.kitchen.items.map(item => item.dough.rise_percent()) == List.filled(6, 90)

@@ -52,6 +52,14 @@ test "each mistake leaves its own fault" {
   expect proved_and_baked(:loaf, 65, 180).fault() == :dry
 }
 
+test "of several faults, the worst is named" {
+  expect after(:loaf, [(70, :resting(30)), (22, :baking(270))]).fault() == :burnt
+  expect after(:loaf, [(70, :resting(30)), (10, :baking(220))]).fault() == :collapsed
+  expect after(:loaf, [(10, :baking(220))]).fault() == :dense
+  expect proved_and_baked(:loaf, 10, 220).fault() == :doughy
+  expect proved_and_baked(:loaf, 100, 150).fault() == :dry
+}
+
 test "the cool shelf holds ripe dough for hours, and a custard needs no rise" {
   expect after(:loaf, [(40, :resting(30)), (120, :resting(8))]).ripeness() == :ripe
   expect Dough(:custard).ripeness() == :ripe

@@ -35,3 +35,32 @@ test "a journal whose clock is behind its last move resumes from that move" {
   entries: List<Entry> = [Entry { minute: 9, move: :mix(:bun) }]
   expect Workday.resume(Journal { entries, minute: -3 })?.journal == Journal { entries, minute: 9 }
 }
+
+const saved_earlier = `{"day":"tuesday","minute":20,"entries":[`
+  + `{"minute":0,"move":{"load":[{"shelf":"cool","position":0},{"lane":0,"row":"back"}]}},`
+  + `{"minute":0,"move":{"load":[{"shelf":"cool","position":0},{"lane":1,"row":"middle"}]}},`
+  + `{"minute":0,"move":{"load":[{"shelf":"cool","position":0},{"lane":2,"row":"front"}]}},`
+  + `{"minute":0,"move":{"mix":"loaf"}},`
+  + `{"minute":8,"move":{"unload":{"lane":0,"row":"back"}}},`
+  + `{"minute":8,"move":{"discard":0}},`
+  + `{"minute":16,"move":{"unload":{"lane":1,"row":"middle"}}},`
+  + `{"minute":16,"move":{"unload":{"lane":2,"row":"front"}}},`
+  + `{"minute":16,"move":{"serve":1}},`
+  + `{"minute":16,"move":{"shift":{"shelf":"warm","position":0}}},`
+  + `{"minute":16,"move":{"discard_tray":{"shelf":"cool","position":1}}},`
+  + `{"minute":16,"move":"light_fire"},`
+  + `{"minute":18,"move":"rake_out"}]}`
+
+test "a day that was saved before, with every kind of move, still comes back the same" {
+  bakery = json.decode<Journal>(saved_earlier).replay() else panic("every move was accepted then")
+  items = bakery.kitchen.items
+  expect items[..6].map(item => item.place)
+    == [:hens, :sold(1, 6), :sold(1, 6), :hens, :hens, :hens]
+
+  // Two baguettes at 5 and two tips, less a tray at 4 and wood at 5.
+  expect (bakery.kitchen.minute, bakery.profit()) == (20, 3)
+
+  // These were recorded from the game.
+  expect [bakery.kitchen.oven.heat, items[1].dough.bake, items[2].dough.color, items[6].dough.rise]
+    == [26829, 10305, 4913, 3825]
+}
