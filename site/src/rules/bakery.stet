@@ -273,8 +273,6 @@ pub fn Bakery.pass_minute(edit self) {
   }
 
   for id in 0..@orders.size {
-    // Serving leaves the oven alone. The proof is much slower without this.
-    invariant @kitchen.oven == before.oven
     invariant every at, was in before.items {
       now = @kitchen.items[at]
       now == was
@@ -292,7 +290,11 @@ pub fn Bakery.pass_minute(edit self) {
       }
     }
 
-    if @orders[id].due == @kitchen.minute + 1 and @can_serve(id) { @hand_over(id) }
+    if @orders[id].due == @kitchen.minute + 1 and @can_serve(id) {
+      // Serving those ahead can't have brought this customer in. This step speeds up the proof.
+      prove rulebook.is_waiting(old self, id)
+      @hand_over(id)
+    }
   }
 
   @kitchen.pass_minute()

@@ -2,7 +2,7 @@
 import ./dough { Dough }
 import ./floor { Patch }
 import ./item { Item }
-import ./oven { Oven, full_degrees, room_degrees }
+import ./oven { Oven, full_degrees }
 import ./recipe { Recipe, tray_size }
 import ./refusal { Refusal }
 import ./rulebook
@@ -161,11 +161,20 @@ pub fn Kitchen.pass_minute(edit self) {
 
   // The oven falls unless it's being fired, and each loaf chills the patch that it's on.
   claim if not old @oven.is_firing() {
-    @oven.heat < old @oven.heat or @oven.degrees() == room_degrees
+    not @oven.is_firing() and (@oven.heat < old @oven.heat or @oven.heat == 20_00)
+  }
+
+  claim if old @oven.is_firing() {
+    (@oven.heat > old @oven.heat or @oven.heat == 280_00)
+      and @oven.is_firing() == (@oven.heat < 280_00)
   }
 
   claim every item in @items {
     if item.place is :oven(patch) { @oven.is_chilled_since(old @oven, patch) }
+  }
+
+  claim every patch: Patch {
+    @items.any(item => item.place == :oven(patch)) or @oven.has_recovered_since(old @oven, patch)
   }
 
   // Nothing bakes during a firing.
