@@ -45,33 +45,62 @@ they're due.
 These are **proved**, for every sequence of moves and minutes:
 
 - **A loaf's rise and color come from its own history of temperatures.** Each is a sum over that
-  history. A minute adds the temperature of the piece's own shelf or patch, and no move changes any dough.
+  history, in which a warmer shelf or a hotter floor never counts for less. Each minute of the day
+  adds the temperature of the piece's own shelf or patch, and no move changes any dough.
 - **The paddle can't reach through another loaf,** going in or coming out, and no two pieces share a patch.
-- **Nothing bakes during a firing.** The oven is empty for the whole of it.
-- **Customers take only whole items that meet their order:** the right recipe and crust, risen,
-  baked through and not burnt. They take the whole order or nothing, and pay the price and at most a tip.
+- **Nothing bakes during a firing.** The oven is empty for the whole of it. Only the baker lights a
+  fire, and it heats the oven until it's raked out or reaches 280°.
+- **The oven is always cooling** unless there's a fire, until it's as cool as the room.
+- **Each loaf chills its own patch,** by up to 22°, and a bare patch recovers. A patch reads the
+  oven's temperature less its chill and its row's draught, and never less than the room's 20°.
+- **Customers take only whole items that meet their order:** the right recipe, risen from 80% to
+  under 140% if it has yeast, and baked from 100% to under 190%. A crust is golden from 40% color,
+  dark from 65% and burnt from 92%. They take the whole order or nothing, and only while they're
+  waiting. Nobody whose time is up leaves without an order that the window could still fill.
 - **Each item sells once.** Once it's sold, nothing about it changes.
-- **The oven is always cooling** unless there's a fire, until it's as cool as the room. Each loaf
-  chills its own patch, down to a limit.
-- A refused move changes nothing.
+- **A move takes only what it names, and bread only goes forward.** Nothing returns to a shelf or
+  the oven, comes back from the hens, or gets any fresher in the window.
+- **The money adds up.** A tray of three costs its recipe's price and a fire costs 5 sous. Nothing
+  else costs anything, and nothing is refunded. An item sells for its price and its crust's extra,
+  with 1 sou more if it left the oven less than 15 minutes before. Profit is takings less spending.
+- **A move is accepted just when the rules allow it,** and a refused one changes nothing. The shop
+  is closed just when nobody is waiting or still to come.
+- A tray's pieces are alike, and there are never more than three.
+- **A saved day replays to the day that was in play,** with every piece's history, and reads back
+  unchanged from its JSON.
 - **Old Marthe never says just to wait** while a waiting order needs more dough mixed, or needs a
-  tray warmed and the warm shelf has room or an overblown tray. Counting what's needed is only tested.
-- **She never calls for a fire** without both the dough and the time for a waiting order. Listing
-  the waiting orders is only tested.
+  tray warmed and the warm shelf has room or an overblown tray.
+- **She never calls for a fire** without both the dough and the time for a waiting order.
 - **When she says to move a tray or give one to the hens,** there's such a tray, and while the shop
   is open the rules accept that move. What she picks for the hens is overblown.
 
+**Where the proofs stop:**
+
+- They're about site/src/rules/. No proof says what the page draws, which move a click makes, or
+  when it saves. The compiler does check that one function of the page makes every move in the day,
+  and one passes every minute, and tests show that those two save it.
+- They cover the calls that return, and don't show that no call panics or runs forever. Sums that
+  could overflow and some indexes are **checked at run time**, and so is the window's having another
+  item for an order that's being handed over.
+- The prover says that 12 claims assume that the code they call returns. They're all in
+  journal.stet, and the code is opening a day, making a move and passing a minute. So a replay that
+  ends is proved to give the right day, and that it ends is only tested.
+- A replay is proved for the same version of the game. A change to a day's orders or to the numbers
+  would change what an older journal replays to, and a test is there to notice that.
+- The rule for picking an item is proved of the function that picks: it takes what the fewest of the
+  other orders would accept, and then the freshest. Giving it the other waiting orders is only tested.
+
 These are **only tested**:
 
-- That a move which the rules allow is accepted by the page.
-- The numbers: how fast dough rises and browns, what each shelf and patch reads, and which heat
-  suits which recipe.
-- Which items a customer is handed, when a tip is earned, what happens when an order falls due, and
-  the profit and the stars.
+- The other numbers: how fast dough rises and browns, how fast the oven and its patches cool and
+  warm, just what the warm shelf reads, and which heat suits which recipe.
+- Each day's orders and overnight dough, the stars, and the best profits.
+- Which fault is named when a piece has several, and the reason that's given for a refusal.
 - The forecasts on the floor and the trays, and the rest of Old Marthe's advice: what comes first,
   that she does call for a fire when one would help, when she has it raked out, and her words.
 - That every day can be played to three stars, which a simple automatic player does.
-- Everything that the page draws and does, including saving and reloading. How the bells sound isn't tested.
+- Everything that the page draws and does, including that it saves after each move and each minute,
+  and resumes after a reload. How the bells sound isn't tested.
 
 ## Where the brief was silent
 
@@ -87,7 +116,10 @@ These are **only tested**:
 ## The code
 
 - site/src/rules/ has the game, with no page in it. Start at bakery.stet, kitchen.stet and dough.stet.
-- site/src/game.stet has the page's state, and site/src/views/ draws it.
+  Beside them, rulebook.stet words the rules again for the claims. Keep it apart from the code, and
+  its numbers written out, so that changing a price or an edge takes two edits and a slip is caught.
+- site/src/game.stet has the page's state, and site/src/views/ draws it. The day in play is one
+  `Workday`, from rules/journal.stet, which keeps the bakery and its journal in step.
 
 It uses Stet's look, icons, dialogs, toasts, tooltips, shortcuts and data table. It leaves out
 extra/sortable, which reorders lists, since a tray keeps a fixed place on a shelf that may be full.
