@@ -1,5 +1,5 @@
 import json
-import test_tabs { BrowserTab, css, open_tab, wait }
+import test_tabs { BrowserTab, css, open_tab, role, wait }
 import ./playing { bake_two, open_at, pass }
 import ./rules/journal { Entry, Journal }
 
@@ -99,6 +99,15 @@ test "each kind of move is saved as it's made, and so is each minute and a new d
   check_reload(tab, edit seen)
   for target in ["Choose a day", css("#day-friday"), "Give up"] { tab.click(target) }
   check_reload(tab, edit seen)
+}
+
+test "the baker is told when the browser won't save a move, a minute or the bells" {
+  tab = open_tab("/")
+  expect tab.texts(role(:alert)).is_empty()
+  tab.set_storage_full(true)
+  tab.click(each("Mix loaves", "Open the shop", "Mute the bells"))
+  wait(1.1s)
+  expect tab.texts(role(:alert)).any(notice => notice.contains("saved"))
 }
 
 test "a saved day that can't be read or replayed starts afresh" {
