@@ -12,7 +12,7 @@ table notes(chime: Chime) -> List<F64> {
   :missed => [294.0, 220.0]
 }
 
-live muted = storage.slot("muted", false, shows_notice: false)
+live muted = storage.slot("muted", false)
 pub live is_muted = @muted.value
 
 // A browser allows sound only after a click or a key press, so this is made for the first chime.

@@ -27,7 +27,7 @@ pub var stroke: Stroke? = none
 pub var overlay: Overlay? = none
 
 var workday = Workday(:monday)
-live journal = storage.slot("journal", Journal {}, shows_notice: false)
+live journal = storage.slot("journal", Journal {})
 
 pub live day = @workday.journal.day
 pub live shop = @workday.bakery
