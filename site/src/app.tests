@@ -110,13 +110,15 @@ test "the baker is told when the browser won't save a move, a minute or the bell
   expect tab.texts(role(:alert)).any(notice => notice.contains("saved"))
 }
 
-test "a saved day that can't be read or replayed starts afresh" {
+const lost_day = "Your saved day couldn't be brought back, so this is a fresh one."
+
+test "a saved day that can't be read or replayed starts afresh, and says so" {
   tab = open_tab("/")
   refused = json.encode(Journal { entries: [Entry { minute: 9, move: :rake_out }], minute: 20 })
   for saved in ["\{ not JSON", refused] {
     tab.store(:local, "journal", saved)
     tab.reload()
-    expect tab.texts(css(".clock")) == ["Monday 5:00"]
+    expect tab.texts(css(".clock")) == ["Monday 5:00"] and tab.is_visible(lost_day)
   }
 }
 
