@@ -1,6 +1,8 @@
 import json
 import test_tabs { BrowserTab, css, open_tab, role, wait }
 import ./playing { bake_two, open_at, pass }
+import ./rules/bakery { Move }
+import ./rules/days { Day }
 import ./rules/journal { Entry, Journal }
 
 with test_tabs
@@ -120,6 +122,23 @@ test "a saved day that can't be read or replayed starts afresh, and says so" {
     tab.reload()
     expect tab.texts(css(".clock")) == ["Monday 5:00"] and tab.is_visible(lost_day)
   }
+}
+
+type FewMoves = List<Move> where it.size <= 3
+
+test "whatever was saved, either it comes back or the baker is told" (
+  day: Day,
+  moves: FewMoves,
+  is_cut_short: Bool,
+) {
+  set_time_limit(120s)
+  journal = Journal { day, entries: moves.map(move => Entry { minute: 5, move }), minute: 9 }
+  text = json.encode(journal)
+  tab = open_tab("/")
+  expect not tab.is_visible(lost_day)
+  tab.store(:local, "journal", if is_cut_short { text.first_bytes(text.size - 1) } else { text })
+  tab.reload()
+  expect tab.is_visible(lost_day) == (tab.texts(css(".clock")) != ["{day.title} 5:09"])
 }
 
 test "a busy morning fits across a phone, a tablet and a laptop" {
