@@ -42,7 +42,16 @@ pub live held_dough: Dough? = if @held is some(slot) {
 // A day that was left half done comes back paused.
 task resume {
   saved = @journal.value
-  @workday = Workday.resume(saved) else Workday(saved.day)
+  resumed = Workday.resume(saved)
+  if @journal.is_unreadable or resumed is none {
+    toasts.show(
+      "Your saved day couldn't be brought back, so this is a fresh one.",
+      kind: :error,
+      duration: 0s,
+    )
+  }
+
+  @workday = resumed else Workday(saved.day)
   if not @workday.journal.entries.is_empty() { @held = none }
 }
 
