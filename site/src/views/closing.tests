@@ -95,3 +95,11 @@ test "leaving a day that's under way asks first" {
   click_each(tab, ["Choose a day", css("#day-friday"), "Give up"])
   expect tab.texts(css(".clock")) == ["Friday 5:00"]
 }
+
+test "moves that were made before the shop opened aren't given up without asking" {
+  tab = open_tab("/")
+  click_each(tab, ["Lane 1, back", "Mix loaves", "Choose a day", css("#day-friday")])
+  expect tab.texts(css(".clock")) == ["Monday 5:00"]
+  tab.click("Keep baking")
+  expect tab.count(css(".baking")) == 1 and tab.texts(css(".warm .contents")) == ["3 loaves"]
+}
