@@ -2,6 +2,10 @@ import json
 import test_tabs { BrowserTab, css, open_tab }
 import ../playing { bake_two, pass, skip_to }
 import ../rules/apprentice
+import ../rules/bakery { Move }
+import ../rules/floor { Patch }
+import ../rules/journal { Workday }
+import ../rules/shelves { Slot }
 
 with test_tabs
 
@@ -102,4 +106,33 @@ test "moves that were made before the shop opened aren't given up without asking
   expect tab.texts(css(".clock")) == ["Monday 5:00"]
   tab.click("Keep baking")
   expect tab.count(css(".baking")) == 1 and tab.texts(css(".warm .contents")) == ["3 loaves"]
+}
+
+const tray = Slot { shelf: :cool, position: 0 }
+
+// These are all the kinds of move that can be made before the shop opens.
+const openings: List<List<Move>> = [
+  [],
+  [:mix(:bun)],
+  [:shift(tray)],
+  [:discard_tray(tray)],
+  [:load(tray, Patch { lane: 0, row: :back })],
+]
+
+test "choosing a day asks first just when there's work to lose" {
+  set_time_limit(120s)
+  (moves, minutes) = (openings[each(0..5)], each(0, 1, 400))
+  var workday = Workday(:tuesday)
+  for move in moves { workday.play(move) }
+  for _ in 0..minutes { workday.pass_minute() }
+  tab = open_tab("/")
+  tab.store(:local, "journal", json.encode(workday.journal))
+  tab.reload()
+  click_each(tab, ["Choose a day", css("#day-friday")])
+  if (moves.is_empty() and minutes == 0) or workday.bakery.is_closed() {
+    expect tab.texts(css(".clock")) == ["Friday 5:00"] and not tab.is_visible("Keep baking")
+  } else {
+    expect tab.is_visible("Keep baking")
+    expect tab.stored(:local, "journal") == json.encode(workday.journal)
+  }
 }
