@@ -33,6 +33,9 @@ pub live day = @workday.journal.day
 pub live shop = @workday.bakery
 pub live kitchen = @shop.kitchen
 
+// Whether there's work to lose, which may have been done before the shop opened.
+pub live is_under_way = @workday.journal != Journal { day: @day } and not @shop.is_closed()
+
 pub live held_dough: Dough? = if @held is some(slot) {
   @kitchen.tray_at(slot).first()
 } else {

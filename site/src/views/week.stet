@@ -9,8 +9,7 @@ import ./words
 action choose(day: Day) {
   skip if running
 
-  is_under_way = game.kitchen.minute > 0 and not game.shop.is_closed()
-  if is_under_way {
+  if game.is_under_way {
     is_sure = await dialog.confirm(
       "Give up on this {game.day.title}?",
       detail: "Today's baking will be lost.",
