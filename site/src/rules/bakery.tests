@@ -1,3 +1,4 @@
+import ./days { Day }
 import ./order { Count, Crust }
 
 const warm_tray = Slot { shelf: :warm, position: 0 }
@@ -56,6 +57,26 @@ test "an easy customer leaves the crust that a particular one is waiting for" {
   expect places(bakery) == [:window(50), :sold(0, 6), :sold(1, 8)]
   expect bakery.is_closed()
   expect bakery.play(:mix(:bun)) fails Refusal.closed
+}
+
+test "Saturday's dark, easy and golden orders are all filled, whoever is served first" {
+  var bakery = Day.saturday.open()
+  rows = [floor.Row.back, :middle, :front]
+  for position, row in rows {
+    for lane in 0..3 {
+      bakery.play(:load(Slot { shelf: :cool, position }, Patch { lane, row }))
+    }
+  }
+
+  // Six baguettes come out golden, and then three dark, which are the freshest.
+  for (row, minutes) in [(floor.Row.front, 17), (:middle, 0), (:back, 5)] {
+    wait(edit bakery, minutes)
+    for lane in 0..3 { bakery.play(:unload(Patch { lane, row })) }
+  }
+
+  for id in each([0, 1, 2], [0, 2, 1], [1, 0, 2], [1, 2, 0], [2, 0, 1], [2, 1, 0]) {
+    expect bakery.play(:serve(id)) succeeds
+  }
 }
 
 test "the tip lasts for fifteen minutes" {
