@@ -312,6 +312,12 @@ fn Bakery.serve(edit self, id: Int) {
 fn Bakery.hand_over(edit self, id: Int) {
   require @can_serve(id)
 
+  // If the window has enough for everyone, it doesn't matter who is served first.
+  spec rest = rulebook.others_waiting(old self, id)
+  spec recipe = (old @orders)[id].recipe
+  spec had_enough = rulebook.can_fill_all(old @kitchen.items, rest + [(old @orders)[id]], recipe)
+  claim if had_enough { rulebook.can_fill_all(@kitchen.items, rest, recipe) }
+
   order = @orders[id]
   others = @orders_that_are(:waiting).filter(other => other != id).map(other => @orders[other])
   for handed in 0..order.count {

@@ -1,12 +1,13 @@
 // What the bakery's claims hold a move or a minute to. None of this runs, and it's worded apart
 // from the code, so that one slip can't change both.
 import ./bakery { Bakery, Move }
-import ./dough { Dough }
+import ./dough { Dough, Shade }
 import ./floor { Patch }
 import ./item { Item, Place }
 import ./kitchen { Kitchen }
-import ./order { Order }
+import ./order { Crust, Order }
 import ./oven { Oven }
+import ./recipe { Recipe }
 import ./shelves { Shelf, Slot }
 
 // The moves that have to be accepted. All the rest have to be refused.
@@ -144,6 +145,35 @@ pub spec fn is_open(bakery: Bakery) -> Bool {
 
 pub spec fn can_fill(kitchen: Kitchen, order: Order) -> Bool {
   kitchen.items.count(item => item.place is :window(_) and order.accepts(item.dough)) >= order.count
+}
+
+pub spec fn others_waiting(bakery: Bakery, id: Int) -> [Order] {
+  range_list(0, bakery.orders.size)
+    .filter(other => is_waiting(bakery, other))
+    .filter(other => other != id)
+    .map(other => bakery.orders[other])
+}
+
+// The window could fill all of these orders for the recipe at once.
+pub spec fn can_fill_all(items: [Item], orders: [Order], recipe: Recipe) -> Bool {
+  spare_golden = stock(items, recipe, :golden) - demand(orders, recipe, :golden)
+  spare_dark = stock(items, recipe, :dark) - demand(orders, recipe, :dark)
+  spare_golden >= 0
+    and spare_dark >= 0
+    and spare_golden + spare_dark >= demand(orders, recipe, :either)
+}
+
+pub spec fn stock(items: [Item], recipe: Recipe, shade: Shade) -> Int {
+  items.count(item => {
+    item.place is :window(_)
+      and item.dough.recipe == recipe
+      and item.dough.fault() is none
+      and item.dough.shade() == shade
+  })
+}
+
+pub spec fn demand(orders: [Order], recipe: Recipe, crust: Crust) -> Int {
+  orders.sum(order => if order.recipe == recipe and order.crust == crust { order.count } else { 0 })
 }
 
 // Fewer of the other customers would take it, or as many would and it's fresher.
