@@ -57,6 +57,8 @@ These are **proved**, for every sequence of moves and minutes:
   under 140% if it has yeast, and baked from 100% to under 190%. A crust is golden from 40% color,
   dark from 65% and burnt from 92%. They take the whole order or nothing, and only while they're
   waiting. Nobody whose time is up leaves without an order that the window could still fill.
+- **If the window has enough for all who are waiting for a recipe,** serving one of them leaves
+  enough for the rest.
 - **Each item sells once.** Once it's sold, nothing about it changes.
 - **A move takes only what it names, and bread only goes forward.** Nothing returns to a shelf or
   the oven, comes back from the hens, or gets any fresher in the window.
@@ -87,8 +89,8 @@ These are **proved**, for every sequence of moves and minutes:
   ends is proved to give the right day, and that it ends is only tested.
 - A replay is proved for the same version of the game. A change to a day's orders or to the numbers
   would change what an older journal replays to, and a test is there to notice that.
-- The rule for picking an item is proved of the function that picks: it takes what the fewest of the
-  other orders would accept, and then the freshest. Giving it the other waiting orders is only tested.
+- Which item an easy customer is handed is proved of the function that picks. That a sale uses its
+  answer is proved only as far as leaving enough for the rest, and is otherwise tested.
 
 These are **only tested**:
 
@@ -108,7 +110,8 @@ These are **only tested**:
 - The paddle won't lift a piece that's less than a quarter baked, and what comes out can't go back in.
 - A fire needs an empty oven. You can rake it out early, and it's raked for you at 280°.
 - A customer whose time is up takes the order from the window if it's there.
-- An easy customer is handed what the others don't want, and otherwise the freshest.
+- An easy customer is handed what the particular ones can spare. Of that, it's what the fewest other
+  customers would take, and then the freshest.
 - Custards have no yeast, so they're ready at once and keep all day.
 - The shop closes when the last order is settled. Profit can go below zero, so you're never stuck.
 - If two tabs are playing, the one that moved last is the one that's saved.

@@ -319,7 +319,7 @@ fn Bakery.hand_over(edit self, id: Int) {
   claim if had_enough { rulebook.can_fill_all(@kitchen.items, rest, recipe) }
 
   order = @orders[id]
-  others = @orders_that_are(:waiting).filter(other => other != id).map(other => @orders[other])
+  others = @others_waiting(id)
   for handed in 0..order.count {
     invariant @kitchen.items.count(item => item.is_sold_to(id)) == handed
     invariant @kitchen.items.size == old @kitchen.items.size
@@ -341,6 +341,16 @@ fn Bakery.hand_over(edit self, id: Int) {
     // The window never runs out partway through an order.
     invariant @kitchen.items.count(item => order.can_take(item)) >= order.count - handed
 
+    // There's still enough for the others, on top of the rest of this order.
+    invariant if had_enough {
+      golden = rulebook.spare(@kitchen.items, others, recipe, :golden)
+      dark = rulebook.spare(@kitchen.items, others, recipe, :dark)
+      left = order.count - handed
+      golden >= (if order.crust == :golden { left } else { 0 })
+        and dark >= (if order.crust == :dark { left } else { 0 })
+        and golden + dark >= rulebook.demand(others, recipe, :either) + left
+    }
+
     pick = best_pick(@kitchen.items, order, others) else panic("the window was counted first")
     coins = order.unit_price()
       + if is_warm(@kitchen.items[pick], @kitchen.minute) { tip } else { 0 }
@@ -348,16 +358,30 @@ fn Bakery.hand_over(edit self, id: Int) {
   }
 }
 
-// Spares what a more particular customer is waiting for, and otherwise picks the freshest.
+fn Bakery.others_waiting(self, id: Int) -> List<Order> {
+  claim result == rulebook.others_waiting(self, id)
+
+  @orders_that_are(:waiting).filter(other => other != id).map(other => @orders[other])
+}
+
+// Keeps back what particular customers need. Of the rest, it picks what the fewest others would
+// take, and then the freshest.
 fn best_pick(items: [Item], order: Order, others: [Order]) -> Int? {
   claim if result is some(id) { 0 <= id < items.size and order.can_take(items[id]) }
   claim (result is none) == (items.count(item => order.can_take(item)) == 0)
   claim if result is some(id) {
     every rival in 0..items.size {
       if order.can_take(items[rival]) {
-        not rulebook.is_better_given(items[rival], items[id], others)
+        not rulebook.is_better_given(items[rival], items[id], items, others)
       }
     }
+  }
+
+  // An easy customer gets something spare, unless nothing is.
+  claim if result is some(id) and order.crust == :either {
+    rulebook.is_spare(items[id], items, others)
+      or (rulebook.spare(items, others, order.recipe, :golden) <= 0
+        and rulebook.spare(items, others, order.recipe, :dark) <= 0)
   }
 
   var fitting = List<Int>()
@@ -369,9 +393,26 @@ fn best_pick(items: [Item], order: Order, others: [Order]) -> Int? {
     if order.can_take(item) { fitting.push(id) }
   }
 
-  fitting.min_by(
-    id => (others.count(other => other.accepts(items[id].dough)), staleness(items[id]))
-  )
+  fitting.min_by(id => {
+    takers = others.count(other => other.accepts(items[id].dough))
+    (is_reserved(items[id], items, others), takers, staleness(items[id]))
+  })
+}
+
+// Whether those who asked for this very crust need all that the window has of it.
+fn is_reserved(item: Item, items: [Item], others: [Order]) -> Bool {
+  claim if item.dough.fault() is none { result == not rulebook.is_spare(item, items, others) }
+
+  piece = item.dough
+  wanted = others.sum(other => {
+    if other.crust != :either and other.accepts(piece) { other.count } else { 0 }
+  })
+
+  wanted >= items.count(rival => {
+    rival.is_in_window()
+      and rival.dough.fault() is none
+      and (rival.dough.recipe, rival.dough.shade()) == (piece.recipe, piece.shade())
+  })
 }
 
 fn staleness(item: Item) -> Int {

@@ -156,14 +156,16 @@ pub spec fn others_waiting(bakery: Bakery, id: Int) -> [Order] {
 
 // The window could fill all of these orders for the recipe at once.
 pub spec fn can_fill_all(items: [Item], orders: [Order], recipe: Recipe) -> Bool {
-  spare_golden = stock(items, recipe, :golden) - demand(orders, recipe, :golden)
-  spare_dark = stock(items, recipe, :dark) - demand(orders, recipe, :dark)
-  spare_golden >= 0
-    and spare_dark >= 0
-    and spare_golden + spare_dark >= demand(orders, recipe, :either)
+  (golden, dark) = (spare(items, orders, recipe, :golden), spare(items, orders, recipe, :dark))
+  golden >= 0 and dark >= 0 and golden + dark >= demand(orders, recipe, :either)
 }
 
-pub spec fn stock(items: [Item], recipe: Recipe, shade: Shade) -> Int {
+// What the window has of a shade, less what these orders insist on having in that shade.
+pub spec fn spare(items: [Item], orders: [Order], recipe: Recipe, shade: Shade) -> Int {
+  stock(items, recipe, shade) - demand(orders, recipe, if shade == :dark { :dark } else { :golden })
+}
+
+spec fn stock(items: [Item], recipe: Recipe, shade: Shade) -> Int {
   items.count(item => {
     item.place is :window(_)
       and item.dough.recipe == recipe
@@ -176,9 +178,16 @@ pub spec fn demand(orders: [Order], recipe: Recipe, crust: Crust) -> Int {
   orders.sum(order => if order.recipe == recipe and order.crust == crust { order.count } else { 0 })
 }
 
-// Fewer of the other customers would take it, or as many would and it's fresher.
-pub spec fn is_better_given(item: Item, than: Item, others: [Order]) -> Bool {
+pub spec fn is_spare(item: Item, items: [Item], others: [Order]) -> Bool {
+  spare(items, others, item.dough.recipe, item.dough.shade()) > 0
+}
+
+// It's spare and the other isn't. Failing that, fewer of the other customers would take it, or as
+// many would and it's fresher.
+pub spec fn is_better_given(item: Item, than: Item, items: [Item], others: [Order]) -> Bool {
   (:window(since), :window(rival_since)) = (item.place, than.place) else return false
+  can_go = is_spare(item, items, others)
+  if can_go != is_spare(than, items, others) { return can_go }
   takers = others.count(other => other.accepts(item.dough))
   rival_takers = others.count(other => other.accepts(than.dough))
   takers < rival_takers or (takers == rival_takers and since > rival_since)
