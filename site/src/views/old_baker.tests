@@ -78,3 +78,13 @@ test "she calls for no fire without time to bake" with test_tabs {
     expect said(tab) == "Mix loaves now. They need time to rise."
   }
 }
+
+test "she sends nothing to a floor that the paddle can't reach" with test_tabs {
+  tab = open_tab("/")
+  for target in ["Choose a day", css("#day-tuesday")] { tab.click(target) }
+  for lane in 1..=3 { tab.click("Lane {lane}, front") }
+  tab.click(css("#tray-cool-2"))
+  expect said(tab) == "Click the oven floor to slide in a baguette. Start at the back."
+  tab.click("Lane 4, front")
+  expect said(tab) == "Mix loaves now. They need time to rise."
+}
