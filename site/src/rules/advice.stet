@@ -1,6 +1,7 @@
 // What the old baker would point out first, if she were looking over your shoulder.
 import ./bakery { Bakery }
 import ./dough { Dough, Ripeness }
+import ./floor { Patch }
 import ./item { Item }
 import ./kitchen { Kitchen }
 import ./order { Customer, Order }
@@ -40,7 +41,7 @@ pub fn advise(bakery: Bakery) -> Advice {
 // What a baker who does as she says is relying on.
 spec fn is_sound(bakery: Bakery, advice: Advice) -> Bool {
   kitchen = bakery.kitchen
-  match advice {
+  (can_be_done(bakery, advice) or not rulebook.is_open(bakery)) and match advice {
     :wait | :let_burn => every order in waiting(bakery) {
       not must_mix(bakery, order.recipe) and is_seen_to(bakery, order.recipe)
     }
@@ -56,6 +57,44 @@ spec fn is_sound(bakery: Bakery, advice: Advice) -> Bool {
       order.recipe == recipe and has_dough_and_time(kitchen, order)
     }
     else => true
+  }
+}
+
+// The rules accept the move that she names. With no `else`, new advice has to be listed too.
+// say.
+spec fn can_be_done(bakery: Bakery, advice: Advice) -> Bool {
+  items = bakery.kitchen.items
+  match advice {
+    :take_out(recipe) => any item in items {
+      item.dough.recipe == recipe
+        and item.place is :oven(patch)
+        and rulebook.allows(bakery, :unload(patch))
+    }
+    :serve(customer) => any id, order in bakery.orders {
+      order.customer == customer and rulebook.allows(bakery, :serve(id))
+    }
+    :load(recipe) => any item in items {
+      item.dough.recipe == recipe
+        and item.dough.ripeness() == :ripe
+        and item.place is :shelf(slot)
+        and any patch: Patch { rulebook.allows(bakery, :load(slot, patch)) }
+    }
+    :chill(recipe) | :warm_up(recipe) => any item in items {
+      item.dough.recipe == recipe
+        and item.place is :shelf(slot)
+        and (slot.shelf == :warm) == (advice is :chill(_))
+        and rulebook.allows(bakery, :shift(slot))
+    }
+    :feed_hens(shelf, recipe) => any item in items {
+      item.dough.recipe == recipe
+        and item.place is :shelf(slot)
+        and slot.shelf == shelf
+        and rulebook.allows(bakery, :discard_tray(slot))
+    }
+    :mix(recipe) => rulebook.allows(bakery, :mix(recipe))
+    :refire(_) => rulebook.allows(bakery, :light_fire)
+    :rake_out(_) => rulebook.allows(bakery, :rake_out)
+    :dig_out(_) | :no_room(_) | :let_burn | :wait => true
   }
 }
 
