@@ -73,8 +73,8 @@ These are **proved**, for every sequence of moves and minutes:
 - **Old Marthe never says just to wait** while a waiting order needs more dough mixed, or needs a
   tray warmed and the warm shelf has room or an overblown tray.
 - **She never calls for a fire** without both the dough and the time for a waiting order.
-- **When she says to move a tray or give one to the hens,** there's such a tray, and while the shop
-  is open the rules accept that move. What she picks for the hens is overblown.
+- **While the shop is open, the rules accept any move that she advises.** When she says to load,
+  there's ripe dough and a patch in reach. What she picks for the hens is overblown.
 
 **Where the proofs stop:**
 

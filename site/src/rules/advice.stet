@@ -211,7 +211,7 @@ fn about_orders(bakery: Bakery) -> Advice? {
     recipe = order.recipe
     if kitchen.oven.is_firing() {
       if turn == (fire_turn else 0) and is_hot_enough(kitchen, recipe) { return :rake_out(recipe) }
-    } else if is_ready(kitchen, recipe) {
+    } else if is_ready(kitchen, recipe) and kitchen.has_free_patch() {
       return :load(recipe)
     }
 

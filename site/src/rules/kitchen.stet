@@ -1,6 +1,6 @@
 // The shelves, the oven and everything that's been mixed today.
 import ./dough { Dough }
-import ./floor { Patch }
+import ./floor { Patch, patches }
 import ./item { Item }
 import ./oven { Oven, full_degrees }
 import ./recipe { Recipe, tray_size }
@@ -65,6 +65,11 @@ pub fn Kitchen.loaded_patches(self) -> List<Patch> { @items.filter_map(item => i
 
 pub fn Kitchen.can_reach(self, patch: Patch) -> Bool {
   not @items.any(item => item.place is :oven(other) and other.is_in_front_of(patch))
+}
+
+// Whether the paddle can get to a patch that's bare.
+pub fn Kitchen.has_free_patch(self) -> Bool {
+  patches.any(patch => @can_reach(patch) and not @items.any(item => item.place == :oven(patch)))
 }
 
 // A new tray goes on the warm shelf if it has to rise, and wherever there's room if that's full.
