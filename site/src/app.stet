@@ -2,6 +2,7 @@
 import widgets/dialog
 import widgets/toasts
 import widgets/tooltips
+import ./chimes { Bells, BrowserBells }
 import ./game
 import ./keys
 import ./rules/journal { Workday }
@@ -16,6 +17,8 @@ import ./views/shop_window { ShopWindow }
 import ./views/story { Story }
 import ./views/top_bar { TopBar }
 import ./views/week { Week }
+
+with Bells = BrowserBells {}
 
 // No handler can make a move or pass a minute, except by the two functions that then save the day.
 claim never uses Workday.play except [game.attempt]

@@ -21,7 +21,21 @@ var audio: AudioContext? = none
 pub fn toggle_mute() { @muted.set(not @is_muted) }
 
 pub fn ring(chime: Chime) {
-  if @is_muted { return }
+  if not @is_muted { Bells.sound(chime) }
+}
+
+// A test can't hear, so it puts a fake in this port's place.
+pub port Bells {
+  sound(chime: Chime)
+}
+
+pub data BrowserBells {}
+
+pub BrowserBells is Bells {
+  fn sound(self, chime: Chime) { play(chime) }
+}
+
+fn play(chime: Chime) {
   if @audio is none and window.supports("AudioContext") { @audio = AudioContext() }
   context = @audio else return
   for beat, pitch in notes(chime) {
