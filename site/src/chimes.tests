@@ -1,4 +1,4 @@
-import test_tabs { open_tab }
+import test_tabs { css, open_tab }
 import ./playing { pass }
 
 type FakeBells {}
@@ -21,4 +21,14 @@ test "a bell rings for an order and for bread that's done, unless it's muted" {
   tab.click("Mute the bells")
   pass(tab, 5)
   expect rung(:order) == 1
+}
+
+test "a baguette that's done as another burns still rings the bell" {
+  tab = open_tab("/")
+  tab.click("Lane 1, back")
+  pass(tab, 14)
+  tab.click("Lane 2, back")
+  pass(tab, 17)
+  expect tab.texts(css("#patch-1-back .tag, #patch-2-back .tag")) == ["burnt", "golden"]
+  expect rung(:baked) == 2
 }
