@@ -1,5 +1,5 @@
-import test_tabs { css, open_tab }
-import ./playing { pass }
+import test_tabs { BrowserTab, css, open_tab, wait }
+import ./playing { pass, skip_to }
 
 type FakeBells {}
 
@@ -31,4 +31,30 @@ test "a baguette that's done as another burns still rings the bell" {
   pass(tab, 17)
   expect tab.texts(css("#patch-1-back .tag, #patch-2-back .tag")) == ["burnt", "golden"]
   expect rung(:baked) == 2
+}
+
+// The lanes whose back patch shows something that's fit to sell.
+fn fit_lanes(tab: BrowserTab) -> List<Int> {
+  [1, 2].filter(lane => tab.count(css("#patch-{lane}-back :is(.tone-golden, .tone-dark)")) > 0)
+}
+
+test "the bell rings in just those minutes when a piece comes good, whatever else is baking" {
+  set_time_limit(120s)
+  tab = open_tab("/")
+  tab.click("Lane 1, back")
+  gap = each(0..=15)
+  skip_to(tab, gap)
+  tab.click(css("#tray-cool-1"))
+  tab.click("Lane 2, back")
+  skip_to(tab, 15)
+  tab.click("Carry on")
+  wait(100ms)
+  for _ in 0..18 {
+    (was_fit, before) = (fit_lanes(tab), rung(:baked))
+    wait(1s)
+    has_come_good = fit_lanes(tab).any(lane => not was_fit.has(lane))
+    expect rung(:baked) == before + if has_come_good { 1 } else { 0 }
+  }
+
+  expect rung(:baked) > 0
 }
