@@ -72,17 +72,17 @@ task keep_time {
 
 fn pass_minute() {
   waiting = @shop.orders_that_are(:waiting)
-  baked = baked_count()
+  baked = baked_patches()
   @workday.pass_minute()
-  if baked_count() > baked { chimes.ring(:baked) }
+  if baked_patches().any(patch => not baked.has(patch)) { chimes.ring(:baked) }
   if @shop.orders.any(order => order.placed == @kitchen.minute) { chimes.ring(:order) }
   for id in waiting { announce(id) }
   save()
   close_if_done()
 }
 
-fn baked_count() -> Int {
-  @kitchen.items.count(item => item.is_in_oven() and item.dough.fault() is none)
+fn baked_patches() -> List<Patch> {
+  @kitchen.items.filter(item => item.dough.fault() is none).filter_map(item => item.patch())
 }
 
 fn close_if_done() {
