@@ -9,6 +9,18 @@ Chromium.
     stet test           # runs the tests, some of them in Chromium
     stet release        # writes the site to site/dist
 
+## Questions for the owner
+
+- **Should two tabs share one day?** Each plays its own, and the one that moved last is saved. So a
+  tab that was left open on an untouched Monday erases a half-played Sunday at its first move or
+  choice of day, without asking. The alternative is for a tab to pause and follow what another saves.
+- **Should Old Marthe share a batch between crusts?** She goes by the first order for a recipe. On
+  Sunday she has all eight baguettes drawn golden, though three are wanted dark, and on Saturday she
+  lets them all go dark, though three are wanted golden. The alternative is to count each crust.
+- **Should a saved day outlast a change to the rules?** A journal has no version, so it replays by
+  the new rules. It may come back with other figures and no warning, or be reported lost. The
+  alternative is to give it a version, and set an older one aside.
+
 ## How to play
 
 Mix a tray, and let it rise on the warm shelf or wait on the cool one. Click the tray and then the
@@ -19,13 +31,15 @@ too far you empty it and refire. Old Marthe says what to do next, and `?` opens 
 A second is a minute, and you can pause, hurry, or make moves while paused. There are seven days,
 each with the same orders every time and three stars to earn by profit. Click any crust in the shop
 window to see the temperatures that made it. The day in progress and your best profits are kept in
-the browser.
+the browser. The page says so if it can't save them, or can't bring the day back, and it asks before
+you give up a day that you've begun.
 
 ## Old Marthe
 
-She looks only at the orders now waiting, and plans for none that are still to come, so doing just
-as she says won't win every day. Drawing out and serving come first, and then the orders by when
-they're due.
+She looks only at the orders now waiting, and plans for none that are still to come. She bakes a
+whole batch to the crust that its first order wants, and judges the heat by the oven and not by each
+patch. So doing just as she says won't win every day. Drawing out and serving come first, and then
+the orders by when they're due.
 
 - If an order needs more dough and both shelves are full, she has an overblown tray given to the
   hens, from the warm shelf if it has one. If there's none, and nothing else to do, she says what
@@ -71,7 +85,8 @@ These are **proved**, for every sequence of moves and minutes:
 - **A saved day replays to the day that was in play,** with every piece's history, and reads back
   unchanged from its JSON.
 - **Old Marthe never says just to wait** while a waiting order needs more dough mixed, or needs a
-  tray warmed and the warm shelf has room or an overblown tray.
+  tray warmed and the warm shelf has room or an overblown tray. She counts all that's in the oven
+  toward the orders, even a piece that went in unripe and can never be sold.
 - **She never calls for a fire** without both the dough and the time for a waiting order.
 - **While the shop is open, the rules accept any move that she advises.** When she says to load,
   there's ripe dough and a patch in reach. What she picks for the hens is overblown.
@@ -102,19 +117,20 @@ These are **only tested**:
   that she does call for a fire when one would help, when she has it raked out, and her words.
 - That every day can be played to three stars, which a simple automatic player does.
 - Everything that the page draws and does, including that it saves after each move and each minute,
-  and resumes after a reload. How the bells sound isn't tested.
+  and resumes after a reload. Of the bells, only when they ring for an order or for bread is tested.
 
 ## Where the brief was silent
 
 - "Whole" is taken both ways: nothing half baked is sold, and no order is part filled.
 - The paddle won't lift a piece that's less than a quarter baked, and what comes out can't go back in.
 - A fire needs an empty oven. You can rake it out early, and it's raked for you at 280°.
-- A customer whose time is up takes the order from the window if it's there.
+- A customer whose time is up takes the order from the window if it's there, and tips as if served
+  a minute before.
 - An easy customer is handed what the particular ones can spare. Of that, it's what the fewest other
   customers would take, and then the freshest.
 - Custards have no yeast, so they're ready at once and keep all day.
 - The shop closes when the last order is settled. Profit can go below zero, so you're never stuck.
-- If two tabs are playing, the one that moved last is the one that's saved.
+- The chart's dotted line is the fall of an empty oven. A full one falls a little faster.
 
 ## The code
 

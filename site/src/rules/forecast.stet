@@ -22,7 +22,7 @@ pub fn outlook(kitchen: Kitchen, recipe: Recipe, patch: Patch) -> Outlook {
   if piece.shade() == :golden { :good(minutes) } else { :hot(minutes) }
 }
 
-// The oven's temperature now and after each coming minute, if it's left as it is.
+// The oven's temperature now and after each coming minute, with nothing baking in it.
 pub fn coming_degrees(kitchen: Kitchen, minutes: Int) -> List<Int> {
   var oven = copy kitchen.oven, degrees = List<Int>()
   for _ in 0..=minutes {
