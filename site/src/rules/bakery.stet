@@ -312,6 +312,15 @@ fn Bakery.serve(edit self, id: Int) {
 fn Bakery.hand_over(edit self, id: Int) {
   require @can_serve(id)
 
+  // It changes no item, except by selling it from the window to this customer at their price.
+  claim @kitchen.items.size == old @kitchen.items.size and every at, was in old @kitchen.items {
+    now = @kitchen.items[at]
+    now == was
+      or (was.is_in_window()
+        and now.dough == was.dough
+        and now.place == :sold(id, rulebook.bill(@orders[id], was, @kitchen.minute)))
+  }
+
   // If the window has enough for everyone, it doesn't matter who is served first.
   spec rest = rulebook.others_waiting(old self, id)
   spec recipe = (old @orders)[id].recipe
