@@ -11,9 +11,6 @@ Chromium.
 
 ## Questions for the owner
 
-- **Should two tabs share one day?** Each plays its own, and the one that moved last is saved. So a
-  tab that was left open on an untouched Monday erases a half-played Sunday at its first move or
-  choice of day, without asking. The alternative is for a tab to pause and follow what another saves.
 - **Should Old Marthe share a batch between crusts?** She goes by the first order for a recipe. On
   Sunday she has all eight baguettes drawn golden, though three are wanted dark, and on Saturday she
   lets them all go dark, though three are wanted golden. The alternative is to count each crust.
@@ -33,6 +30,20 @@ each with the same orders every time and three stars to earn by profit. Click an
 window to see the temperatures that made it. The day in progress and your best profits are kept in
 the browser. The page says so if it can't save them, or can't bring the day back, and it asks before
 you give up a day that you've begun.
+
+## Several tabs
+
+A browser has one day. When a tab saves a move, a minute or a choice of day, every other tab pauses
+and shows that day. It lets go of its tray, and closes a crust's story, the day's takings or a
+question about giving up. It says why once, in a notice that stays until it's dismissed or you play
+in that tab.
+
+- A tab that was frozen, and missed a save, catches up before it does anything. The move or the
+  "Give up" that woke it isn't carried out, since it was meant for another day.
+- A tab that can't save plays on with its warning, and follows nobody. If another tab saves
+  meanwhile, that day is the one that's kept, and this tab can't save again until it's reloaded.
+- A browser has no lock on its storage. If two tabs save within a few milliseconds of each other,
+  one of those two saves can be lost.
 
 ## Old Marthe
 
@@ -116,6 +127,9 @@ These are **only tested**:
 - The forecasts on the floor and the trays, and the rest of Old Marthe's advice: what comes first,
   that she does call for a fire when one would help, when she has it raked out, and her words.
 - That every day can be played to three stars, which a simple automatic player does.
+- That no tab discards a saved move of a day under way, unless you agree to give that day up or are
+  told that it can't be brought back. Two tabs are put through drawn steps, with full storage and
+  missed saves among them.
 - Everything that the page draws and does, including that it saves after each move and each minute,
   and resumes after a reload. Of the bells, only when they ring for an order or for bread is tested.
 

@@ -161,13 +161,3 @@ test "the bells stay muted after a reload" {
   tab.reload()
   expect tab.attribute("Mute the bells", "aria-pressed") == "true"
 }
-
-test "two tabs play apart, and the one that moved last is saved" {
-  (first, second) = (open_tab("/"), open_tab("/"))
-  first.click("Mix loaves")
-  second.click("Mix buns")
-  first.click("Mix loaves")
-  expect second.texts(css(".warm .contents")) == ["3 buns"]
-  second.reload()
-  expect second.texts(css(".warm .contents")) == ["3 loaves", "3 loaves"]
-}

@@ -1,5 +1,6 @@
 // The day that's being played, its clock, and what the baker has in hand.
 import storage
+import widgets/dialog
 import widgets/toasts
 import ./chimes
 import ./records
@@ -18,6 +19,12 @@ pub data Stroke { number: Int, patch: Patch, drawn_out: Dough? }
 // The clock stands still while one of these is open.
 pub type Overlay = story(item: Int) | closing | week | help
 
+// Why the day on screen isn't the one that the baker left there.
+table Notice | text: Str {
+  following  | "The day has moved on in another tab, so this one has paused to keep up with it."
+  lost       | "Your saved day couldn't be brought back, so this is a fresh one."
+}
+
 const overnight_tray = Slot { shelf: :cool, position: 0 }
 
 pub var is_running = false
@@ -27,14 +34,17 @@ pub var stroke: Stroke? = none
 pub var overlay: Overlay? = none
 
 var workday = Workday(:monday)
-live journal = storage.slot("journal", Journal {})
+live journal = storage.slot("journal", Journal {}, on.outside_change: follow())
+
+// What the baker has been told since last playing in this tab.
+var told: Notice? = none
 
 pub live day = @workday.journal.day
 pub live shop = @workday.bakery
 pub live kitchen = @shop.kitchen
 
 // Whether there's work to lose, which may have been done before the shop opened.
-pub live is_under_way = @workday.journal != Journal { day: @day } and not @shop.is_closed()
+live is_under_way = @workday.journal != Journal { day: @day } and not @shop.is_closed()
 
 pub live held_dough: Dough? = if @held is some(slot) {
   @kitchen.tray_at(slot).first()
@@ -44,21 +54,59 @@ pub live held_dough: Dough? = if @held is some(slot) {
 
 // A day that was left half done comes back paused.
 task resume {
-  saved = @journal.value
-  resumed = Workday.resume(saved)
-  if @journal.is_unreadable or resumed is none {
-    toasts.show(
-      "Your saved day couldn't be brought back, so this is a fresh one.",
-      kind: :error,
-      duration: 0s,
-    )
-  }
-
-  @workday = resumed else Workday(saved.day)
+  _ = bring_back()
   if not @workday.journal.entries.is_empty() { @held = none }
 }
 
-fn save() { @journal.set(@workday.journal) }
+// Takes up the saved day, or else starts afresh, says why and returns false.
+fn bring_back() -> Bool {
+  saved = @journal.value
+  resumed = if @journal.is_unreadable { none } else { Workday.resume(saved) }
+  if resumed is none { report(:lost) }
+  @workday = resumed else Workday(saved.day)
+  resumed is not none
+}
+
+// Another tab saves each minute, and once is enough to say it.
+fn report(notice: Notice) {
+  if @told != notice { toasts.show(notice.text, kind: :error, duration: 0s) }
+  @told = notice
+}
+
+// Shows the day that another tab has saved, and drops whatever referred to the one before.
+fn follow() {
+  // If storage was only cleared, the day here is all that's left.
+  if @journal.found is none and not @journal.is_unreadable { return }
+  if bring_back() { @told = :following }
+  @is_running = false
+  @held = none
+  @stroke = none
+  if ask_to_give_up.running or @overlay is some(:story(_) | :closing) { close_overlay() }
+  ask_to_give_up.stop()
+}
+
+// A forgotten tab may not be seen for hours, so this stays until it's dismissed or play goes on.
+task explain_following {
+  run while @told == :following
+
+  _ = await toasts.show_with_button(Notice.following.text, "OK", duration: 0s)
+}
+
+// A tab that was frozen may have missed a save. If it has, it follows now and this returns true,
+// since whatever it was about to do was meant for a day that's gone.
+fn catch_up() -> Bool {
+  before = copy @workday.journal
+  @journal.read_again()
+  @workday.journal != before
+}
+
+// After a failed save this tab follows no other. `change` then refuses to erase what another has
+// saved meanwhile, which `set` would do.
+fn save() {
+  latest = copy @workday.journal
+  @journal.change(saved => saved = copy latest)
+  @told = none
+}
 
 task keep_time {
   run while @is_running and @overlay is none and not @shop.is_closed()
@@ -71,6 +119,7 @@ task keep_time {
 }
 
 fn pass_minute() {
+  if catch_up() { return }
   waiting = @shop.orders_that_are(:waiting)
   baked = baked_patches()
   @workday.pass_minute()
@@ -92,7 +141,24 @@ fn close_if_done() {
   @overlay = :closing
 }
 
-pub fn begin(chosen: Day) {
+pub fn choose(chosen: Day) {
+  _ = catch_up()
+  if @is_under_way { ask_to_give_up(chosen) } else { begin(chosen) }
+}
+
+action ask_to_give_up(chosen: Day) {
+  skip if running
+
+  is_sure = await dialog.confirm(
+    "Give up on this {@day.title}?",
+    detail: "Today's baking will be lost.",
+    accept: "Give up",
+    decline: "Keep baking",
+  )
+  if is_sure and not catch_up() { begin(chosen) } else { close_overlay() }
+}
+
+fn begin(chosen: Day) {
   @workday = Workday(chosen)
   @is_running = false
   @is_fast = false
@@ -124,13 +190,16 @@ task pause_when_hidden {
 }
 
 pub fn toggle_clock() {
+  if catch_up() { return }
   if @shop.is_closed() { @overlay = :closing } else { @is_running = not @is_running }
+  @told = none
 }
 
 pub fn toggle_speed() { @is_fast = not @is_fast }
 
 // Makes a move, or else says why it can't be made and returns false.
 fn attempt(move: Move) -> Bool {
+  if catch_up() { return false }
   @workday.play(move) catch Refusal(refusal) { return refuse(refusal) }
   if @held_dough is none { @held = none }
   save()

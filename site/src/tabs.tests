@@ -1,8 +1,8 @@
 // A browser has one day, however many tabs are open on it.
 import json
-import test_tabs { BrowserTab, css, open_tab }
+import test_tabs { BrowserTab, css, open_tab, role, wait }
 import ./chimes { Bells, Chime }
-import ./playing { pass }
+import ./playing { bake_two, pass, skip_to }
 import ./rules/days { Day, clock_time }
 import ./rules/journal { Entry, Journal, Workday }
 
@@ -54,6 +54,142 @@ test "a forgotten tab asks before it gives up the day that another has begun" {
   choose(forgotten, "tuesday")
   forgotten.click("Give up")
   expect [forgotten, busy].all(tab => summary(tab) == ["Tuesday 5:00", "0 sous"])
+}
+
+const why = "The day has moved on in another tab, so this one has paused to keep up with it."
+
+fn times_told(tab: BrowserTab, notice: Str) -> Int {
+  tab.screen().split_text(notice).list().size - 1
+}
+
+test "a tab that follows pauses, lets go of its tray, and says why once" {
+  set_time_limit(120s)
+  (first, second) = (open_tab("/"), open_tab("/"))
+  first.click("Open the shop")
+  expect first.count(css(".patch .tag")) == 12
+  second.click("Mix loaves")
+  pass(second, 10)
+  expect summary(first) == ["Monday 5:10", "-4 sous", "3 loaves"] and first.is_visible("Carry on")
+  expect first.count(css(".patch .tag")) == 0
+  expect (times_told(first, why), times_told(second, why)) == (1, 0)
+
+  // It stays for as long as nobody looks, and once dismissed it doesn't come back.
+  wait(10m)
+  first.click("OK")
+  pass(second, 2)
+  expect times_told(first, why) == 0
+
+  // Each change of hands is news again, and old news goes.
+  pass(first, 2)
+  expect (times_told(first, why), times_told(second, why)) == (0, 1)
+  pass(second, 2)
+  expect (times_told(first, why), times_told(second, why)) == (1, 0)
+  expect [first, second].all(tab => summary(tab)[0] == "Monday 5:16")
+}
+
+test "two clocks that are started together run the day at the speed of one" {
+  tabs = [open_tab("/"), open_tab("/")]
+  for tab in tabs { tab.click("Open the shop") }
+  wait(5.1s)
+  expect tabs.all(tab => summary(tab)[0] == "Monday 5:05")
+  expect tabs.count(tab => tab.is_visible("Pause")) == 1
+}
+
+test "a tab that follows closes a story or a question, but not the help or the week" {
+  set_time_limit(120s)
+  (first, second) = (open_tab("/"), open_tab("/"))
+  bake_two(first)
+  first.click(css(".for-sale li:first-child .crust"))
+  expect first.is_visible("Give it to the hens")
+  second.click("Mix buns")
+  expect first.count(role(:dialog)) == 0
+
+  choose(first, "friday")
+  expect first.is_visible("Give up")
+  second.click("Mix buns")
+  expect not first.is_visible("Give up") and first.count(role(:dialog)) == 0
+  expect summary(first) == ["Monday 5:16", "-4 sous", "3 buns", "3 buns"]
+
+  for (opener, closer) in [("How to play", "Back to the oven"), ("Choose a day", "Close")] {
+    first.click(opener)
+    pass(second, 1)
+    first.click(closer)
+  }
+}
+
+test "a tab follows a day to its close, and its takings go when the next day begins" {
+  set_time_limit(120s)
+  (first, second) = (open_tab("/"), open_tab("/"))
+  second.click("Mix buns")
+  skip_to(second, 199)
+  pass(second, 1)
+  first.click("See the takings")
+  expect first.texts(css(".closing dd"))[3] == "-2 sous"
+  second.click("On to Tuesday")
+  expect summary(first) == ["Tuesday 5:00", "0 sous"] and first.count(css(".closing")) == 0
+}
+
+test "a tab that missed a save catches up, and doesn't act on the day that it had" {
+  set_time_limit(120s)
+  tab = open_tab("/")
+  tab.click("Mix loaves")
+  (first_steps, last_step): (List<Text>, Text?) = each(
+    ([], "Mix buns"),
+    ([], "Open the shop"),
+    (["Open the shop"], none),
+    (["Choose a day", css("#day-friday")], "Give up"),
+  )
+  for target in first_steps { tab.click(target) }
+  save_unheard(tab)
+  if last_step is some(target) { tab.click(target) }
+  wait(3s)
+  expect summary(tab) == ["Monday 5:03", "-4 sous", "3 loaves"] and times_told(tab, why) == 1
+  expect shows(tab, saved(tab))
+}
+
+test "a tab that missed the start of a day still asks before giving it up" {
+  tab = open_tab("/")
+  tab.store(:local, "journal", json.encode(Journal { day: :sunday, minute: 10 }), is_heard: false)
+  choose(tab, "tuesday")
+  expect tab.is_visible("Give up on this Sunday?")
+}
+
+test "a tab that can't save plays on with its warning, and erases nothing when there's room again" {
+  (stuck, other) = (open_tab("/"), open_tab("/"))
+  stuck.set_storage_full(true)
+  stuck.click("Mix buns")
+  pass(stuck, 3)
+  stuck.set_storage_full(false)
+  other.click("Mix loaves")
+  pass(stuck, 1)
+  expect summary(stuck) == ["Monday 5:04", "-2 sous", "3 buns"]
+  expect stuck.is_visible("Your changes couldn't be saved on this device.")
+  stuck.reload()
+  expect [stuck, other].all(tab => summary(tab) == ["Monday 5:00", "-4 sous", "3 loaves"])
+}
+
+test "a tab saves all of its day once it can again, or after storage is cleared" {
+  tab = open_tab("/")
+  tab.click("Mix loaves")
+  is_full = each(true, false)
+  if is_full { tab.set_storage_full(true) } else { tab.store(:local, "journal", none) }
+  tab.click("Mix buns")
+  tab.set_storage_full(false)
+  pass(tab, 1)
+  tab.reload()
+  expect summary(tab) == ["Monday 5:01", "-6 sous", "3 loaves", "3 buns"]
+}
+
+test "a tab says once that it can't follow what another saves, and leaves that alone" {
+  tab = open_tab("/")
+  tab.click("Mix loaves")
+  entries: List<Entry> = [Entry { minute: 0, move: :rake_out }]
+  for minute in 1..=3 {
+    tab.store(:local, "journal", json.encode(Journal { entries, minute }))
+  }
+
+  expect summary(tab) == ["Monday 5:00", "0 sous"] and saved(tab).minute == 3
+  expect times_told(tab, "Your saved day couldn't be brought back") == 1
 }
 
 fn saved(tab: BrowserTab) -> Journal {

@@ -46,9 +46,9 @@ pub view Closing() {
       </div>
       <details><summary>"The order book"</summary><OrderBook/></details>
       <footer>
-        <button on.click={game.begin(game.day)}>"Try {game.day.title} again"</button>
+        <button on.click={game.choose(game.day)}>"Try {game.day.title} again"</button>
         if game.day.next() is some(next) {
-          <button class="primary" autofocus on.click={game.begin(next)}>
+          <button class="primary" autofocus on.click={game.choose(next)}>
             "On to {next.title}"
           </button>
         } else {

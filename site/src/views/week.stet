@@ -6,22 +6,6 @@ import ../rules/days { Day }
 import ./stars { Stars }
 import ./words
 
-action choose(day: Day) {
-  skip if running
-
-  if game.is_under_way {
-    is_sure = await dialog.confirm(
-      "Give up on this {game.day.title}?",
-      detail: "Today's baking will be lost.",
-      accept: "Give up",
-      decline: "Keep baking",
-    )
-    if not is_sure { return game.close_overlay() }
-  }
-
-  game.begin(day)
-}
-
 pub view Week() {
   <dialog.Dialog class="broad" aria-label="The week" on.close={game.close_overlay()}>
     <h2>"The week"</h2>
@@ -39,7 +23,7 @@ view DayButton(day: Day) {
     id="day-{day.name}"
     class="plain day"
     class.today={day == game.day}
-    on.click={choose(day)}
+    on.click={game.choose(day)}
   >
     <strong>{day.title}</strong>
     <span class="story">{day.story}</span>
