@@ -60,6 +60,20 @@ test "she has dough that's needed moved to the warm shelf" with test_tabs {
   expect said(tab) == "Patience. Hurry the clock if you must."
 }
 
+test "she doesn't count on baguettes that went in unripe" with test_tabs {
+  tab = open_tab("/")
+  for tray in 1..=2 { tab.click("Give cool tray {tray} to the hens") }
+  for _ in 0..2 { tab.click("Mix baguettes") }
+  tab.click(css("#tray-warm-1"))
+  for lane in 1..=3 { tab.click("Lane {lane}, back") }
+  tab.click(css("#tray-warm-2"))
+  tab.click("Lane 4, back")
+  pass(tab, 1)
+  expect said(tab) == "Mix baguettes now. They need time to rise."
+  pass(tab, 3)
+  expect said(tab) == "There's a baguette done. Click it to draw it out."
+}
+
 test "she calls for no fire without dough to bake" with test_tabs {
   tab = open_tab("/")
   for tray in 1..=2 { tab.click("Give cool tray {tray} to the hens") }
