@@ -144,12 +144,22 @@ spec fn is_slow(item: Item, recipe: Recipe) -> Bool {
     and item.dough.ripeness() == :young
 }
 
-// What the waiting orders ask for, less what's in the oven and what one of them would take now.
+// What the waiting orders ask for, less what's baking for them and what one of them would take now.
 spec fn unbaked(bakery: Bakery, recipe: Recipe) -> Int {
   (orders, items) = (waiting(bakery), bakery.kitchen.items)
   orders.sum(order => if order.recipe == recipe { order.count } else { 0 })
-    - items.count(item => item.dough.recipe == recipe and item.place is :oven(_))
+    - items.count(item => is_coming(item, recipe))
     - items.count(item => is_spoken_for(item, recipe, orders))
+}
+
+// It's in the oven, it rose as it should, and it's neither dry nor burnt yet.
+spec fn is_coming(item: Item, recipe: Recipe) -> Bool {
+  piece = item.dough
+  piece.recipe == recipe
+    and item.place is :oven(_)
+    and (recipe == :custard or 80_00 <= piece.rise < 140_00)
+    and piece.bake < 190_00
+    and piece.color < 92_00
 }
 
 spec fn is_spoken_for(item: Item, recipe: Recipe, orders: [Order]) -> Bool {

@@ -11,7 +11,7 @@ import ./refusal { Refusal }
 import ./shelves { Shelf, Slot }
 
 type Minutes = Int where 1 <= it <= 45
-type Step = meddle(Move) | fill_shelves(Recipe) | dawdle(Minutes) | obey(Minutes)
+type Step = meddle(Move) | fill_shelves(Recipe) | fill_oven(Slot) | dawdle(Minutes) | obey(Minutes)
 type Steps = List<Step> where it.size <= 16
 
 test "her advice holds up, whatever the baker did before" (day: Day, steps: Steps) {
@@ -21,6 +21,9 @@ test "her advice holds up, whatever the baker did before" (day: Day, steps: Step
       :meddle(move) => _ = bakery.play(move) catch Refusal(_) {}
       :fill_shelves(recipe) => for _ in 0..6 {
         _ = bakery.play(:mix(recipe)) catch Refusal(_) {}
+      }
+      :fill_oven(slot) => for patch in patches {
+        _ = bakery.play(:load(slot, patch)) catch Refusal(_) {}
       }
       :dawdle(minutes) => for _ in 0..minutes { bakery.pass_minute() }
       :obey(minutes) => obey(edit bakery, minutes)
@@ -123,13 +126,13 @@ fn waiting(bakery: Bakery) -> List<Order> {
   bakery.orders_that_are(:waiting).map(id => bakery.orders[id]).sorted_by(order => order.due)
 }
 
-// What's ordered, less what's fit in the window, baking, ripe, or unripe on the warm shelf.
+// What's ordered, less what's fit in the window, baking well, ripe, or unripe on the warm shelf.
 fn uncovered(bakery: Bakery, recipe: Recipe) -> Int {
   orders = waiting(bakery).filter(order => order.recipe == recipe)
   orders.sum(order => order.count) - bakery.kitchen.items.count(item => {
     item.dough.recipe == recipe and match item.place {
       :window(_) => orders.any(order => order.accepts(item.dough))
-      :oven(_) => true
+      :oven(_) => item.dough.fault() is none | some(:doughy | :pale)
       :shelf(slot) => (item.dough.ripeness(), slot.shelf) is (:ripe, _) | (:young, :warm)
       else => false
     }
