@@ -96,8 +96,8 @@ These are **proved**, for every sequence of moves and minutes:
 - **A saved day replays to the day that was in play,** with every piece's history, and reads back
   unchanged from its JSON.
 - **Old Marthe never says just to wait** while a waiting order needs more dough mixed, or needs a
-  tray warmed and the warm shelf has room or an overblown tray. She counts all that's in the oven
-  toward the orders, even a piece that went in unripe and can never be sold.
+  tray warmed and the warm shelf has room or an overblown tray. She counts nothing in the oven that
+  went in unripe or overblown, or is burnt or dry.
 - **She never calls for a fire** without both the dough and the time for a waiting order.
 - **While the shop is open, the rules accept any move that she advises.** When she says to load,
   there's ripe dough and a patch in reach. What she picks for the hens is overblown.

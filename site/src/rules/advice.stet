@@ -310,18 +310,26 @@ fn shortfall(bakery: Bakery, recipe: Recipe) -> Int {
   claim result == unbaked(bakery, recipe)
 
   orders = waiting(bakery).filter(order => order.recipe == recipe)
-  baking = bakery.kitchen.items.count(item => item.is_in_oven() and item.dough.recipe == recipe)
+  baking = bakery.kitchen.items.count(item => is_baking(item, recipe))
   baked = bakery.kitchen.items.count(item => orders.any(order => order.can_take(item)))
   prove orders.sum(order => order.count)
     == waiting(bakery).sum(order => if order.recipe == recipe { order.count } else { 0 })
-  prove baking
-    == bakery.kitchen.items.count(item => item.dough.recipe == recipe and item.place is :oven(_))
+  prove baking == bakery.kitchen.items.count(item => is_coming(item, recipe))
   prove every item in bakery.kitchen.items {
     orders.any(order => order.can_take(item)) == is_spoken_for(item, recipe, waiting(bakery))
   }
 
   prove baked == bakery.kitchen.items.count(item => is_spoken_for(item, recipe, waiting(bakery)))
   orders.sum(order => order.count) - baking - baked
+}
+
+// It's in the oven, and nothing is wrong with it that more baking wouldn't mend.
+fn is_baking(item: Item, recipe: Recipe) -> Bool {
+  claim result == is_coming(item, recipe)
+
+  item.is_in_oven()
+    and item.dough.recipe == recipe
+    and item.dough.fault() is none | some(:doughy | :pale)
 }
 
 fn about_shelves(bakery: Bakery) -> Advice? {

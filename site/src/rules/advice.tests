@@ -66,6 +66,28 @@ test "she leaves a golden baguette in for a customer who wants it dark" {
   expect advise(bakery) == :take_out(:baguette)
 }
 
+fn baguette(rested: Int, baked: Int = 0, degrees: dough.Degrees = 250) -> Dough {
+  var piece = Dough(:baguette)
+  for _ in 0..rested { piece.spend(:resting(30)) }
+  for _ in 0..baked { piece.spend(:baking(degrees)) }
+  piece
+}
+
+test "a piece in the oven counts toward an order only while it could still be sold" {
+  (piece, fault, short) = each(
+    (baguette(0), dough.Fault.dense, 1),
+    (baguette(50), dough.Fault.collapsed, 1),
+    (baguette(35, baked: 33), dough.Fault.burnt, 1),
+    (baguette(35, baked: 50, degrees: 180), dough.Fault.dry, 1),
+    (baguette(35), dough.Fault.doughy, 0),
+    (baguette(35, baked: 30, degrees: 180), dough.Fault.pale, 0),
+  )
+  var bakery = Bakery(wanting(:baguette).orders, overnight: [piece])
+  bakery.play(:load(overnight, Patch { lane: 0, row: :back }))
+  expect piece.fault() == fault and shortfall(bakery, :baguette) == short
+  if short > 0 and piece.is_set() { expect advise(bakery) == :take_out(:baguette) }
+}
+
 test "with no room, she names what's due first, even while a fire burns" {
   var bakery = Bakery([one(:loaf, due: 300), one(:bun, due: 310)])
   for _ in 0..6 { bakery.play(:mix(:custard)) }
