@@ -1,5 +1,7 @@
 import test_tabs { BrowserTab, css, open_tab }
 import ../playing { pass }
+import ../rules/floor { patches }
+import ./words { patch_name }
 
 const speech = css(".advice span")
 
@@ -101,4 +103,64 @@ test "she sends nothing to a floor that the paddle can't reach" with test_tabs {
   expect said(tab) == "Click the oven floor to slide in a baguette. Start at the back."
   tab.click("Lane 4, front")
   expect said(tab) == "Mix loaves now. They need time to rise."
+}
+
+fn open_day(day: Str) -> BrowserTab {
+  tab = open_tab("/")
+  for target in ["Choose a day", css("#day-{day}")] { tab.click(target) }
+  tab
+}
+
+// Fills the floor from the back with the overnight baguettes.
+fn load(tab: BrowserTab, count: Int) {
+  for at, patch in patches[..count] {
+    if at % 3 == 0 { tab.click(css("#tray-cool-{at / 3 + 1}")) }
+    tab.click(patch_name(patch))
+  }
+}
+
+const draw_one = "There's a baguette done. Click it to draw it out."
+const mix_loaves = "Mix loaves now. They need time to rise."
+
+test "on Sunday she has five baguettes drawn golden, and leaves three to go dark" with test_tabs {
+  set_time_limit(120s)
+  tab = open_day("sunday")
+  load(tab, 8)
+  pass(tab, 16)
+  for patch in patches[4..8] + [patches[0]] {
+    expect said(tab) == draw_one
+    tab.click(patch_name(patch))
+  }
+
+  expect said(tab) == "Serve Father Anselm. There's a tip in it while it's warm."
+  tab.click("Serve Father Anselm")
+  tab.click("Serve Rémy the shepherd")
+  expect said(tab) == mix_loaves
+  pass(tab, 3)
+  expect tab.texts(css(".patch .tag")) == ["dark", "dark", "dark"] and said(tab) == draw_one
+}
+
+test "on Saturday she has six drawn golden, though the first order is for dark" with test_tabs {
+  set_time_limit(120s)
+  tab = open_day("saturday")
+  load(tab, 9)
+  pass(tab, 16)
+  for patch in patches[3..9].reversed() {
+    expect said(tab) == draw_one
+    tab.click(patch_name(patch))
+  }
+
+  expect said(tab) == "Serve Little Lucie. There's a tip in it while it's warm."
+}
+
+test "if only three were loaded on Saturday, they all go dark for Bastien" with test_tabs {
+  tab = open_day("saturday")
+  load(tab, 3)
+  pass(tab, 16)
+  for _ in 16..18 {
+    expect tab.texts(css(".patch .tag")) == ["golden", "golden", "golden"] and said(tab) != draw_one
+    pass(tab, 1)
+  }
+
+  expect tab.texts(css(".patch .tag")) == ["dark", "dark", "dark"] and said(tab) == draw_one
 }
