@@ -29,6 +29,7 @@ pub type Advice =
 
 pub fn advise(bakery: Bakery) -> Advice {
   claim is_sound(bakery, result)
+  claim result is :take_out(_) | :dig_out(_) or none_darkens_in_vain(bakery)
 
   about_oven(bakery)
     else about_counter(bakery)
@@ -144,12 +145,32 @@ spec fn is_slow(item: Item, recipe: Recipe) -> Bool {
     and item.dough.ripeness() == :young
 }
 
-// What the waiting orders ask for, less what's baking for them and what one of them would take now.
+// If a good golden piece is in the oven, those who want it dark need all that's baking.
+spec fn none_darkens_in_vain(bakery: Bakery) -> Bool {
+  items = bakery.kitchen.items
+  every item in items {
+    if item.place is :oven(_) and item.dough.fault() is none and item.dough.shade() == :golden {
+      recipe = item.dough.recipe
+      items.count(other => is_coming(other, recipe))
+        <= -rulebook.spare(items, waiting(bakery), recipe, :dark)
+    }
+  }
+}
+
+// What the waiting orders ask for, less what the window can give them and what's baking for them.
 spec fn unbaked(bakery: Bakery, recipe: Recipe) -> Int {
-  (orders, items) = (waiting(bakery), bakery.kitchen.items)
-  orders.sum(order => if order.recipe == recipe { order.count } else { 0 })
-    - items.count(item => is_coming(item, recipe))
-    - items.count(item => is_spoken_for(item, recipe, orders))
+  items = bakery.kitchen.items
+  unfilled(items, waiting(bakery), recipe) - items.count(item => is_coming(item, recipe))
+}
+
+// The fewest pieces that would have to be added to the window, for it to fill all these orders.
+spec fn unfilled(items: [Item], orders: [Order], recipe: Recipe) -> Int {
+  claim (result == 0) == rulebook.can_fill_all(items, orders, recipe)
+
+  golden = rulebook.spare(items, orders, recipe, :golden)
+  dark = rulebook.spare(items, orders, recipe, :dark)
+  easy = rulebook.demand(orders, recipe, :either)
+  max(-golden, 0) + max(-dark, 0) + max(easy - max(golden, 0) - max(dark, 0), 0)
 }
 
 // It's in the oven, it rose as it should, and it's neither dry nor burnt yet.
@@ -160,12 +181,6 @@ spec fn is_coming(item: Item, recipe: Recipe) -> Bool {
     and (recipe == :custard or 80_00 <= piece.rise < 140_00)
     and piece.bake < 190_00
     and piece.color < 92_00
-}
-
-spec fn is_spoken_for(item: Item, recipe: Recipe, orders: [Order]) -> Bool {
-  item.dough.recipe == recipe
-    and item.place is :window(_)
-    and orders.any(order => order.accepts(item.dough))
 }
 
 fn waiting(bakery: Bakery) -> List<Order> {
@@ -315,11 +330,6 @@ fn shortfall(bakery: Bakery, recipe: Recipe) -> Int {
   prove orders.sum(order => order.count)
     == waiting(bakery).sum(order => if order.recipe == recipe { order.count } else { 0 })
   prove baking == bakery.kitchen.items.count(item => is_coming(item, recipe))
-  prove every item in bakery.kitchen.items {
-    orders.any(order => order.can_take(item)) == is_spoken_for(item, recipe, waiting(bakery))
-  }
-
-  prove baked == bakery.kitchen.items.count(item => is_spoken_for(item, recipe, waiting(bakery)))
   orders.sum(order => order.count) - baking - baked
 }
 

@@ -3,9 +3,9 @@
 import ./advice { Advice, advise }
 import ./bakery { Bakery, Move }
 import ./days { Day }
-import ./dough { Ripeness }
+import ./dough { Dough, Ripeness }
 import ./floor { patches }
-import ./order { Order }
+import ./order { Count, Crust, Customer, Order }
 import ./recipe { Recipe }
 import ./refusal { Refusal }
 import ./shelves { Shelf, Slot }
@@ -39,6 +39,50 @@ test "her advice holds up through every day of the week" {
   obey(edit bakery, 400)
   expect bakery.is_closed()
 }
+
+type Few = Int where 0 <= it <= 3
+type Wishes = List<(Crust, Few, Few)> where it.size <= 4
+
+// The orders come in any order, and several may be due at once.
+test "she shares out a batch, whatever is ordered and whatever is in the window" (
+  wishes: Wishes,
+  golden: Few,
+  dark: Few,
+  in_oven: Few,
+) {
+  var orders = List<Order>()
+  for at, (crust, count, delay) in wishes {
+    orders.push(Order {
+      customer: Customer.all[at],
+      recipe: :baguette,
+      count: Count(max(count, 1)),
+      crust,
+      placed: 0,
+      due: 100 + delay,
+    })
+  }
+
+  if orders.is_empty() { return }
+  var bakery = Bakery(orders, overnight: [baked_for(16), baked_for(25), baked_for(16)])
+  for position, count in [golden, dark, in_oven] {
+    for patch in patches[..count] {
+      bakery.play(:load(Shelf.cool.slots()[position], patch))
+      if position < 2 { bakery.play(:unload(patch)) }
+    }
+  }
+
+  check(bakery, advise(bakery))
+}
+
+fn baked_for(minutes: Int) -> Dough {
+  var piece = Dough(:baguette)
+  for _ in 0..35 { piece.spend(:resting(30)) }
+  for _ in 0..minutes { piece.spend(:baking(250)) }
+  piece
+}
+
+expect [16, 25].map(minutes => (baked_for(minutes).fault(), baked_for(minutes).shade()))
+  == [(none, :golden), (none, :dark)]
 
 fn obey(edit bakery: Bakery, minutes: Int) {
   for _ in 0..minutes {
@@ -97,7 +141,14 @@ fn check(bakery: Bakery, advice: Advice) {
     expect advice is :take_out(_) | :dig_out(_) | :serve(_)
   }
 
+  done = bakery.kitchen.items.filter(item => item.is_in_oven() and is_done(bakery, item.dough))
+  expect (advice is :take_out(_) | :dig_out(_)) == not done.is_empty()
   match advice {
+    :take_out(recipe) | :dig_out(recipe) => expect done.any(item => item.dough.recipe == recipe)
+    :serve(customer) => {
+      filled = orders.filter(order => not unmet(bakery, order.recipe).has(order))
+      expect filled.is_empty() or filled.any(order => order.customer == customer)
+    }
     :wait | :let_burn =>
       expect lacking.is_empty() and (cold.is_empty() or good_trays(bakery, :warm) == 3)
     :no_room(recipe) => expect lacking.first() == recipe
@@ -126,17 +177,41 @@ fn waiting(bakery: Bakery) -> List<Order> {
   bakery.orders_that_are(:waiting).map(id => bakery.orders[id]).sorted_by(order => order.due)
 }
 
-// What's ordered, less what's fit in the window, baking well, ripe, or unripe on the warm shelf.
-fn uncovered(bakery: Bakery, recipe: Recipe) -> Int {
-  orders = waiting(bakery).filter(order => order.recipe == recipe)
-  orders.sum(order => order.count) - bakery.kitchen.items.count(item => {
-    item.dough.recipe == recipe and match item.place {
-      :window(_) => orders.any(order => order.accepts(item.dough))
-      :oven(_) => item.dough.fault() is none | some(:doughy | :pale)
-      :shelf(slot) => (item.dough.ripeness(), slot.shelf) is (:ripe, _) | (:young, :warm)
-      else => false
-    }
+// Hands out the window a piece at a time. It lists each order once for each piece that it's short
+// of, by due time.
+fn unmet(bakery: Bakery, recipe: Recipe) -> List<Order> {
+  var wants = waiting(bakery)
+    .filter(order => order.recipe == recipe)
+    .flat_map(order => List.filled(order.count, order))
+  for item in bakery.kitchen.items {
+    taker = wants.find_where(order => order.crust != :either and order.can_take(item))
+      else wants.find_where(order => order.can_take(item))
+    if taker is some(at) { wants.remove(at) }
+  }
+
+  wants
+}
+
+fn baking(bakery: Bakery, recipe: Recipe) -> Int {
+  bakery.kitchen.items.count(item => {
+    item.is_in_oven()
+      and item.dough.recipe == recipe
+      and item.dough.fault() is not some(:dense | :collapsed | :burnt | :dry)
   })
+}
+
+fn is_done(bakery: Bakery, piece: Dough) -> Bool {
+  if piece.fault() is some(fault) { return fault is not :doughy | :pale and piece.is_set() }
+  (wants, count) = (unmet(bakery, piece.recipe), baking(bakery, piece.recipe))
+  piece.shade() == :dark or count > wants.size or wants[..count].any(order => order.crust != :dark)
+}
+
+// What the window leaves short, less what's baking well, ripe, or unripe on the warm shelf.
+fn uncovered(bakery: Bakery, recipe: Recipe) -> Int {
+  unmet(bakery, recipe).size
+    - baking(bakery, recipe)
+    - Shelf.all.sum(shelf => pieces(bakery, shelf, recipe, :ripe))
+    - pieces(bakery, :warm, recipe, :young)
 }
 
 fn trays(bakery: Bakery, shelf: Shelf, recipe: Recipe, ripeness: Ripeness) -> List<Slot> {
