@@ -11,9 +11,9 @@ Chromium.
 
 ## Questions for the owner
 
-- **Should Old Marthe share a batch between crusts?** She goes by the first order for a recipe. On
-  Sunday she has all eight baguettes drawn golden, though three are wanted dark, and on Saturday she
-  lets them all go dark, though three are wanted golden. The alternative is to count each crust.
+- **Should Old Marthe's shares decide whom she has served?** The ticket doesn't say. With three golden
+  baguettes out on Saturday she now names Margot, whose share they are, ahead of Lucie, who's due
+  first and would take them too. If nobody's share is full, she names the first who can be served.
 - **Should a saved day outlast a change to the rules?** A journal has no version, so it replays by
   the new rules. It may come back with other figures and no warning, or be reported lost. The
   alternative is to give it a version, and set an older one aside.
@@ -47,11 +47,16 @@ in that tab.
 
 ## Old Marthe
 
-She looks only at the orders now waiting, and plans for none that are still to come. She bakes a
-whole batch to the crust that its first order wants, and judges the heat by the oven and not by each
-patch. So doing just as she says won't win every day. Drawing out and serving come first, and then
-the orders by when they're due.
+She looks only at the orders now waiting, and plans for none that are still to come. She judges the
+heat by the oven and not by each patch. So doing just as she says won't win every day. Drawing out
+and serving come first, and then the orders by when they're due.
 
+- She shares out each recipe, counting each piece once. What's fit in the window goes to the orders
+  that name a crust, and then to the easy ones, each by due time. What's in the oven goes to what
+  the orders still lack, by due time.
+- She leaves a good golden piece in just when all of that recipe in the oven goes to dark orders.
+- A piece that went in unripe or overblown, or is burnt or dry, is left out of both of those rules.
+  She has it drawn out as soon as the paddle can lift it.
 - If an order needs more dough and both shelves are full, she has an overblown tray given to the
   hens, from the warm shelf if it has one. If there's none, and nothing else to do, she says what
   there's no room to mix.
@@ -97,7 +102,9 @@ These are **proved**, for every sequence of moves and minutes:
   unchanged from its JSON.
 - **Old Marthe never says just to wait** while a waiting order needs more dough mixed, or needs a
   tray warmed and the warm shelf has room or an overblown tray. She counts nothing in the oven that
-  went in unripe or overblown, or is burnt or dry.
+  went in unripe or overblown, or is burnt or dry, and a piece in the window only toward one order
+  that would take it. She counts the rest of what's in the oven whatever its color.
+- **She leaves a good golden piece in only if** the dark orders lack at least as many as are baking.
 - **She never calls for a fire** without both the dough and the time for a waiting order.
 - **While the shop is open, the rules accept any move that she advises.** When she says to load,
   there's ripe dough and a patch in reach. What she picks for the hens is overblown.
@@ -125,6 +132,7 @@ These are **only tested**:
 - Each day's orders and overnight dough, the stars, and the best profits.
 - Which fault is named when a piece has several, and the reason that's given for a refusal.
 - The forecasts on the floor and the trays, and the rest of Old Marthe's advice: what comes first,
+  which order gets which share, that she does leave a piece in when it's wanted dark,
   that she does call for a fire when one would help, when she has it raked out, and her words.
 - That every day can be played to three stars, which a simple automatic player does.
 - That no tab discards a saved move of a day under way, unless you agree to give that day up or are

@@ -7,6 +7,7 @@ import ./kitchen { Kitchen }
 import ./order { Customer, Order }
 import ./recipe { Recipe, band }
 import ./rulebook
+import ./shares { Lack }
 import ./shelves { Shelf, Slot }
 
 // What she allows for a fire, on top of the baking.
@@ -29,7 +30,8 @@ pub type Advice =
 
 pub fn advise(bakery: Bakery) -> Advice {
   claim is_sound(bakery, result)
-  claim result is :take_out(_) | :dig_out(_) or none_darkens_in_vain(bakery)
+  claim result is :take_out(_) | :dig_out(_)
+    or every item in bakery.kitchen.items { not darkens_in_vain(bakery, item) }
 
   about_oven(bakery)
     else about_counter(bakery)
@@ -145,32 +147,20 @@ spec fn is_slow(item: Item, recipe: Recipe) -> Bool {
     and item.dough.ripeness() == :young
 }
 
-// If a good golden piece is in the oven, those who want it dark need all that's baking.
-spec fn none_darkens_in_vain(bakery: Bakery) -> Bool {
-  items = bakery.kitchen.items
-  every item in items {
-    if item.place is :oven(_) and item.dough.fault() is none and item.dough.shade() == :golden {
-      recipe = item.dough.recipe
-      items.count(other => is_coming(other, recipe))
-        <= -rulebook.spare(items, waiting(bakery), recipe, :dark)
-    }
-  }
+// It's in the oven, good and golden, and those who want it dark need fewer than are baking.
+spec fn darkens_in_vain(bakery: Bakery, item: Item) -> Bool {
+  (items, recipe) = (bakery.kitchen.items, item.dough.recipe)
+  item.place is :oven(_)
+    and item.dough.fault() is none
+    and item.dough.shade() == :golden
+    and items.count(other => is_coming(other, recipe))
+      > -rulebook.spare(items, waiting(bakery), recipe, :dark)
 }
 
 // What the waiting orders ask for, less what the window can give them and what's baking for them.
 spec fn unbaked(bakery: Bakery, recipe: Recipe) -> Int {
   items = bakery.kitchen.items
-  unfilled(items, waiting(bakery), recipe) - items.count(item => is_coming(item, recipe))
-}
-
-// The fewest pieces that would have to be added to the window, for it to fill all these orders.
-spec fn unfilled(items: [Item], orders: [Order], recipe: Recipe) -> Int {
-  claim (result == 0) == rulebook.can_fill_all(items, orders, recipe)
-
-  golden = rulebook.spare(items, orders, recipe, :golden)
-  dark = rulebook.spare(items, orders, recipe, :dark)
-  easy = rulebook.demand(orders, recipe, :either)
-  max(-golden, 0) + max(-dark, 0) + max(easy - max(golden, 0) - max(dark, 0), 0)
+  rulebook.unfilled(items, waiting(bakery), recipe) - items.count(item => is_coming(item, recipe))
 }
 
 // It's in the oven, it rose as it should, and it's neither dry nor burnt yet.
@@ -193,12 +183,22 @@ fn waiting(bakery: Bakery) -> List<Order> {
 }
 
 fn about_oven(bakery: Bakery) -> Advice? {
-  claim if result is some(advice) { is_sound(bakery, advice) }
+  claim if result is some(advice) {
+    is_sound(bakery, advice) and advice is :take_out(_) | :dig_out(_)
+  }
+
+  claim if result is none {
+    every item in bakery.kitchen.items { not darkens_in_vain(bakery, item) }
+  }
 
   var trapped: Advice? = none
-  for item in bakery.kitchen.items {
+  for at, item in bakery.kitchen.items {
+    invariant trapped is some(:dig_out(_))
+      or (trapped is none
+        and every seen in bakery.kitchen.items[..at] { not darkens_in_vain(bakery, seen) })
+
     patch = item.patch() else continue
-    if not is_done(item.dough, waiting(bakery)) { continue }
+    if not is_done(bakery, item.dough) { continue }
     if bakery.kitchen.can_reach(patch) { return :take_out(item.dough.recipe) }
     trapped = :dig_out(item.dough.recipe)
   }
@@ -206,16 +206,22 @@ fn about_oven(bakery: Bakery) -> Advice? {
   trapped
 }
 
-// A golden piece isn't done if the next customer for it wants it dark.
-fn is_done(piece: Dough, orders: [Order]) -> Bool {
+// A good golden piece isn't done if all of its recipe that's baking goes to dark orders.
+fn is_done(bakery: Bakery, piece: Dough) -> Bool {
   if not piece.is_set() or piece.fault() is some(:doughy | :pale) { return false }
-  next = orders.first_where(order => order.recipe == piece.recipe)
-  not (piece.fault() is none and piece.shade() == :golden and next?.crust == :dark)
+  if piece.fault() is not none or piece.shade() != :golden { return true }
+  not shares.is_all_for_dark(lacks(bakery, piece.recipe), baking(bakery, piece.recipe))
 }
 
+// Whoever has a full share of the window comes before one who'd be taking another's.
 fn about_counter(bakery: Bakery) -> Advice? {
-  id = try bakery.orders_that_are(:waiting).first_where(id => bakery.can_serve(id))
+  ready = bakery.orders_that_are(:waiting).filter(id => bakery.can_serve(id))
+  id = try (ready.first_where(id => has_full_share(bakery, bakery.orders[id])) else ready.first())
   :serve(bakery.orders[id].customer)
+}
+
+fn has_full_share(bakery: Bakery, order: Order) -> Bool {
+  lacks(bakery, order.recipe).has(Lack { order, count: 0 })
 }
 
 // Looks at each order whose recipe is short, in the order that they're due.
@@ -324,22 +330,22 @@ fn needs_warming(bakery: Bakery, recipe: Recipe) -> Bool {
 fn shortfall(bakery: Bakery, recipe: Recipe) -> Int {
   claim result == unbaked(bakery, recipe)
 
-  orders = waiting(bakery).filter(order => order.recipe == recipe)
-  baking = bakery.kitchen.items.count(item => is_baking(item, recipe))
-  baked = bakery.kitchen.items.count(item => orders.any(order => order.can_take(item)))
-  prove orders.sum(order => order.count)
-    == waiting(bakery).sum(order => if order.recipe == recipe { order.count } else { 0 })
-  prove baking == bakery.kitchen.items.count(item => is_coming(item, recipe))
-  orders.sum(order => order.count) - baking - baked
+  lacks(bakery, recipe).sum(lack => lack.count) - baking(bakery, recipe)
 }
 
-// It's in the oven, and nothing is wrong with it that more baking wouldn't mend.
-fn is_baking(item: Item, recipe: Recipe) -> Bool {
-  claim result == is_coming(item, recipe)
+fn lacks(bakery: Bakery, recipe: Recipe) -> List<Lack> {
+  shares.share_window(bakery.kitchen.items, waiting(bakery), recipe)
+}
 
-  item.is_in_oven()
-    and item.dough.recipe == recipe
-    and item.dough.fault() is none | some(:doughy | :pale)
+// How many are in the oven with nothing wrong that more baking wouldn't mend.
+fn baking(bakery: Bakery, recipe: Recipe) -> Int {
+  claim result == bakery.kitchen.items.count(item => is_coming(item, recipe))
+
+  bakery.kitchen.items.count(item => {
+    item.is_in_oven()
+      and item.dough.recipe == recipe
+      and item.dough.fault() is none | some(:doughy | :pale)
+  })
 }
 
 fn about_shelves(bakery: Bakery) -> Advice? {

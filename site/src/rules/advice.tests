@@ -88,6 +88,47 @@ test "a piece in the oven counts toward an order only while it could still be so
   if short > 0 and piece.is_set() { expect advise(bakery) == :take_out(:baguette) }
 }
 
+fn bake(edit bakery: Bakery, tray: Int, lane: floor.Lane, is_drawn: Bool = false) {
+  patch = Patch { lane, row: :back }
+  bakery.play(:load(Shelf.cool.slots()[tray], patch))
+  if is_drawn { bakery.play(:unload(patch)) }
+}
+
+test "spare golden pieces in the window don't stand for a dark one" {
+  golden = baguette(35, baked: 16)
+  var bakery = Bakery(
+    [
+      Order { ..one(:baguette, due: 100), count: 2, crust: :dark },
+      Order { ..one(:baguette, due: 110), crust: :golden },
+    ],
+    overnight: [golden],
+  )
+  for _ in 0..3 { bake(edit bakery, 0, 0, is_drawn: true) }
+  expect shortfall(bakery, :baguette) == 2
+}
+
+test "a spoiled piece in the oven doesn't stop a good one from going dark" {
+  var bakery = Bakery(wanting(:baguette, crust: :dark).orders, overnight: [
+    baguette(35, baked: 16),
+    baguette(0),
+  ])
+  for tray in 0..2 { bake(edit bakery, tray, floor.Lane(tray)) }
+  expect advise(bakery) == :wait
+}
+
+test "she has a golden piece served to whoever asked for golden, unless they need more" {
+  (count, served) = each((order.Count(1), Customer.margot), (order.Count(2), Customer.remy))
+  var bakery = Bakery(
+    [
+      one(:baguette, due: 100),
+      Order { ..one(:baguette, due: 110), customer: :margot, count, crust: :golden },
+    ],
+    overnight: [baguette(35, baked: 16)],
+  )
+  bake(edit bakery, 0, 0, is_drawn: true)
+  expect advise(bakery) == :serve(served)
+}
+
 test "with no room, she names what's due first, even while a fire burns" {
   var bakery = Bakery([one(:loaf, due: 300), one(:bun, due: 310)])
   for _ in 0..6 { bakery.play(:mix(:custard)) }

@@ -160,6 +160,16 @@ pub spec fn can_fill_all(items: [Item], orders: [Order], recipe: Recipe) -> Bool
   golden >= 0 and dark >= 0 and golden + dark >= demand(orders, recipe, :either)
 }
 
+// The fewest pieces that would have to be added to the window, for it to fill all these orders.
+pub spec fn unfilled(items: [Item], orders: [Order], recipe: Recipe) -> Int {
+  claim (result == 0) == can_fill_all(items, orders, recipe)
+
+  golden = spare(items, orders, recipe, :golden)
+  dark = spare(items, orders, recipe, :dark)
+  easy = demand(orders, recipe, :either)
+  max(-golden, 0) + max(-dark, 0) + max(easy - max(golden, 0) - max(dark, 0), 0)
+}
+
 // What the window has of a shade, less what these orders insist on having in that shade.
 pub spec fn spare(items: [Item], orders: [Order], recipe: Recipe, shade: Shade) -> Int {
   stock(items, recipe, shade) - demand(orders, recipe, if shade == :dark { :dark } else { :golden })

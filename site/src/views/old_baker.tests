@@ -137,7 +137,8 @@ test "on Sunday she has five baguettes drawn golden, and leaves three to go dark
   tab.click("Serve Rémy the shepherd")
   expect said(tab) == mix_loaves
   pass(tab, 3)
-  expect tab.texts(css(".patch .tag")) == ["dark", "dark", "dark"] and said(tab) == draw_one
+  expect [2, 3, 4].all(lane => tab.texts(css("#patch-{lane}-back .tag")) == ["dark"])
+  expect said(tab) == draw_one
 }
 
 test "on Saturday she has six drawn golden, though the first order is for dark" with test_tabs {
