@@ -40,6 +40,12 @@ test "her advice holds up through every day of the week" {
   expect bakery.is_closed()
 }
 
+test "a baker who obeys her on Wednesday burns nothing" {
+  var bakery = Day.wednesday.open()
+  obey(edit bakery, 400)
+  expect bakery.kitchen.items.count(item => item.dough.fault() == :burnt) == 0
+}
+
 type Few = Int where 0 <= it <= 3
 type Wishes = List<(Crust, Few, Few)> where it.size <= 4
 

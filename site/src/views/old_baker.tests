@@ -165,3 +165,23 @@ test "if only three were loaded on Saturday, they all go dark for Bastien" with 
 
   expect tab.texts(css(".patch .tag")) == ["dark", "dark", "dark"] and said(tab) == draw_one
 }
+
+test "she names a patch to load, until what's behind it is half baked" with test_tabs {
+  tab = open_day("sunday")
+  load(tab, 4)
+  pass(tab, 7)
+  expect tab.texts(css("#patch-1-back .tag")) == ["47%"]
+  before = said(tab)
+  pass(tab, 1)
+  expect tab.texts(css("#patch-1-back .tag")) == ["54%"] and said(tab) == mix_loaves
+  expect before == "Click lane 1, middle, to slide in a baguette."
+}
+
+test "she sends nothing to a row that's too cool" with test_tabs {
+  set_time_limit(120s)
+  tab = open_day("saturday")
+  pass(tab, 25)
+  load(tab, 8)
+  expect [1, 2, 3, 4].all(lane => tab.texts(css("#patch-{lane}-front .tag")) == ["too cool"])
+  expect said(tab) == mix_loaves
+}
