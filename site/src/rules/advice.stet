@@ -2,6 +2,7 @@
 import ./bakery { Bakery }
 import ./dough { Dough, Ripeness }
 import ./floor { Patch }
+import ./forecast
 import ./item { Item }
 import ./kitchen { Kitchen }
 import ./order { Customer, Order }
@@ -19,7 +20,7 @@ pub type Advice =
   | serve(Customer)
   | rake_out(Recipe)
   | chill(Recipe)
-  | load(Recipe)
+  | load(Recipe, Patch)
   | mix(Recipe)
   | warm_up(Recipe)
   | feed_hens(Shelf, Recipe)
@@ -50,6 +51,7 @@ spec fn is_sound(bakery: Bakery, advice: Advice) -> Bool {
     }
     :no_room(recipe) =>
       must_mix(bakery, recipe) and is_jammed(kitchen, :warm) and is_jammed(kitchen, :cool)
+    :load(recipe, patch) => spoils_nothing(kitchen, recipe, patch)
     :feed_hens(shelf, recipe) => has_tray(kitchen, shelf, recipe, :overblown)
     :chill(recipe) =>
       has_tray(kitchen, :warm, recipe, :ripe) and kitchen.free_slot(:cool) is not none
@@ -64,7 +66,6 @@ spec fn is_sound(bakery: Bakery, advice: Advice) -> Bool {
 }
 
 // The rules accept the move that she names. With no `else`, new advice has to be listed too.
-// say.
 spec fn can_be_done(bakery: Bakery, advice: Advice) -> Bool {
   items = bakery.kitchen.items
   match advice {
@@ -76,11 +77,11 @@ spec fn can_be_done(bakery: Bakery, advice: Advice) -> Bool {
     :serve(customer) => any id, order in bakery.orders {
       order.customer == customer and rulebook.allows(bakery, :serve(id))
     }
-    :load(recipe) => any item in items {
+    :load(recipe, patch) => any item in items {
       item.dough.recipe == recipe
         and item.dough.ripeness() == :ripe
         and item.place is :shelf(slot)
-        and any patch: Patch { rulebook.allows(bakery, :load(slot, patch)) }
+        and rulebook.allows(bakery, :load(slot, patch))
     }
     :chill(recipe) | :warm_up(recipe) => any item in items {
       item.dough.recipe == recipe
@@ -99,6 +100,18 @@ spec fn can_be_done(bakery: Bakery, advice: Advice) -> Bool {
     :rake_out(_) => rulebook.allows(bakery, :rake_out)
     :dig_out(_) | :no_room(_) | :let_burn | :wait => true
   }
+}
+
+// The new piece is forecast to come good, and it shuts in nothing that's half baked.
+spec fn spoils_nothing(kitchen: Kitchen, recipe: Recipe, patch: Patch) -> Bool {
+  forecast.outlook(kitchen, recipe, patch) is not :too_hot | :too_cool
+    and every item in kitchen.items {
+      if item.place is :oven(other)
+          and other.lane == patch.lane
+          and (patch.row, other.row) is (:front, :middle | :back) | (:middle, :back) {
+        item.dough.bake < 50_00
+      }
+    }
 }
 
 spec fn has_tray(kitchen: Kitchen, shelf: Shelf, recipe: Recipe, ripeness: Ripeness) -> Bool {
@@ -242,8 +255,8 @@ fn about_orders(bakery: Bakery) -> Advice? {
     recipe = order.recipe
     if kitchen.oven.is_firing() {
       if turn == (fire_turn else 0) and is_hot_enough(kitchen, recipe) { return :rake_out(recipe) }
-    } else if is_ready(kitchen, recipe) and kitchen.has_free_patch() {
-      return :load(recipe)
+    } else if is_ready(kitchen, recipe) and kitchen.free_patches().first() is some(patch) {
+      return :load(recipe, patch)
     }
 
     if about_dough(bakery, recipe) is some(advice) { return advice }

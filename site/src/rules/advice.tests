@@ -26,7 +26,7 @@ test "she takes an order from the bowl to the counter" {
   expect advise(bakery) == :chill(:bun)
   bakery.play(:shift(Slot { shelf: :warm, position: 0 }))
   wait(edit bakery, 50)
-  expect advise(bakery) == :load(:bun)
+  expect advise(bakery) == :load(:bun, Patch { lane: 0, row: :back })
   bakery.play(:load(overnight, patch))
   expect advise(bakery) == :wait
   wait(edit bakery, 15)

@@ -67,9 +67,9 @@ pub fn Kitchen.can_reach(self, patch: Patch) -> Bool {
   not @items.any(item => item.place is :oven(other) and other.is_in_front_of(patch))
 }
 
-// Whether the paddle can get to a patch that's bare.
-pub fn Kitchen.has_free_patch(self) -> Bool {
-  patches.any(patch => @can_reach(patch) and not @items.any(item => item.place == :oven(patch)))
+// The bare patches that the paddle can get to, from the back and then by lane.
+pub fn Kitchen.free_patches(self) -> List<Patch> {
+  patches.filter(patch => @can_reach(patch) and not @items.any(item => item.place == :oven(patch)))
 }
 
 // A new tray goes on the warm shelf if it has to rise, and wherever there's room if that's full.

@@ -4,9 +4,9 @@ import ./advice { Advice, advise }
 import ./bakery { Bakery, Move }
 import ./days { Day }
 import ./dough { Dough, Ripeness }
-import ./floor { patches }
+import ./floor { Patch, Row, patches }
 import ./order { Count, Crust, Customer, Order }
-import ./recipe { Recipe }
+import ./recipe { Recipe, band }
 import ./refusal { Refusal }
 import ./shelves { Shelf, Slot }
 
@@ -121,9 +121,9 @@ fn move_for(bakery: Bakery, advice: Advice) -> Move? {
     )
     :serve(_) =>
       :serve(try bakery.orders_that_are(:waiting).first_where(id => bakery.can_serve(id)))
-    :load(recipe) => {
+    :load(recipe, patch) => {
       ripe = trays(bakery, :warm, recipe, :ripe) + trays(bakery, :cool, recipe, :ripe)
-      :load(ripe[0], try in_reach.first_where(patch => kitchen.dough_at(patch) is none))
+      :load(ripe[0], patch)
     }
     :mix(recipe) => :mix(recipe)
     :chill(recipe) => :shift(trays(bakery, :warm, recipe, :ripe)[0])
@@ -147,6 +147,10 @@ fn check(bakery: Bakery, advice: Advice) {
     expect advice is :take_out(_) | :dig_out(_) | :serve(_)
   }
 
+  if advice is :wait | :chill(_) | :no_room(_) {
+    expect not wanted.any(recipe => could_load(bakery, recipe))
+  }
+
   done = bakery.kitchen.items.filter(item => item.is_in_oven() and is_done(bakery, item.dough))
   expect (advice is :take_out(_) | :dig_out(_)) == not done.is_empty()
   match advice {
@@ -159,6 +163,7 @@ fn check(bakery: Bakery, advice: Advice) {
       expect lacking.is_empty() and (cold.is_empty() or good_trays(bakery, :warm) == 3)
     :no_room(recipe) => expect lacking.first() == recipe
       and good_trays(bakery, :warm) + good_trays(bakery, :cool) == 6
+    :load(recipe, patch) => expect best_patch(bakery, recipe) == patch
     :mix(recipe) => expect lacking.has(recipe)
     :warm_up(recipe) => expect cold.has(recipe)
     :feed_hens(shelf, _) => {
@@ -218,6 +223,38 @@ fn uncovered(bakery: Bakery, recipe: Recipe) -> Int {
     - baking(bakery, recipe)
     - Shelf.all.sum(shelf => pieces(bakery, shelf, recipe, :ripe))
     - pieces(bakery, :warm, recipe, :young)
+}
+
+fn could_load(bakery: Bakery, recipe: Recipe) -> Bool {
+  unmet(bakery, recipe).size > baking(bakery, recipe)
+    and band(recipe).low <= bakery.kitchen.oven.degrees() <= band(recipe).high
+    and best_patch(bakery, recipe) is not none
+}
+
+fn best_patch(bakery: Bakery, recipe: Recipe) -> Patch? {
+  tray = try Shelf.all.flat_map(shelf => trays(bakery, shelf, recipe, :ripe)).first()
+  var behind = List<Patch>()
+  for row in [Row.back, :middle, :front] {
+    for lane in 0..4 {
+      patch = Patch { lane, row }
+      would_trap = behind.any(other => {
+        other.lane == lane and (bakery.kitchen.dough_at(other)?.bake_percent() else 0) >= 50
+      })
+
+      if not would_trap and comes_good(bakery, tray, patch) { return patch }
+      behind.push(patch)
+    }
+  }
+
+  none
+}
+
+// Bakes a piece there on a copy of the kitchen, and takes no forecast's word for it.
+fn comes_good(bakery: Bakery, tray: Slot, patch: Patch) -> Bool {
+  var kitchen = copy bakery.kitchen
+  kitchen.load(tray, patch) catch Refusal(_) { return false }
+  while kitchen.dough_at(patch)?.fault() is some(:doughy | :pale) { kitchen.pass_minute() }
+  kitchen.dough_at(patch)?.fault() is none
 }
 
 fn trays(bakery: Bakery, shelf: Shelf, recipe: Recipe, ripeness: Ripeness) -> List<Slot> {

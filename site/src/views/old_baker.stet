@@ -27,10 +27,10 @@ fn sentence(advice: Advice) -> Text {
     :serve(customer) => "Serve {customer.title}. There's a tip in it while it's warm."
     :rake_out(recipe) => "That's heat enough for {recipe.plural()}. Rake it out."
     :chill(recipe) => "Move those {recipe.plural()} to the cool shelf before they overblow."
-    :load(recipe)
+    :load(recipe, _)
       if game.held_dough is some(held) and held.recipe == recipe and held.ripeness() == :ripe =>
         "Click the oven floor to slide in a {recipe.name}. Start at the back."
-    :load(recipe) => "The heat is right for {recipe.plural()}. Pick up a tray that's ready."
+    :load(recipe, _) => "The heat is right for {recipe.plural()}. Pick up a tray that's ready."
     :mix(recipe) if recipe.has_yeast() => "Mix {recipe.plural()} now. They need time to rise."
     :mix(recipe) => "Mix {recipe.plural()}. They can go in as soon as the oven is gentle."
     :warm_up(recipe) => "Move the unripe {recipe.plural()} to the warm shelf. They're needed."
