@@ -47,9 +47,9 @@ in that tab.
 
 ## Old Marthe
 
-She looks only at the orders now waiting, and plans for none that are still to come. She judges the
-heat by the oven and not by each patch. So doing just as she says won't win every day. Drawing out
-and serving come first, and then the orders by when they're due.
+She looks only at the orders now waiting, and plans for none that are still to come. So doing just as
+she says won't win every day. Drawing out and serving come first, and then the orders by when
+they're due.
 
 - She shares out each recipe, counting each piece once. What's fit in the window goes to the orders
   that name a crust, and then to the easy ones, each by due time. What's in the oven goes to what
@@ -57,6 +57,10 @@ and serving come first, and then the orders by when they're due.
 - She leaves a good golden piece in just when all of that recipe in the oven goes to dark orders.
 - A piece that went in unripe or overblown, or is burnt or dry, is left out of both of those rules.
   She has it drawn out as soon as the paddle can lift it.
+- She says to load when a recipe is short, has ripe dough and suits the oven's heat, and she names
+  the patch. It's bare and in reach, its forecast is neither too hot nor too cool, and nothing behind
+  it is 50% baked or more. Of several she takes the furthest back, and then the lowest lane. With
+  none she goes on to her other advice.
 - If an order needs more dough and both shelves are full, she has an overblown tray given to the
   hens, from the warm shelf if it has one. If there's none, and nothing else to do, she says what
   there's no room to mix.
@@ -107,7 +111,9 @@ These are **proved**, for every sequence of moves and minutes:
 - **She leaves a good golden piece in only if** the dark orders lack at least as many as are baking.
 - **She never calls for a fire** without both the dough and the time for a waiting order.
 - **While the shop is open, the rules accept any move that she advises.** When she says to load,
-  there's ripe dough and a patch in reach. What she picks for the hens is overblown.
+  there's ripe dough, the patch that she names takes it, and nothing behind that is half baked. Its
+  forecast is neither too hot nor too cool, though that forecasts come true is only tested. What she
+  picks for the hens is overblown.
 
 **Where the proofs stop:**
 
@@ -132,7 +138,8 @@ These are **only tested**:
 - Each day's orders and overnight dough, the stars, and the best profits.
 - Which fault is named when a piece has several, and the reason that's given for a refusal.
 - The forecasts on the floor and the trays, and the rest of Old Marthe's advice: what comes first,
-  which order gets which share, that she does leave a piece in when it's wanted dark,
+  which order gets which share, that she does leave a piece in when it's wanted dark, which of
+  several patches she names, that she does say to load when one will do,
   that she does call for a fire when one would help, when she has it raked out, and her words.
 - That every day can be played to three stars, which a simple automatic player does.
 - That no tab discards a saved move of a day under way, unless you agree to give that day up or are

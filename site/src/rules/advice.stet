@@ -14,6 +14,9 @@ import ./shelves { Shelf, Slot }
 // What she allows for a fire, on top of the baking.
 const firing_minutes = 10
 
+// A piece that's baked this far would spoil while it waited for a new one in front of it.
+const half_baked = 50
+
 pub type Advice =
   | take_out(Recipe)
   | dig_out(Recipe)
@@ -104,7 +107,7 @@ spec fn can_be_done(bakery: Bakery, advice: Advice) -> Bool {
 
 // The new piece is forecast to come good, and it shuts in nothing that's half baked.
 spec fn spoils_nothing(kitchen: Kitchen, recipe: Recipe, patch: Patch) -> Bool {
-  forecast.outlook(kitchen, recipe, patch) is not :too_hot | :too_cool
+  (if forecast.outlook(kitchen, recipe, patch) returns told { told is not :too_hot | :too_cool })
     and every item in kitchen.items {
       if item.place is :oven(other)
           and other.lane == patch.lane
@@ -255,7 +258,7 @@ fn about_orders(bakery: Bakery) -> Advice? {
     recipe = order.recipe
     if kitchen.oven.is_firing() {
       if turn == (fire_turn else 0) and is_hot_enough(kitchen, recipe) { return :rake_out(recipe) }
-    } else if is_ready(kitchen, recipe) and kitchen.free_patches().first() is some(patch) {
+    } else if is_ready(kitchen, recipe) and patch_for(kitchen, recipe) is some(patch) {
       return :load(recipe, patch)
     }
 
@@ -276,6 +279,25 @@ fn is_hot_enough(kitchen: Kitchen, recipe: Recipe) -> Bool {
 fn is_ready(kitchen: Kitchen, recipe: Recipe) -> Bool {
   band(recipe).low <= kitchen.oven.degrees() <= band(recipe).high
     and shelved(kitchen, recipe).any(item => item.dough.ripeness() == :ripe)
+}
+
+// The first free patch where the recipe would come good, without shutting in what's nearly done.
+fn patch_for(kitchen: Kitchen, recipe: Recipe) -> Patch? {
+  claim if result is some(patch) {
+    kitchen.can_reach(patch)
+      and rulebook.is_bare(kitchen, :oven(patch))
+      and spoils_nothing(kitchen, recipe, patch)
+  }
+
+  kitchen.free_patches().first_where(patch => {
+    would_trap = kitchen.items.any(item => {
+      item.place is :oven(other)
+        and patch.is_in_front_of(other)
+        and item.dough.bake_percent() >= half_baked
+    })
+
+    not would_trap and forecast.outlook(kitchen, recipe, patch) is :good(_) | :hot(_)
+  })
 }
 
 // A fire that's burning is using up its own minutes, so they don't count against the order. But if

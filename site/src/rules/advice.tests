@@ -129,6 +129,16 @@ test "she has a golden piece served to whoever asked for golden, unless they nee
   expect advise(bakery) == :serve(served)
 }
 
+test "she loads in front of a piece that's under half baked, and not once it's half" {
+  (minutes, lane) = each((7, floor.Lane(0)), (8, floor.Lane(1)))
+  pieces = [baguette(35, baked: minutes), baguette(35)]
+  var bakery = Bakery([Order { ..one(:baguette, due: 100), count: 9 }], overnight: pieces)
+  expect pieces[0].bake_percent() == if minutes == 7 { 43 } else { 50 }
+  bake(edit bakery, 0, 0)
+  for other in 1..4 { bake(edit bakery, 1, other) }
+  expect advise(bakery) == :load(:baguette, Patch { lane, row: :middle })
+}
+
 test "with no room, she names what's due first, even while a fire burns" {
   var bakery = Bakery([one(:loaf, due: 300), one(:bun, due: 310)])
   for _ in 0..6 { bakery.play(:mix(:custard)) }

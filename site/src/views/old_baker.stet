@@ -1,6 +1,8 @@
 // Old Marthe, who ran the oven before you and can't keep quiet about it.
 import ../game
 import ../rules/advice { Advice, advise }
+import ../rules/floor { Patch }
+import ./words
 
 pub view OldBaker() {
   <p class="advice"><strong>"Old Marthe"</strong> <span>{remark()}</span></p>
@@ -27,10 +29,11 @@ fn sentence(advice: Advice) -> Text {
     :serve(customer) => "Serve {customer.title}. There's a tip in it while it's warm."
     :rake_out(recipe) => "That's heat enough for {recipe.plural()}. Rake it out."
     :chill(recipe) => "Move those {recipe.plural()} to the cool shelf before they overblow."
-    :load(recipe, _)
+    :load(recipe, patch)
       if game.held_dough is some(held) and held.recipe == recipe and held.ripeness() == :ripe =>
-        "Click the oven floor to slide in a {recipe.name}. Start at the back."
-    :load(recipe, _) => "The heat is right for {recipe.plural()}. Pick up a tray that's ready."
+        "Click {spot(patch)}, to slide in a {recipe.name}."
+    :load(recipe, patch) =>
+      "The heat is right for {recipe.plural()} at {spot(patch)}. Pick up a tray that's ready."
     :mix(recipe) if recipe.has_yeast() => "Mix {recipe.plural()} now. They need time to rise."
     :mix(recipe) => "Mix {recipe.plural()}. They can go in as soon as the oven is gentle."
     :warm_up(recipe) => "Move the unripe {recipe.plural()} to the warm shelf. They're needed."
@@ -42,3 +45,5 @@ fn sentence(advice: Advice) -> Text {
     :wait => "Patience. Hurry the clock if you must."
   }
 }
+
+fn spot(patch: Patch) -> Text { words.patch_name(patch).lower_ascii() }

@@ -8,16 +8,17 @@ const speech = css(".advice span")
 // Reads what she says with the clock running, and leaves it paused.
 fn said(tab: BrowserTab) -> Text {
   tab.click(css(".run"))
-  words = tab.texts(speech).join("")
+  remark = tab.texts(speech).join("")
   tab.click("Pause")
-  words
+  remark
 }
 
 test "Old Marthe talks a newcomer through the first moves" with test_tabs {
   tab = open_tab("/")
-  expect tab.texts(speech) == ["Click the oven floor to slide in a baguette. Start at the back."]
+  expect tab.texts(speech) == ["Click lane 1, back, to slide in a baguette."]
   for lane in 1..=3 { tab.click("Lane {lane}, back") }
-  expect tab.texts(speech) == ["The heat is right for baguettes. Pick up a tray that's ready."]
+  expect tab.texts(speech)
+    == ["The heat is right for baguettes at lane 4, back. Pick up a tray that's ready."]
   tab.click(css("#tray-cool-2"))
   tab.click("Lane 4, back")
   expect tab.texts(speech) == ["Now open the shop, and watch those crusts."]
@@ -100,7 +101,7 @@ test "she sends nothing to a floor that the paddle can't reach" with test_tabs {
   for target in ["Choose a day", css("#day-tuesday")] { tab.click(target) }
   for lane in 1..=3 { tab.click("Lane {lane}, front") }
   tab.click(css("#tray-cool-2"))
-  expect said(tab) == "Click the oven floor to slide in a baguette. Start at the back."
+  expect said(tab) == "Click lane 4, back, to slide in a baguette."
   tab.click("Lane 4, front")
   expect said(tab) == "Mix loaves now. They need time to rise."
 }
@@ -171,10 +172,9 @@ test "she names a patch to load, until what's behind it is half baked" with test
   load(tab, 4)
   pass(tab, 7)
   expect tab.texts(css("#patch-1-back .tag")) == ["47%"]
-  before = said(tab)
+  expect said(tab) == "Click lane 1, middle, to slide in a baguette."
   pass(tab, 1)
   expect tab.texts(css("#patch-1-back .tag")) == ["54%"] and said(tab) == mix_loaves
-  expect before == "Click lane 1, middle, to slide in a baguette."
 }
 
 test "she sends nothing to a row that's too cool" with test_tabs {
