@@ -1,5 +1,5 @@
 import json
-import test_tabs { BrowserTab, css, open_tab, role, wait }
+import test_tabs { BrowserTab, css, open_blank_tab, open_tab, role, wait }
 import ./playing { bake_two, open_at, pass }
 import ./rules/bakery { Move }
 import ./rules/days { Day }
@@ -122,6 +122,37 @@ test "a saved day that can't be read or replayed starts afresh, and says so" {
     tab.reload()
     expect tab.texts(css(".clock")) == ["Monday 5:00"] and tab.is_visible(lost_day)
   }
+}
+
+const rules_changed = "The rules have changed since your day was saved, so it starts afresh."
+
+// A Sunday at 5:10 with loaves mixed, as the game saved it before saves had a version.
+const unmarked_sunday =
+  `{"day":"sunday","entries":[{"minute":0,"move":{"mix":"loaf"}}],"minute":10}`
+
+test "a day that was saved with no version comes back, with no notice" {
+  tab = open_blank_tab()
+  tab.store(:local, "journal", unmarked_sunday)
+  tab.visit("/")
+  expect tab.texts(css(".clock, .purse strong")) == ["Sunday 5:10", "-4 sous"]
+  expect not tab.is_visible(rules_changed) and not tab.is_visible(lost_day)
+}
+
+test "a day that was saved under other rules starts afresh, says so, and keeps the best profits" {
+  tab = open_blank_tab()
+  tab.store(:local, "records", `{"best_profits":{"monday":34,"sunday":90}}`)
+  tab.store(:local, "journal", unmarked_sunday.replace(`{"day"`, `{"version":99,"day"`))
+  tab.visit("/")
+  expect tab.texts(css(".clock, .purse strong")) == ["Sunday 5:00", "0 sous"]
+  expect tab.is_visible(rules_changed) and not tab.is_visible(lost_day)
+  tab.click("Choose a day")
+  expect tab.texts(css("#day-monday small, #day-sunday small")) == ["best 34 sous", "best 90 sous"]
+
+  // What's played from here on is saved under today's rules.
+  tab.click("Close")
+  tab.click("Mix buns")
+  tab.reload()
+  expect tab.texts(css(".purse strong")) == ["-2 sous"] and not tab.is_visible(rules_changed)
 }
 
 type FewMoves = List<Move> where it.size <= 3
