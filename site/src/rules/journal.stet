@@ -6,23 +6,26 @@ import ./bakery { Bakery, Move }
 import ./days { Day }
 import ./refusal { Refusal }
 import ./rulebook
+import ./version { rules_version }
 
 pub data Entry { minute: Int, move: Move }
 pub Entry is Json
 
-pub data Journal { day: Day = :monday, entries: List<Entry> = [], minute: Int = 0 }
+// The version's default is for journals that were saved before they had one, so it's always 1.
+pub data Journal { day: Day = :monday, entries: List<Entry> = [], minute: Int = 0, version: Int = 1 }
 pub Journal is Json
 
 // A day in play, and the journal that the page saves of it, which always replays to that very day.
 pub type Workday { pub readonly bakery: Bakery, pub readonly journal: Journal }
   claim replayed(@journal) == some(@bakery)
   claim @journal.minute == @bakery.kitchen.minute
+  claim @journal.version == rules_version
   claim every method { @journal.day == old @journal.day }
 
 pub fn Workday.new(day: Day) -> Workday {
-  claim result.journal == Journal { day }
+  claim result.journal == Journal { day, version: rules_version }
 
-  Workday { bakery: day.open(), journal: Journal { day } }
+  Workday { bakery: day.open(), journal: Journal { day, version: rules_version } }
 }
 
 // This is none if the rules refuse one of the moves.
