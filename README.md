@@ -14,9 +14,6 @@ Chromium.
 - **Should Old Marthe's shares decide whom she has served?** The ticket doesn't say. With three golden
   baguettes out on Saturday she now names Margot, whose share they are, ahead of Lucie, who's due
   first and would take them too. If nobody's share is full, she names the first who can be served.
-- **Should a saved day outlast a change to the rules?** A journal has no version, so it replays by
-  the new rules. It may come back with other figures and no warning, or be reported lost. The
-  alternative is to give it a version, and set an older one aside.
 
 ## How to play
 
@@ -29,7 +26,9 @@ A second is a minute, and you can pause, hurry, or make moves while paused. Ther
 each with the same orders every time and three stars to earn by profit. Click any crust in the shop
 window to see the temperatures that made it. The day in progress and your best profits are kept in
 the browser. The page says so if it can't save them, or can't bring the day back, and it asks before
-you give up a day that you've begun.
+you give up a day that you've begun. A day that was saved under another version of the rules isn't
+replayed: that weekday starts afresh, the page says that the rules have changed, and best profits
+stay. A save with no version counts as the first.
 
 ## Several tabs
 
@@ -103,7 +102,7 @@ These are **proved**, for every sequence of moves and minutes:
   is closed just when nobody is waiting or still to come.
 - A tray's pieces are alike, and there are never more than three.
 - **A saved day replays to the day that was in play,** with every piece's history, and reads back
-  unchanged from its JSON.
+  unchanged from its JSON. One that's marked with another version of the rules is never resumed.
 - **Old Marthe never says just to wait** while a waiting order needs more dough mixed, or needs a
   tray warmed and the warm shelf has room or an overblown tray. She counts nothing in the oven that
   went in unripe or overblown, or is burnt or dry, and a piece in the window only toward one order
@@ -123,11 +122,12 @@ These are **proved**, for every sequence of moves and minutes:
 - They cover the calls that return, and don't show that no call panics or runs forever. Sums that
   could overflow and some indexes are **checked at run time**, and so is the window's having another
   item for an order that's being handed over.
-- The prover says that 12 claims assume that the code they call returns. They're all in
+- The prover says that 13 claims assume that the code they call returns. They're all in
   journal.stet, and the code is opening a day, making a move and passing a minute. So a replay that
   ends is proved to give the right day, and that it ends is only tested.
-- A replay is proved for the same version of the game. A change to a day's orders or to the numbers
-  would change what an older journal replays to, and a test is there to notice that.
+- That the version goes up when the rules change is only tested, by a fingerprint of the orders,
+  the prices, the baking numbers and a fixed routine on each day. A change of logic that the routine
+  doesn't meet gets past it.
 - Which item an easy customer is handed is proved of the function that picks. That a sale uses its
   answer is proved only as far as leaving enough for the rest, and is otherwise tested.
 
@@ -166,6 +166,8 @@ These are **only tested**:
 - site/src/rules/ has the game, with no page in it. Start at bakery.stet, kitchen.stet and dough.stet.
   Beside them, rulebook.stet words the rules again for the claims. Keep it apart from the code, and
   its numbers written out, so that changing a price or an edge takes two edits and a slip is caught.
+- If you change the rules, raise the number in rules/version.stet, and add the new fingerprint to
+  version.tests.
 - site/src/game.stet has the page's state, and site/src/views/ draws it. The day in play is one
   `Workday`, from rules/journal.stet, which keeps the bakery and its journal in step.
 

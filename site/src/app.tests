@@ -4,6 +4,7 @@ import ./playing { bake_two, open_at, pass }
 import ./rules/bakery { Move }
 import ./rules/days { Day }
 import ./rules/journal { Entry, Journal }
+import ./rules/version { rules_version }
 
 with test_tabs
 
@@ -116,7 +117,12 @@ const lost_day = "Your saved day couldn't be brought back, so this is a fresh on
 
 test "a saved day that can't be read or replayed starts afresh, and says so" {
   tab = open_tab("/")
-  refused = json.encode(Journal { entries: [Entry { minute: 9, move: :rake_out }], minute: 20 })
+  refused = json.encode(Journal {
+    entries: [Entry { minute: 9, move: :rake_out }],
+    minute: 20,
+    version: rules_version,
+  })
+
   for saved in ["\{ not JSON", refused] {
     tab.store(:local, "journal", saved)
     tab.reload()
@@ -163,7 +169,13 @@ test "whatever was saved, either it comes back or the baker is told" (
   is_cut_short: Bool,
 ) {
   set_time_limit(120s)
-  journal = Journal { day, entries: moves.map(move => Entry { minute: 5, move }), minute: 9 }
+  journal = Journal {
+    day,
+    entries: moves.map(move => Entry { minute: 5, move }),
+    minute: 9,
+    version: rules_version,
+  }
+
   text = json.encode(journal)
   tab = open_tab("/")
   expect not tab.is_visible(lost_day)

@@ -12,6 +12,7 @@ import ./rules/journal { Journal, Workday }
 import ./rules/recipe { Recipe }
 import ./rules/refusal { Refusal }
 import ./rules/shelves { Slot }
+import ./rules/version { rules_version }
 
 // One trip of the paddle. Each has a new number, so that it's drawn afresh.
 pub data Stroke { number: Int, patch: Patch, drawn_out: Dough? }
@@ -23,6 +24,7 @@ pub type Overlay = story(item: Int) | closing | week | help
 table Notice | text: Str {
   following  | "The day has moved on in another tab, so this one has paused to keep up with it."
   lost       | "Your saved day couldn't be brought back, so this is a fresh one."
+  new_rules  | "The rules have changed since your day was saved, so it starts afresh."
 }
 
 const overnight_tray = Slot { shelf: :cool, position: 0 }
@@ -34,7 +36,9 @@ pub var stroke: Stroke? = none
 pub var overlay: Overlay? = none
 
 var workday = Workday(:monday)
-live journal = storage.slot("journal", Journal {}, on.outside_change: follow())
+
+live journal =
+  storage.slot("journal", Journal { version: rules_version }, on.outside_change: follow())
 
 // What the baker has been told since last playing in this tab.
 var told: Notice? = none
@@ -44,7 +48,8 @@ pub live shop = @workday.bakery
 pub live kitchen = @shop.kitchen
 
 // Whether there's work to lose, which may have been done before the shop opened.
-live is_under_way = @workday.journal != Journal { day: @day } and not @shop.is_closed()
+live is_under_way =
+  @workday.journal != Journal { day: @day, version: rules_version } and not @shop.is_closed()
 
 pub live held_dough: Dough? = if @held is some(slot) {
   @kitchen.tray_at(slot).first()
@@ -62,7 +67,10 @@ task resume {
 fn bring_back() -> Bool {
   saved = @journal.value
   resumed = if @journal.is_unreadable { none } else { Workday.resume(saved) }
-  if resumed is none { report(:lost) }
+  if resumed is none {
+    report(if saved.version == rules_version { :lost } else { :new_rules })
+  }
+
   @workday = resumed else Workday(saved.day)
   resumed is not none
 }

@@ -4,7 +4,8 @@ import test_tabs { BrowserTab, css, open_tab, role, wait }
 import ./chimes { Bells, Chime }
 import ./playing { bake_two, pass, skip_to }
 import ./rules/days { Day, clock_time }
-import ./rules/journal { Entry, Journal, Workday }
+import ./rules/journal { Entry, Journal }
+import ./rules/version { rules_version }
 
 data SilentBells {}
 
@@ -149,7 +150,12 @@ test "a tab that missed a save catches up, and doesn't act on the day that it ha
 
 test "a tab that missed the start of a day still asks before giving it up" {
   tab = open_tab("/")
-  tab.store(:local, "journal", json.encode(Journal { day: :sunday, minute: 10 }), is_heard: false)
+  tab.store(
+    :local,
+    "journal",
+    json.encode(Journal { day: :sunday, minute: 10, version: rules_version }),
+    is_heard: false,
+  )
   choose(tab, "tuesday")
   expect tab.is_visible("Give up on this Sunday?")
 }
@@ -183,13 +189,19 @@ test "a tab saves all of its day once it can again, or after storage is cleared"
 test "a tab says once that it can't follow what another saves, and leaves that alone" {
   tab = open_tab("/")
   tab.click("Mix loaves")
-  entries: List<Entry> = [Entry { minute: 0, move: :rake_out }]
+  (refused, notice) = each(
+    (
+      Journal { entries: [Entry { minute: 0, move: :rake_out }], version: rules_version },
+      "couldn't be brought back",
+    ),
+    (Journal { day: :friday, version: rules_version + 1 }, "The rules have changed"),
+  )
   for minute in 1..=3 {
-    tab.store(:local, "journal", json.encode(Journal { entries, minute }))
+    tab.store(:local, "journal", json.encode(Journal { ..refused, minute }))
   }
 
-  expect summary(tab) == ["Monday 5:00", "0 sous"] and saved(tab).minute == 3
-  expect times_told(tab, "Your saved day couldn't be brought back") == 1
+  expect summary(tab) == ["{refused.day.title} 5:00", "0 sous"] and saved(tab).minute == 3
+  expect times_told(tab, notice) == 1 and times_told(tab, why) == 0
 }
 
 fn saved(tab: BrowserTab) -> Journal {

@@ -8,6 +8,7 @@ import ./journal { Entry, Journal }
 import ./order { Order }
 import ./recipe { Recipe }
 import ./shelves { Shelf, Slot }
+import ./version { rules_version }
 
 pub fn play(day: Day, until: Int = 1000) -> Journal {
   var bakery = day.open(), entries = List<Entry>()
@@ -20,7 +21,7 @@ pub fn play(day: Day, until: Int = 1000) -> Journal {
     bakery.pass_minute()
   }
 
-  Journal { day, entries, minute: bakery.kitchen.minute }
+  Journal { day, entries, minute: bakery.kitchen.minute, version: rules_version }
 }
 
 fn next_move(bakery: Bakery) -> Move? {

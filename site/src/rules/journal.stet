@@ -12,7 +12,13 @@ pub data Entry { minute: Int, move: Move }
 pub Entry is Json
 
 // The version's default is for journals that were saved before they had one, so it's always 1.
-pub data Journal { day: Day = :monday, entries: List<Entry> = [], minute: Int = 0, version: Int = 1 }
+pub data Journal {
+  day: Day = :monday,
+  entries: List<Entry> = [],
+  minute: Int = 0,
+  version: Int = 1,
+}
+
 pub Journal is Json
 
 // A day in play, and the journal that the page saves of it, which always replays to that very day.
@@ -28,13 +34,14 @@ pub fn Workday.new(day: Day) -> Workday {
   Workday { bakery: day.open(), journal: Journal { day, version: rules_version } }
 }
 
-// This is none if the rules refuse one of the moves.
+// This is none if it was played by other rules, or if these refuse one of its moves.
 pub fn Workday.resume(saved: Journal) -> Workday? {
-  claim result?.bakery == replayed(saved)
+  claim result?.bakery == if saved.version == rules_version { replayed(saved) } else { none }
   claim if result is some(workday) {
     workday.journal == Journal { ..saved, minute: workday.bakery.kitchen.minute }
   }
 
+  if saved.version != rules_version { return none }
   bakery = try saved.replay()
   proof if after_entries(saved.day, saved.entries) is some(played) {
     wait_ends(played, saved.minute)

@@ -33,7 +33,12 @@ test "a day's clock stops at closing time, so that its journal stays true" {
 
 test "a journal whose clock is behind its last move resumes from that move" {
   entries: List<Entry> = [Entry { minute: 9, move: :mix(:bun) }]
-  expect Workday.resume(Journal { entries, minute: -3 })?.journal == Journal { entries, minute: 9 }
+  saved = Journal { entries, minute: -3, version: rules_version }
+  expect Workday.resume(saved)?.journal == Journal { ..saved, minute: 9 }
+}
+
+test "a journal that was saved with no version counts as the first" {
+  expect json.decode<Journal>(saved_earlier).version == 1
 }
 
 const saved_earlier = `{"day":"tuesday","minute":20,"entries":[`
