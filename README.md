@@ -14,6 +14,10 @@ Chromium.
 - **Should Old Marthe's shares decide whom she has served?** The ticket doesn't say. With three golden
   baguettes out on Saturday she now names Margot, whose share they are, ahead of Lucie, who's due
   first and would take them too. If nobody's share is full, she names the first who can be served.
+- **Should she ask whether a piece can still reach the crust that it's for?** By the ticket's rules
+  she doesn't. She leaves a golden piece in for a dark order on a floor too cool to darken it, and
+  loaves dry out that way on Wednesday and Saturday. She may name a patch that "runs hot" for a
+  golden order, and she counts a piece that's dark but still doughy toward one until it's baked.
 
 ## How to play
 
@@ -46,8 +50,8 @@ in that tab.
 
 ## Old Marthe
 
-She looks only at the orders now waiting, and plans for none that are still to come. So doing just as
-she says won't win every day. Drawing out and serving come first, and then the orders by when
+She looks only at the orders now waiting, and plans for none that are still to come. So doing just
+as she says won't win every day. Drawing out and serving come first, and then the orders by when
 they're due.
 
 - She shares out each recipe, counting each piece once. What's fit in the window goes to the orders
@@ -107,7 +111,8 @@ These are **proved**, for every sequence of moves and minutes:
   tray warmed and the warm shelf has room or an overblown tray. She counts nothing in the oven that
   went in unripe or overblown, or is burnt or dry, and a piece in the window only toward one order
   that would take it. She counts the rest of what's in the oven whatever its color.
-- **She leaves a good golden piece in only if** the dark orders lack at least as many as are baking.
+- **She lets no good golden piece darken in vain.** While one is in the oven she calls for bread to
+  be drawn out, unless the dark orders lack at least as many as are baking.
 - **She never calls for a fire** without both the dough and the time for a waiting order.
 - **While the shop is open, the rules accept any move that she advises.** When she says to load,
   there's ripe dough, the patch that she names takes it, and nothing behind that is half baked. Its
@@ -139,8 +144,8 @@ These are **only tested**:
 - Which fault is named when a piece has several, and the reason that's given for a refusal.
 - The forecasts on the floor and the trays, and the rest of Old Marthe's advice: what comes first,
   which order gets which share, that she does leave a piece in when it's wanted dark, which of
-  several patches she names, that she does say to load when one will do,
-  that she does call for a fire when one would help, when she has it raked out, and her words.
+  several patches she names, that she does say to load when one will do, that she does call for a
+  fire when one would help, when she has it raked out, and her words.
 - That every day can be played to three stars, which a simple automatic player does.
 - That no tab discards a saved move of a day under way, unless you agree to give that day up or are
   told that it can't be brought back. Two tabs are put through drawn steps, with full storage and
