@@ -11,13 +11,8 @@ Chromium.
 
 ## Questions for the owner
 
-- **Should Old Marthe's shares decide whom she has served?** The ticket doesn't say. With three golden
-  baguettes out on Saturday she now names Margot, whose share they are, ahead of Lucie, who's due
-  first and would take them too. If nobody's share is full, she names the first who can be served.
-- **Should she ask whether a piece can still reach the crust that it's for?** By the ticket's rules
-  she doesn't. She leaves a golden piece in for a dark order on a floor too cool to darken it, and
-  loaves dry out that way on Wednesday and Saturday. She may name a patch that "runs hot" for a
-  golden order, and she counts a piece that's dark but still doughy toward one until it's baked.
+- **Does a crowd that has begun still count for Old Marthe?** The ticket has her name one that "begins
+  within 90 minutes". From the minute that its first passer-by comes, she names the next one.
 
 ## How to play
 
@@ -33,6 +28,33 @@ the browser. The page says so if it can't save them, or can't bring the day back
 you give up a day that you've begun. A day that was saved under another version of the rules isn't
 replayed: that weekday starts afresh, the page says that the rules have changed, and best profits
 stay. A save with no version counts as the first.
+
+## Passing trade
+
+A day has each of these crowds that begins before its last order is due. A crowd has three people on
+Monday, four on Tuesday, five on Wednesday and otherwise six. They pass three minutes apart.
+
+| Begins | Crowd           | Buys      |
+|--------|-----------------|-----------|
+| 5:40   | field hands     | baguettes |
+| 6:40   | neighbors       | loaves    |
+| 7:40   | schoolchildren  | buns      |
+| 8:40   | coach travelers | custards  |
+| 9:40   | carters         | baguettes |
+
+- As the clock reaches their minute, each buys one piece from the window or walks on. Anyone whose
+  time is up that minute goes first.
+- The piece must be their recipe, fit for an easy customer, and less than 45 minutes out of the oven.
+  Orders still take older bread.
+- It must be spare too: without it the waiting orders, sharing the window as well as they can, lack
+  no more pieces. An order that's placed that minute counts. Later ones, and what's baking, don't.
+- They take the oldest such piece, golden before dark in a tie, and pay the recipe's price and the
+  usual tip.
+- One who walks on says "spoken for" if there's a fit, fresh piece of their recipe, or else "not
+  fresh" if there's a fit one, or else "nothing for me".
+- The shop closes once every order is settled and the last passer-by has gone.
+- The stars are at 25%, 45% and 60% of the day's worth, which is its orders and each passer-by at the
+  recipe's price. Best profits from before there were crowds are judged by these goals.
 
 ## Several tabs
 
@@ -57,7 +79,10 @@ they're due.
 - She shares out each recipe, counting each piece once. What's fit in the window goes to the orders
   that name a crust, and then to the easy ones, each by due time. What's in the oven goes to what
   the orders still lack, by due time.
-- She leaves a good golden piece in just when all of that recipe in the oven goes to dark orders.
+- Her shares decide whom she has served. If nobody's is full, she names the first who can be served.
+  A ticket counts its share of the window too, and has Serve whenever that would work.
+- She leaves a good golden piece in just when all of that recipe in the oven goes to dark orders, and
+  one more minute wouldn't dry it. She looks no further ahead than that.
 - A piece that went in unripe or overblown, or is burnt or dry, is left out of both of those rules.
   She has it drawn out as soon as the paddle can lift it.
 - She says to load when a recipe is short, has ripe dough and suits the oven's heat, and she names
@@ -76,6 +101,8 @@ they're due.
 - She has the fire raked out for that same order, and the minutes that it has burnt don't count
   against the order. If the heat comes when the order is out of time and its dough can't go in, the
   next order takes the fire over. If no order is worth a fire, she goes by the first that's short.
+- With nothing to be done she names the nearest crowd that begins within 90 minutes, if there is one.
+  She has nothing mixed or baked for it.
 
 ## The rules
 
@@ -163,7 +190,7 @@ These are **only tested**:
 - An easy customer is handed what the particular ones can spare. Of that, it's what the fewest other
   customers would take, and then the freshest.
 - Custards have no yeast, so they're ready at once and keep all day.
-- The shop closes when the last order is settled. Profit can go below zero, so you're never stuck.
+- Profit can go below zero, so you're never stuck.
 - The chart's dotted line is the fall of an empty oven. A full one falls a little faster.
 
 ## The code
