@@ -35,11 +35,13 @@ pub type Bakery {
 }
   // Customers take only items that meet their order.
   claim every item in @kitchen.items {
-    if item.place is :sold(id, _) { 0 <= id < @orders.size and @orders[id].accepts(item.dough) }
+    if item.place is :sold(:order(id), _) {
+      0 <= id < @orders.size and @orders[id].accepts(item.dough)
+    }
   }
   // Nobody pays less than the price, or more than that and a tip.
   claim every item in @kitchen.items {
-    if item.place is :sold(id, coins) { 0 <= coins - @orders[id].unit_price() <= tip }
+    if item.place is :sold(:order(id), coins) { 0 <= coins - @orders[id].unit_price() <= tip }
   }
   // They take the whole order or nothing, and never take it twice.
   claim every id, order in @orders {
@@ -61,7 +63,7 @@ pub type Bakery {
   // Each sale is to someone who's waiting, at the order's price, with a tip just when it's warm.
   claim every pub method {
     every id, was in old @kitchen.items {
-      if not was.is_sold() and @kitchen.items[id].place is :sold(order, coins) {
+      if not was.is_sold() and @kitchen.items[id].place is :sold(:order(order), coins) {
         rulebook.is_waiting(old self, order)
           and coins == rulebook.bill(@orders[order], was, old @kitchen.minute)
       }
@@ -222,7 +224,7 @@ pub fn Bakery.pass_minute(edit self) {
 
   // It sells only to someone whose time is up, who never leaves while the window has their order.
   claim every id, was in before.items {
-    if not was.is_sold() and @kitchen.items[id].place is :sold(order, _) {
+    if not was.is_sold() and @kitchen.items[id].place is :sold(:order(order), _) {
       @orders[order].due == @kitchen.minute
     }
   }
@@ -278,7 +280,7 @@ pub fn Bakery.pass_minute(edit self) {
       now == was
         or (was.is_in_window()
           and now.dough == was.dough
-          and now.place is :sold(order, coins)
+          and now.place is :sold(:order(order), coins)
           and rulebook.is_waiting(old self, order)
           and @orders[order].due == before.minute + 1
           and coins == rulebook.bill(@orders[order], was, before.minute))
@@ -318,7 +320,7 @@ fn Bakery.hand_over(edit self, id: Int) {
     now == was
       or (was.is_in_window()
         and now.dough == was.dough
-        and now.place == :sold(id, rulebook.bill(@orders[id], was, @kitchen.minute)))
+        and now.place == :sold(:order(id), rulebook.bill(@orders[id], was, @kitchen.minute)))
   }
 
   // If the window has enough for everyone, it doesn't matter who is served first.
@@ -363,7 +365,7 @@ fn Bakery.hand_over(edit self, id: Int) {
     pick = best_pick(@kitchen.items, order, others) else panic("the window was counted first")
     coins = order.unit_price()
       + if is_warm(@kitchen.items[pick], @kitchen.minute) { tip } else { 0 }
-    @kitchen.sell(pick, id, coins)
+    @kitchen.sell(pick, :order(id), coins)
   }
 }
 
@@ -431,7 +433,7 @@ fn staleness(item: Item) -> Int {
 // What an order's customer paid, with tips.
 pub fn Bakery.paid_for(self, id: Int) -> Int {
   claim result == @kitchen.items.sum(item => {
-    if item.place is :sold(buyer, coins) and buyer == id { coins } else { 0 }
+    if item.place is :sold(:order(buyer), coins) and buyer == id { coins } else { 0 }
   })
 
   @kitchen.items.filter(item => item.is_sold_to(id)).sum(item => item.coins())

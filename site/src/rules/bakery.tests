@@ -54,7 +54,7 @@ test "an easy customer leaves the crust that a particular one is waiting for" {
   var bakery = with_three_baguettes([baguettes(1, :either), baguettes(1, :dark)])
   bakery.play(:serve(0))
   bakery.play(:serve(1))
-  expect places(bakery) == [:window(50), :sold(0, 6), :sold(1, 8)]
+  expect places(bakery) == [:window(50), :sold(:order(0), 6), :sold(:order(1), 8)]
   expect bakery.is_closed()
   expect bakery.play(:mix(:bun)) fails Refusal.closed
 }
@@ -84,7 +84,7 @@ test "the tip lasts for fifteen minutes" {
   var bakery = with_three_baguettes([baguettes(1, :either)])
   wait(edit bakery, minutes)
   bakery.play(:serve(0))
-  expect places(bakery)[2] == :sold(0, if minutes == 14 { 6 } else { 5 })
+  expect places(bakery)[2] == :sold(:order(0), if minutes == 14 { 6 } else { 5 })
 }
 
 test "at the due time, a customer takes what's ready or goes without" {
@@ -121,7 +121,7 @@ test "bread in the window gets no fresher when more goes into the oven" {
   wait(edit bakery, 15)
   bakery.play(:load(Slot { shelf: :cool, position: 0 }, back(0)))
   bakery.play(:serve(0))
-  expect places(bakery)[..3] == [:window(50), :window(58), :sold(0, 5)]
+  expect places(bakery)[..3] == [:window(50), :window(58), :sold(:order(0), 5)]
 }
 
 test "what the hens were given stays given when a tray is moved" {

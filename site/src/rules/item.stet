@@ -4,11 +4,14 @@ import ./dough { Dough }
 import ./floor { Patch }
 import ./shelves { Shelf, Slot }
 
+// An order is known by its position in the day's list.
+pub type Buyer = order(Int)
+
 pub type Place =
   | shelf(Slot)
   | oven(Patch)
   | window(since: Int)
-  | sold(order: Int, coins: Int)
+  | sold(buyer: Buyer, coins: Int)
   | hens
 
 pub data Item { dough: Dough, place: Place }
@@ -23,7 +26,7 @@ pub fn Item.is_in_oven(self) -> Bool { @place is :oven(_) }
 pub fn Item.is_in_window(self) -> Bool { @place is :window(_) }
 pub fn Item.is_sold(self) -> Bool { @place is :sold(_, _) }
 
-pub fn Item.is_sold_to(self, order: Int) -> Bool { @place is :sold(buyer, _) and buyer == order }
+pub fn Item.is_sold_to(self, order: Int) -> Bool { @place is :sold(:order(id), _) and id == order }
 
 pub fn Item.coins(self) -> Int {
   if @place is :sold(_, coins) { coins } else { 0 }

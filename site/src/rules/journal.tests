@@ -60,7 +60,7 @@ test "a day that was saved before, with every kind of move, still comes back the
   bakery = json.decode<Journal>(saved_earlier).replay() else panic("every move was accepted then")
   items = bakery.kitchen.items
   expect items[..6].map(item => item.place)
-    == [:hens, :sold(1, 6), :sold(1, 6), :hens, :hens, :hens]
+    == [:hens, :sold(:order(1), 6), :sold(:order(1), 6), :hens, :hens, :hens]
 
   // Two baguettes at 5 and two tips, less a tray at 4 and wood at 5.
   expect (bakery.kitchen.minute, bakery.profit()) == (20, 3)

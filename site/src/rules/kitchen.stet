@@ -1,7 +1,7 @@
 // The shelves, the oven and everything that's been mixed today.
 import ./dough { Dough }
 import ./floor { Patch, patches }
-import ./item { Item }
+import ./item { Buyer, Item }
 import ./oven { Oven, full_degrees }
 import ./recipe { Recipe, tray_size }
 import ./refusal { Refusal }
@@ -131,10 +131,10 @@ pub fn Kitchen.discard(edit self, id: Int) {
   @items[id].place = :hens
 }
 
-pub fn Kitchen.sell(edit self, id: Int, order: Int, coins: Int) {
+pub fn Kitchen.sell(edit self, id: Int, buyer: Buyer, coins: Int) {
   require 0 <= id < @items.size and @items[id].is_in_window()
 
-  @items[id].place = :sold(order, coins)
+  @items[id].place = :sold(buyer, coins)
 }
 
 pub fn Kitchen.light_fire(edit self) {

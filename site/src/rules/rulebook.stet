@@ -49,7 +49,8 @@ pub spec fn may_leave(move: Move, before: Kitchen, id: Int, now: Place) -> Bool 
     :load(slot, patch) => now == was or (was == :shelf(slot) and now == :oven(patch))
     :unload(patch) => now == if was == :oven(patch) { :window(before.minute) } else { was }
     :discard(chosen) => if id == chosen { was is :window(_) and now == :hens } else { now == was }
-    :serve(order) => now == was or (was is :window(_) and now is :sold(buyer, _) and buyer == order)
+    :serve(order) =>
+      now == was or (was is :window(_) and now is :sold(:order(buyer), _) and buyer == order)
   }
 }
 
@@ -127,7 +128,7 @@ pub spec fn paid(item: Item) -> Int {
 }
 
 pub spec fn is_served(bakery: Bakery, id: Int) -> Bool {
-  any item in bakery.kitchen.items { item.place is :sold(buyer, _) and buyer == id }
+  any item in bakery.kitchen.items { item.place is :sold(:order(buyer), _) and buyer == id }
 }
 
 pub spec fn is_waiting(bakery: Bakery, id: Int) -> Bool {

@@ -85,7 +85,7 @@ fn played_days() -> Text {
     }
 
     for item in shop.kitchen.items {
-      buyer = if item.place is :sold(id, _) { id } else { -1 }
+      buyer = if item.place is :sold(:order(id), _) { id } else { -1 }
       text.add("{item.dough.rise} {item.dough.bake} {item.dough.color} {buyer}\n")
     }
   }

@@ -25,7 +25,7 @@ pub view Story(id: Int) {
       <p class="lesson">
         if piece.fault() is some(fault) {
           "{lesson(fault)} Nobody will buy it."
-        } else if item.place is :sold(order, coins) {
+        } else if item.place is :sold(:order(order), coins) {
           "{game.shop.orders[order].customer.title} bought it for {words.sous(coins)}."
         } else {
           "It's baked through and fit to sell."
