@@ -10,6 +10,7 @@ import ./views/bench { Bench }
 import ./views/bread { BreadPaints }
 import ./views/closing { Closing }
 import ./views/counter { Counter }
+import ./views/crowds { Crowds }
 import ./views/heat_chart { HeatChart }
 import ./views/hearth { Hearth }
 import ./views/help { Help }
@@ -30,7 +31,7 @@ view Page() {
     <TopBar/>
     <Hearth/>
     <Bench/>
-    <div class="side"><HeatChart/><Counter/></div>
+    <div class="side"><HeatChart/><Crowds/><Counter/></div>
     <ShopWindow/>
     match game.overlay {
       some(:story(id)) => <Story id={id}/>

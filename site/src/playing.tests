@@ -3,7 +3,23 @@ import json
 import test_tabs { BrowserTab, css, open_tab, wait }
 import ./rules/apprentice
 import ./rules/days { Day }
+import ./rules/floor { patches }
 import ./rules/journal { Journal }
+import ./views/words { patch_name }
+
+pub fn open_day(day: Str) -> BrowserTab {
+  tab = open_tab("/")
+  for target in ["Choose a day", css("#day-{day}")] { tab.click(target) }
+  tab
+}
+
+// Fills the floor from the back with the overnight baguettes.
+pub fn load(tab: BrowserTab, count: Int) {
+  for at, patch in patches[..count] {
+    if at % 3 == 0 { tab.click(css("#tray-cool-{at / 3 + 1}")) }
+    tab.click(patch_name(patch))
+  }
+}
 
 // Bakes two of the overnight baguettes to golden, which takes until 5:16.
 pub fn bake_two(tab: BrowserTab) {

@@ -1,5 +1,6 @@
 // One day's trade. The baker changes it only by `play`, and the clock only by `pass_minute`.
 import json { Json }
+import ./crowd { Crowd }
 import ./dough { Dough }
 import ./floor { Patch }
 import ./item { Item }
@@ -31,6 +32,7 @@ pub type Status = unplaced | waiting | served | missed
 pub type Bakery {
   pub readonly kitchen: Kitchen,
   pub readonly orders: List<Order>,
+  pub readonly crowds: List<Crowd>,
   pub readonly spent: Int,
 }
   // Customers take only items that meet their order.
@@ -54,6 +56,7 @@ pub type Bakery {
       rulebook.goes_forward(was, @kitchen.items[id], old @kitchen.minute)
     }
   }
+  claim every pub method { @crowds == old @crowds }
   // There are no refunds, and no free dough or fire.
   claim every pub method {
     is_lit = @kitchen.oven.is_firing() and not old @kitchen.oven.is_firing()
@@ -70,11 +73,15 @@ pub type Bakery {
     }
   }
 
-pub fn Bakery.new(orders: List<Order>, overnight: [Dough] = []) -> Bakery {
-  claim result.orders == orders and result.spent == 0
+pub fn Bakery.new(
+  orders: List<Order>,
+  overnight: [Dough] = [],
+  crowds: List<Crowd> = [],
+) -> Bakery {
+  claim result.orders == orders and result.crowds == crowds and result.spent == 0
   claim result.kitchen.minute == 0 and result.kitchen.oven.heat == 280_00
 
-  Bakery { kitchen: Kitchen(overnight: overnight), orders, spent: 0 }
+  Bakery { kitchen: Kitchen(overnight: overnight), orders, crowds, spent: 0 }
 }
 
 pub fn Bakery.takings(self) -> Int {

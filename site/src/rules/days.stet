@@ -1,6 +1,7 @@
 // The week's seven days. Each always has the same orders, so it can be learned and played better.
 import random
 import ./bakery { Bakery }
+import ./crowd { Crowd, Folk, Headcount }
 import ./dough { Dough }
 import ./order { Count, Crust, Customer, Order }
 import ./recipe { Recipe, tray_size }
@@ -67,6 +68,21 @@ fn pick_crust(edit rng: random.Rng, recipe: Recipe, odds: Int) -> Crust {
   if recipe is :baguette | :loaf and rng.below(2) == 0 { :dark } else { :golden }
 }
 
+table headcount(day: Day) -> Headcount {
+  :monday    => 3
+  :tuesday   => 4
+  :wednesday => 5
+  else       => 6
+}
+
+// Those that begin before the last order is due, by when they begin.
+pub fn Day.crowds(self) -> List<Crowd> {
+  orders = @orders()
+  Folk.all
+    .filter(folk => orders.any(order => folk.begins < order.due))
+    .map(folk => Crowd { folk, size: headcount(self) })
+}
+
 // The day begins with a hot oven, and with the first round's baguettes ripe from a night in the
 // cool.
 pub fn Day.open(self) -> Bakery {
@@ -74,7 +90,7 @@ pub fn Day.open(self) -> Bakery {
   trays = orders[..@per_round].sum(order => order.count).ceil_div(tray_size)
   var baguette = Dough(:baguette)
   for _ in 0..210 { baguette.spend(:resting(8)) }
-  Bakery(orders, overnight: List.filled(trays, baguette))
+  Bakery(orders, overnight: List.filled(trays, baguette), crowds: @crowds())
 }
 
 // The profits that earn one, two and three stars, which are shares of what the orders are worth.

@@ -32,6 +32,16 @@ test "each day has the orders that it always had" {
   ]
 }
 
+test "a day has the crowds that begin before its last order is due" {
+  expect Day.all.map(day => day.crowds().map(crowd => Int(crowd.size))) == [
+    List.filled(3, 3), List.filled(4, 4), List.filled(5, 5), List.filled(5, 6), List.filled(5, 6),
+    List.filled(5, 6), List.filled(5, 6),
+  ]
+  expect Day.sunday.crowds()
+      .map(crowd => "{clock_time(crowd.folk.begins)} {crowd.folk.recipe.name}")
+    == ["5:40 baguette", "6:40 loaf", "7:40 bun", "8:40 custard", "9:40 baguette"]
+}
+
 test "a day opens with enough ripe baguettes for the first round" {
   bakery = Day.monday.open()
   expect bakery.kitchen.items.map(item => item.dough.rise_percent()) == List.filled(6, 90)

@@ -1,5 +1,5 @@
 import test_tabs { BrowserTab, css, open_tab }
-import ../playing { pass }
+import ../playing { load, open_day, pass }
 import ../rules/floor { patches }
 import ./words { patch_name }
 
@@ -104,20 +104,6 @@ test "she sends nothing to a floor that the paddle can't reach" with test_tabs {
   expect said(tab) == "Click lane 4, back, to slide in a baguette."
   tab.click("Lane 4, front")
   expect said(tab) == "Mix loaves now. They need time to rise."
-}
-
-fn open_day(day: Str) -> BrowserTab {
-  tab = open_tab("/")
-  for target in ["Choose a day", css("#day-{day}")] { tab.click(target) }
-  tab
-}
-
-// Fills the floor from the back with the overnight baguettes.
-fn load(tab: BrowserTab, count: Int) {
-  for at, patch in patches[..count] {
-    if at % 3 == 0 { tab.click(css("#tray-cool-{at / 3 + 1}")) }
-    tab.click(patch_name(patch))
-  }
 }
 
 const draw_one = "There's a baguette done. Click it to draw it out."
