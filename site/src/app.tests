@@ -136,9 +136,13 @@ const rules_changed = "The rules have changed since your day was saved, so it st
 const unmarked_sunday =
   `{"day":"sunday","entries":[{"minute":0,"move":{"mix":"loaf"}}],"minute":10}`
 
-test "a day that was saved with no version comes back, with no notice" {
+fn sunday_marked(version: Int) -> Text {
+  unmarked_sunday.replace(`{"day"`, "\{\"version\":{version},\"day\"")
+}
+
+test "a day that was saved under these rules comes back, with no notice" {
   tab = open_blank_tab()
-  tab.store(:local, "journal", unmarked_sunday)
+  tab.store(:local, "journal", sunday_marked(rules_version))
   tab.visit("/")
   expect tab.texts(css(".clock, .purse strong")) == ["Sunday 5:10", "-4 sous"]
   expect not tab.is_visible(rules_changed) and not tab.is_visible(lost_day)
@@ -147,7 +151,7 @@ test "a day that was saved with no version comes back, with no notice" {
 test "a day that was saved under other rules starts afresh, says so, and keeps the best profits" {
   tab = open_blank_tab()
   tab.store(:local, "records", `{"best_profits":{"monday":34,"sunday":90}}`)
-  tab.store(:local, "journal", unmarked_sunday.replace(`{"day"`, `{"version":99,"day"`))
+  tab.store(:local, "journal", each(unmarked_sunday, sunday_marked(1), sunday_marked(99)))
   tab.visit("/")
   expect tab.texts(css(".clock, .purse strong")) == ["Sunday 5:00", "0 sous"]
   expect tab.is_visible(rules_changed) and not tab.is_visible(lost_day)

@@ -49,7 +49,7 @@ pub fn advise(bakery: Bakery) -> Advice {
 spec fn is_sound(bakery: Bakery, advice: Advice) -> Bool {
   kitchen = bakery.kitchen
   (can_be_done(bakery, advice) or not rulebook.is_open(bakery)) and match advice {
-    :wait | :let_burn => every order in waiting(bakery) {
+    :wait | :let_burn => every order in bakery.waiting() {
       not must_mix(bakery, order.recipe) and is_seen_to(bakery, order.recipe)
     }
     :no_room(recipe) =>
@@ -61,7 +61,7 @@ spec fn is_sound(bakery: Bakery, advice: Advice) -> Bool {
     :warm_up(recipe) => must_warm(bakery, recipe)
       and has_tray(kitchen, :cool, recipe, :young)
       and kitchen.free_slot(:warm) is not none
-    :refire(recipe) => any order in waiting(bakery) {
+    :refire(recipe) => any order in bakery.waiting() {
       order.recipe == recipe and has_dough_and_time(kitchen, order)
     }
     else => true
@@ -170,13 +170,13 @@ spec fn darkens_in_vain(bakery: Bakery, item: Item) -> Bool {
     and item.dough.fault() is none
     and item.dough.shade() == :golden
     and items.count(other => is_coming(other, recipe))
-      > -rulebook.spare(items, waiting(bakery), recipe, :dark)
+      > -rulebook.spare(items, bakery.waiting(), recipe, :dark)
 }
 
 // What the waiting orders ask for, less what the window can give them and what's baking for them.
 spec fn unbaked(bakery: Bakery, recipe: Recipe) -> Int {
   items = bakery.kitchen.items
-  rulebook.unfilled(items, waiting(bakery), recipe) - items.count(item => is_coming(item, recipe))
+  rulebook.unfilled(items, bakery.waiting(), recipe) - items.count(item => is_coming(item, recipe))
 }
 
 // It's in the oven, it rose as it should, and it's neither dry nor burnt yet.
@@ -187,15 +187,6 @@ spec fn is_coming(item: Item, recipe: Recipe) -> Bool {
     and (recipe == :custard or 80_00 <= piece.rise < 140_00)
     and piece.bake < 190_00
     and piece.color < 92_00
-}
-
-fn waiting(bakery: Bakery) -> List<Order> {
-  claim result
-    == range_list(0, bakery.orders.size)
-      .filter(id => rulebook.is_waiting(bakery, id))
-      .map(id => bakery.orders[id])
-
-  bakery.orders_that_are(:waiting).map(id => bakery.orders[id])
 }
 
 fn about_oven(bakery: Bakery) -> Advice? {
@@ -244,11 +235,11 @@ fn has_full_share(bakery: Bakery, order: Order) -> Bool {
 fn about_orders(bakery: Bakery) -> Advice? {
   claim if result is some(advice) { is_sound(bakery, advice) }
   claim if result is none {
-    every order in waiting(bakery) { is_seen_to(bakery, order.recipe) }
+    every order in bakery.waiting() { is_seen_to(bakery, order.recipe) }
   }
 
   kitchen = bakery.kitchen
-  short = waiting(bakery).filter(order => shortfall(bakery, order.recipe) > 0)
+  short = bakery.waiting().filter(order => shortfall(bakery, order.recipe) > 0)
 
   // One order decides both when a fire is lit and when it's raked out, or she'd undo her own fires.
   fire_turn = short.find_where(order => is_worth_a_fire(kitchen, order))
@@ -369,7 +360,7 @@ fn shortfall(bakery: Bakery, recipe: Recipe) -> Int {
 }
 
 fn lacks(bakery: Bakery, recipe: Recipe) -> List<Lack> {
-  shares.share_window(bakery.kitchen.items, waiting(bakery), recipe)
+  shares.share_window(bakery.kitchen.items, bakery.waiting(), recipe)
 }
 
 // How many are in the oven with nothing wrong that more baking wouldn't mend.
@@ -397,6 +388,6 @@ fn about_shelves(bakery: Bakery) -> Advice? {
 
 // If dough is still lacking, it's because about_orders found no way to make room for it.
 fn about_room(bakery: Bakery) -> Advice? {
-  order = try waiting(bakery).first_where(order => lacks_dough(bakery, order.recipe))
+  order = try bakery.waiting().first_where(order => lacks_dough(bakery, order.recipe))
   :no_room(order.recipe)
 }

@@ -1,11 +1,12 @@
 // One day's trade. The baker changes it only by `play`, and the clock only by `pass_minute`.
 import json { Json }
-import ./crowd { Crowd }
+import ./crowd { Crowd, Folk }
 import ./dough { Dough }
 import ./floor { Patch }
 import ./item { Item }
 import ./kitchen { Kitchen }
-import ./order { Order, is_warm, tip }
+import ./order { Order, tip, tip_for }
+import ./passing { Visit }
 import ./recipe { Recipe }
 import ./refusal { Refusal }
 import ./rulebook
@@ -33,6 +34,8 @@ pub type Bakery {
   pub readonly kitchen: Kitchen,
   pub readonly orders: List<Order>,
   pub readonly crowds: List<Crowd>,
+  // Everyone who has passed by so far, in turn.
+  pub readonly visits: List<Visit>,
   pub readonly spent: Int,
 }
   // Customers take only items that meet their order.
@@ -45,7 +48,15 @@ pub type Bakery {
   claim every item in @kitchen.items {
     if item.place is :sold(:order(id), coins) { 0 <= coins - @orders[id].unit_price() <= tip }
   }
-  // They take the whole order or nothing, and never take it twice.
+  // Passers-by take only what's fit and is their recipe, for its price and at most a tip.
+  claim every item in @kitchen.items {
+    if item.place is :sold(:passer_by(folk), coins) {
+      item.dough.recipe == folk.recipe
+        and item.dough.fault() is none
+        and 0 <= coins - folk.recipe.price <= tip
+    }
+  }
+  // Customers take the whole order or nothing, and never take it twice.
   claim every id, order in @orders {
     sold = @kitchen.items.count(item => item.is_sold_to(id))
     sold == 0 or sold == order.count
@@ -63,12 +74,18 @@ pub type Bakery {
     @spent >= old @spent
       and (@spent > old @spent or (@kitchen.items.size == old @kitchen.items.size and not is_lit))
   }
-  // Each sale is to someone who's waiting, at the order's price, with a tip just when it's warm.
+  // Each sale is to someone who's waiting or passing, at their price, with a tip just when it's
+  // warm.
   claim every pub method {
     every id, was in old @kitchen.items {
-      if not was.is_sold() and @kitchen.items[id].place is :sold(:order(order), coins) {
-        rulebook.is_waiting(old self, order)
-          and coins == rulebook.bill(@orders[order], was, old @kitchen.minute)
+      if not was.is_sold() and @kitchen.items[id].place is :sold(buyer, coins) {
+        match buyer {
+          :order(order) => rulebook.is_waiting(old self, order)
+            and coins == rulebook.bill(@orders[order], was, old @kitchen.minute)
+          :passer_by(folk) => @kitchen.minute == old @kitchen.minute + 1
+            and rulebook.is_passing(self, folk)
+            and coins == rulebook.plain_bill(folk.recipe, was, @kitchen.minute)
+        }
       }
     }
   }
@@ -81,7 +98,7 @@ pub fn Bakery.new(
   claim result.orders == orders and result.crowds == crowds and result.spent == 0
   claim result.kitchen.minute == 0 and result.kitchen.oven.heat == 280_00
 
-  Bakery { kitchen: Kitchen(overnight: overnight), orders, crowds, spent: 0 }
+  Bakery { kitchen: Kitchen(overnight: overnight), orders, crowds, visits: [], spent: 0 }
 }
 
 pub fn Bakery.takings(self) -> Int {
@@ -118,10 +135,18 @@ pub fn Bakery.orders_that_are(self, status: Status) -> List<Int> {
   found
 }
 
+pub fn Bakery.waiting(self) -> List<Order> {
+  claim result == rulebook.waiting(self)
+
+  @orders_that_are(:waiting).map(id => @orders[id])
+}
+
 pub fn Bakery.is_closed(self) -> Bool {
   claim result == not rulebook.is_open(self)
 
-  @orders_that_are(:unplaced).is_empty() and @orders_that_are(:waiting).is_empty()
+  @orders_that_are(:unplaced).is_empty()
+    and @orders_that_are(:waiting).is_empty()
+    and @crowds.all(crowd => crowd.ends() <= @kitchen.minute)
 }
 
 // How many items in the window would do for this order.
@@ -140,7 +165,8 @@ pub fn Bakery.play(edit self, move: Move) {
   claim succeeds == rulebook.allows(old self, move)
   claim if fails { identical(self, old self) }
   claim @kitchen.minute == before.minute and @kitchen.oven.heat == before.oven.heat
-  claim @orders == old @orders and @kitchen.items.size >= before.items.size
+  claim @orders == old @orders and @visits == old @visits
+  claim @kitchen.items.size >= before.items.size
 
   // No move touches the oven, except to light its fire or rake it out.
   claim @kitchen.oven.chills == before.oven.chills
@@ -222,6 +248,7 @@ pub fn Bakery.play(edit self, move: Move) {
 }
 
 // A customer whose time is up takes the order from the window if it's there, and leaves either way.
+// Then the clock moves on, and whoever is passing looks in at what's left.
 pub fn Bakery.pass_minute(edit self) {
   spec before = old @kitchen
   claim @kitchen.minute == old @kitchen.minute + 1
@@ -229,7 +256,7 @@ pub fn Bakery.pass_minute(edit self) {
 
   claim @orders == old @orders and @spent == old @spent
 
-  // It sells only to someone whose time is up, who never leaves while the window has their order.
+  // It fills an order only for someone whose time is up, who never leaves while the window has it.
   claim every id, was in before.items {
     if not was.is_sold() and @kitchen.items[id].place is :sold(:order(order), _) {
       @orders[order].due == @kitchen.minute
@@ -307,6 +334,24 @@ pub fn Bakery.pass_minute(edit self) {
   }
 
   @kitchen.pass_minute()
+  if @crowds.first_where(crowd => crowd.passes_at(@kitchen.minute)) is some(crowd) {
+    @greet(crowd.folk)
+  }
+}
+
+// One passer-by buys a piece, or walks on.
+fn Bakery.greet(edit self, folk: Folk) {
+  minute = @kitchen.minute
+  outcome: passing.Outcome = if passing.pick(@kitchen.items, @waiting(), folk.recipe, minute)
+      is some(id) {
+    coins = folk.recipe.price + tip_for(@kitchen.items[id], minute)
+    @kitchen.sell(id, :passer_by(folk), coins)
+    :paid(coins)
+  } else {
+    :walked_on(passing.reason(@kitchen.items, folk.recipe, minute))
+  }
+
+  @visits.push(Visit { folk, minute, outcome })
 }
 
 fn Bakery.serve(edit self, id: Int) {
@@ -370,8 +415,7 @@ fn Bakery.hand_over(edit self, id: Int) {
     }
 
     pick = best_pick(@kitchen.items, order, others) else panic("the window was counted first")
-    coins = order.unit_price()
-      + if is_warm(@kitchen.items[pick], @kitchen.minute) { tip } else { 0 }
+    coins = order.unit_price() + tip_for(@kitchen.items[pick], @kitchen.minute)
     @kitchen.sell(pick, :order(id), coins)
   }
 }
@@ -413,7 +457,7 @@ fn best_pick(items: [Item], order: Order, others: [Order]) -> Int? {
 
   fitting.min_by(id => {
     takers = others.count(other => other.accepts(items[id].dough))
-    (is_reserved(items[id], items, others), takers, staleness(items[id]))
+    (is_reserved(items[id], items, others), takers, items[id].staleness())
   })
 }
 
@@ -431,10 +475,6 @@ fn is_reserved(item: Item, items: [Item], others: [Order]) -> Bool {
       and rival.dough.fault() is none
       and (rival.dough.recipe, rival.dough.shade()) == (piece.recipe, piece.shade())
   })
-}
-
-fn staleness(item: Item) -> Int {
-  if item.place is :window(since) { -since } else { 0 }
 }
 
 // What an order's customer paid, with tips.

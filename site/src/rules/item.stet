@@ -1,11 +1,12 @@
 // An item is a piece of dough and the one place where it is. It keeps its position in the day's
 // list of items from first to last, so it can't be lost, or be in two places at once.
+import ./crowd { Folk }
 import ./dough { Dough }
 import ./floor { Patch }
 import ./shelves { Shelf, Slot }
 
 // An order is known by its position in the day's list.
-pub type Buyer = order(Int)
+pub type Buyer = order(Int) | passer_by(Folk)
 
 pub type Place =
   | shelf(Slot)
@@ -27,6 +28,15 @@ pub fn Item.is_in_window(self) -> Bool { @place is :window(_) }
 pub fn Item.is_sold(self) -> Bool { @place is :sold(_, _) }
 
 pub fn Item.is_sold_to(self, order: Int) -> Bool { @place is :sold(:order(id), _) and id == order }
+
+pub fn Item.is_sold_to_crowd(self, folk: Folk) -> Bool {
+  @place is :sold(:passer_by(buyer), _) and buyer == folk
+}
+
+// Of two pieces in the window, this is greater for the one that left the oven first.
+pub fn Item.staleness(self) -> Int {
+  if @place is :window(since) { -since } else { 0 }
+}
 
 pub fn Item.coins(self) -> Int {
   if @place is :sold(_, coins) { coins } else { 0 }

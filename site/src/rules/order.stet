@@ -74,6 +74,10 @@ pub fn Order.accepts(self, dough: Dough) -> Bool {
 
 pub fn Order.can_take(self, item: Item) -> Bool { item.is_in_window() and @accepts(item.dough) }
 
+pub fn tip_for(item: Item, minute: Int) -> Int {
+  if is_warm(item, minute) { tip } else { 0 }
+}
+
 pub fn is_warm(item: Item, minute: Int) -> Bool {
   item.place is :window(since) and minute - since < warm_minutes
 }

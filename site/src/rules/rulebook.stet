@@ -1,6 +1,7 @@
 // What the bakery's claims hold a move or a minute to. None of this runs, and it's worded apart
 // from the code, so that one slip can't change both.
 import ./bakery { Bakery, Move }
+import ./crowd { Folk }
 import ./dough { Dough, Shade }
 import ./floor { Patch }
 import ./item { Item, Place }
@@ -107,20 +108,25 @@ pub spec fn cost(move: Move) -> Int {
 
 // What this order's customer owes for an item that's taken from the window at this minute.
 pub spec fn bill(order: Order, item: Item, minute: Int) -> Int {
-  price = match order.recipe {
-    :baguette => 5
-    :loaf => 6
-    :bun => 3
-    :custard => 4
-  }
-
   extra = match order.crust {
     :either => 0
     :golden => 1
     :dark => 2
   }
 
-  price + extra + if item.place is :window(since) and minute < since + 15 { 1 } else { 0 }
+  plain_bill(order.recipe, item, minute) + extra
+}
+
+// The same with no crust's extra, which is what a passer-by owes.
+pub spec fn plain_bill(recipe: Recipe, item: Item, minute: Int) -> Int {
+  price = match recipe {
+    :baguette => 5
+    :loaf => 6
+    :bun => 3
+    :custard => 4
+  }
+
+  price + if item.place is :window(since) and minute < since + 15 { 1 } else { 0 }
 }
 
 pub spec fn paid(item: Item) -> Int {
@@ -137,10 +143,75 @@ pub spec fn is_waiting(bakery: Bakery, id: Int) -> Bool {
     and not is_served(bakery, id)
 }
 
-// Someone is still waiting, or still to come.
+pub spec fn waiting(bakery: Bakery) -> [Order] {
+  range_list(0, bakery.orders.size)
+    .filter(id => is_waiting(bakery, id))
+    .map(id => bakery.orders[id])
+}
+
+// Someone is still waiting, still to come, or still to pass by.
 pub spec fn is_open(bakery: Bakery) -> Bool {
-  any id, order in bakery.orders {
-    bakery.kitchen.minute < max(order.placed, order.due) and not is_served(bakery, id)
+  now = bakery.kitchen.minute
+  (any id, order in bakery.orders {
+    now < max(order.placed, order.due) and not is_served(bakery, id)
+  }) or any crowd in bakery.crowds { now < first_minute(crowd.folk) + 3 * (crowd.size - 1) }
+}
+
+pub spec fn first_minute(folk: Folk) -> Int {
+  match folk {
+    :field_hands => 40
+    :neighbors => 100
+    :schoolchildren => 160
+    :coach_travelers => 220
+    :carters => 280
+  }
+}
+
+// One of this crowd is at the window this very minute.
+pub spec fn is_passing(bakery: Bakery, folk: Folk) -> Bool {
+  since = bakery.kitchen.minute - first_minute(folk)
+  since % 3 == 0
+    and any crowd in bakery.crowds { crowd.folk == folk and 0 <= since < 3 * crowd.size }
+}
+
+// It's whole, fresh and spare, and it's the passer-by's recipe.
+pub spec fn is_on_offer(
+  item: Item,
+  items: [Item],
+  orders: [Order],
+  recipe: Recipe,
+  minute: Int,
+) -> Bool {
+  (golden, dark) = (spare(items, orders, recipe, :golden), spare(items, orders, recipe, :dark))
+  easy = demand(orders, recipe, :either)
+  lack_without_it = if item.dough.shade() == :dark {
+    lack(golden, dark - 1, easy)
+  } else {
+    lack(golden - 1, dark, easy)
+  }
+
+  item.place is :window(since)
+    and minute < since + 45
+    and item.dough.recipe == recipe
+    and item.dough.fault() is none
+    and lack_without_it <= lack(golden, dark, easy)
+}
+
+// It's on offer, and nothing else that is would be older, or as old and golden where it's dark.
+pub spec fn is_first_choice(
+  item: Item,
+  items: [Item],
+  orders: [Order],
+  recipe: Recipe,
+  minute: Int,
+) -> Bool {
+  :window(since) = item.place else return false
+  is_on_offer(item, items, orders, recipe, minute) and every rival in items {
+    if is_on_offer(rival, items, orders, recipe, minute) and rival.place is :window(rival_since) {
+      since < rival_since
+        or (since == rival_since
+          and (item.dough.shade() == :golden or rival.dough.shade() == :dark))
+    }
   }
 }
 
@@ -167,7 +238,11 @@ pub spec fn unfilled(items: [Item], orders: [Order], recipe: Recipe) -> Int {
 
   golden = spare(items, orders, recipe, :golden)
   dark = spare(items, orders, recipe, :dark)
-  easy = demand(orders, recipe, :either)
+  lack(golden, dark, demand(orders, recipe, :either))
+}
+
+// golden and dark are what's left by those who insist on them, and easy is what the rest ask for.
+spec fn lack(golden: Int, dark: Int, easy: Int) -> Int {
   max(-golden, 0) + max(-dark, 0) + max(easy - max(golden, 0) - max(dark, 0), 0)
 }
 

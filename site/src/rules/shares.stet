@@ -1,5 +1,5 @@
 // How Old Marthe shares out a recipe among the orders, counting each piece once.
-import ./dough { Shade }
+import ./dough { Dough, Shade }
 import ./item { Item }
 import ./order { Crust, Order }
 import ./recipe { Recipe }
@@ -58,6 +58,16 @@ pub fn is_all_for_dark(lacks: [Lack], baking: Int) -> Bool {
   }
 
   left <= 0
+}
+
+// Whether a piece like this one, which is fit and in the window, would be left over after the
+// shares.
+pub fn can_spare(items: [Item], orders: [Order], piece: Dough) -> Bool {
+  queue = orders.filter(order => order.recipe == piece.recipe)
+  golden = max(on_show(items, piece.recipe, :golden) - wanted(queue, :golden), 0)
+  dark = max(on_show(items, piece.recipe, :dark) - wanted(queue, :dark), 0)
+  (if piece.shade() == :dark { dark } else { golden }) > 0
+    and golden + dark > wanted(queue, :either)
 }
 
 pub spec fn dark_count(lack: Lack) -> Int {

@@ -1,18 +1,20 @@
 import codec
 import sha256
 import ./bakery { Bakery, Move, firewood_cost }
+import ./crowd
 import ./days { Day }
 import ./dough { Dough, Minute }
 import ./floor { patches }
 import ./order { Crust }
 import ./oven { Oven }
+import ./passing
 import ./recipe { Recipe, tray_size }
 import ./refusal { Refusal }
 import ./shelves { Shelf }
 
 // One for each version, from the first. If the rules have changed, raise rules_version and add the
 // new fingerprint at the end. Don't replace one, or old saves will replay by the wrong rules.
-const fingerprints: List<Text> = ["fa8aa83eb648689d"]
+const fingerprints: List<Text> = ["fa8aa83eb648689d", "890d7cf247c73f37"]
 
 test "the rules don't change unless their version does" {
   figures = concat([order_books(), prices(), dough_figures(), oven_figures(), played_days()])
@@ -27,6 +29,10 @@ fn order_books() -> Text {
       text.add("{wish.customer.name} {wish.count} {wish.crust.name} {wish.recipe.name} ")
       text.add("{wish.placed} {wish.due}\n")
     }
+
+    for group in day.crowds() {
+      text.add("{group.size} {group.folk.recipe.name} {group.folk.begins}\n")
+    }
   }
 
   text
@@ -34,6 +40,7 @@ fn order_books() -> Text {
 
 fn prices() -> Text {
   var text = "{firewood_cost} {order.tip} {order.warm_minutes} {tray_size}\n"
+  text.add("{crowd.minutes_apart} {passing.fresh_minutes}\n")
   for recipe in Recipe.all { text.add("{recipe.price} {recipe.tray_cost}\n") }
   for crust in Crust.all { text.add("{crust.extra}\n") }
   text
@@ -85,7 +92,12 @@ fn played_days() -> Text {
     }
 
     for item in shop.kitchen.items {
-      buyer = if item.place is :sold(:order(id), _) { id } else { -1 }
+      buyer = match item.place {
+        :sold(:order(id), _) => "{id}"
+        :sold(:passer_by(folk), _) => folk.name
+        else => "nobody"
+      }
+
       text.add("{item.dough.rise} {item.dough.bake} {item.dough.color} {buyer}\n")
     }
   }

@@ -78,9 +78,12 @@ test "the order book says who paid what, and a closed shop takes no more moves" 
 test "serving the last customer closes the shop there and then, and sets the record" {
   set_time_limit(120s)
   var journal = apprentice.play(:monday)
-  closed = journal.replay() else panic("the apprentice keeps to the rules")
-  expect journal.entries.pop()?.move is some(:serve(_))
-  journal.minute = closed.kitchen.minute
+
+  // The last order is kept waiting until the last crowd has gone.
+  journal.entries.retain(entry => entry.move != :serve(7))
+  journal.minute = 170
+  var closed = journal.replay() else panic("the apprentice keeps to the rules")
+  closed.play(:serve(7))
   tab = open_tab("/")
   tab.store(:local, "journal", json.encode(journal))
   tab.reload()

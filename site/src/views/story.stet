@@ -2,6 +2,7 @@
 import widgets/dialog
 import ../game
 import ../rules/dough { Dough, Fault, Minute }
+import ../rules/item { Buyer }
 import ./bread { BreadPicture }
 import ./words
 
@@ -25,8 +26,8 @@ pub view Story(id: Int) {
       <p class="lesson">
         if piece.fault() is some(fault) {
           "{lesson(fault)} Nobody will buy it."
-        } else if item.place is :sold(:order(order), coins) {
-          "{game.shop.orders[order].customer.title} bought it for {words.sous(coins)}."
+        } else if item.place is :sold(buyer, coins) {
+          "{name_of(buyer)} bought it for {words.sous(coins)}."
         } else {
           "It's baked through and fit to sell."
         }
@@ -62,6 +63,13 @@ pub view Story(id: Int) {
       </footer>
     </div>
   </dialog.Dialog>
+}
+
+fn name_of(buyer: Buyer) -> Text {
+  match buyer {
+    :order(id) => game.shop.orders[id].customer.title
+    :passer_by(folk) => "A passing {folk.member}"
+  }
 }
 
 view Measure(name: Str, percent: Int, from: Int, until: Int) {
