@@ -150,13 +150,14 @@ test "a day that was saved under these rules comes back, with no notice" {
 
 test "a day that was saved under other rules starts afresh, says so, and keeps the best profits" {
   tab = open_blank_tab()
-  tab.store(:local, "records", `{"best_profits":{"monday":34,"sunday":90}}`)
+  tab.store(:local, "records", `{"best_profits":{"monday":60,"sunday":90}}`)
   tab.store(:local, "journal", each(unmarked_sunday, sunday_marked(1), sunday_marked(99)))
   tab.visit("/")
   expect tab.texts(css(".clock, .purse strong")) == ["Sunday 5:00", "0 sous"]
   expect tab.is_visible(rules_changed) and not tab.is_visible(lost_day)
   tab.click("Choose a day")
-  expect tab.texts(css("#day-monday small, #day-sunday small")) == ["best 34 sous", "best 90 sous"]
+  expect tab.texts(css("#day-monday small, #day-sunday small")) == ["best 60 sous", "best 90 sous"]
+  expect tab.name_of(css("#day-monday .stars")) == "2 of 3 stars"
 
   // What's played from here on is saved under today's rules.
   tab.click("Close")

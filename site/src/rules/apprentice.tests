@@ -1,19 +1,36 @@
 // A plain-minded player, which shows that each day can be won with what the page tells a person.
 import ./bakery { Bakery, Move }
+import ./crowd { Folk }
 import ./days { Day }
 import ./dough { Dough }
 import ./floor { Patch, patches }
 import ./forecast
 import ./journal { Entry, Journal }
-import ./order { Order }
+import ./order { Count, Order }
 import ./recipe { Recipe }
 import ./shelves { Shelf, Slot }
 import ./version { rules_version }
 
+// It starts on a crowd `notice` minutes ahead, unless that's one that it ignores. It refires when
+// the oven is less than `margin` degrees over a recipe's best heat.
+data Plan { notice: Int, margin: Int, ignored: List<Folk> }
+
+// These were found by trying, as a person would by playing a day again.
+table plan_for(day: Day) -> Plan {
+  :monday    => Plan { notice: 60, margin: 10, ignored: [] }
+  :tuesday   => Plan { notice: 75, margin: 10, ignored: [:coach_travelers] }
+  :wednesday => Plan { notice: 90, margin: 10, ignored: [:field_hands] }
+  :thursday  => Plan { notice: 75, margin: 10, ignored: [:schoolchildren] }
+  :friday    => Plan { notice: 105, margin: 10, ignored: [:schoolchildren] }
+  :saturday  => Plan { notice: 75, margin: 5, ignored: [:coach_travelers] }
+  :sunday    => Plan { notice: 105, margin: 0, ignored: [:field_hands, :schoolchildren, :coach_travelers, :carters] }
+}
+
 pub fn play(day: Day, until: Int = 1000) -> Journal {
+  plan = plan_for(day)
   var bakery = day.open(), entries = List<Entry>()
   while not bakery.is_closed() and bakery.kitchen.minute < until {
-    while not bakery.is_closed() and next_move(bakery) is some(move) {
+    while not bakery.is_closed() and next_move(bakery, plan) is some(move) {
       bakery.play(move)
       entries.push(Entry { minute: bakery.kitchen.minute, move })
     }
@@ -24,24 +41,42 @@ pub fn play(day: Day, until: Int = 1000) -> Journal {
   Journal { day, entries, minute: bakery.kitchen.minute, version: rules_version }
 }
 
-fn next_move(bakery: Bakery) -> Move? {
+fn next_move(bakery: Bakery, plan: Plan) -> Move? {
   serving(bakery)
     else unloading(bakery)
-    else loading(bakery)
-    else firing(bakery)
+    else loading(bakery, plan)
+    else firing(bakery, plan)
     else shelving(bakery)
-    else mixing(bakery)
+    else mixing(bakery, plan)
 }
 
-fn waiting(bakery: Bakery) -> List<Order> {
-  bakery.orders_that_are(:waiting).map(id => bakery.orders[id])
+// The waiting orders, and what's left of each crowd that's near as if it were one more, by due
+// time.
+fn wishes(bakery: Bakery, plan: Plan) -> List<Order> {
+  var found = bakery.waiting()
+  for crowd in bakery.crowds {
+    (folk, now) = (crowd.folk, bakery.kitchen.minute)
+    left = crowd.size - bakery.visits.count(visit => visit.folk == folk)
+    is_near = folk.begins - plan.notice <= now <= crowd.ends() - folk.recipe.baking_minutes
+    if not is_near or plan.ignored.has(folk) { continue }
+    found.push(Order {
+      customer: :odile,
+      recipe: folk.recipe,
+      count: Count(left),
+      crust: :either,
+      placed: 0,
+      due: folk.begins,
+    })
+  }
+
+  found.sorted_by(order => order.due)
 }
 
 fn slots() -> List<Slot> { Shelf.cool.slots() + Shelf.warm.slots() }
 
 // How many more of a recipe have to go into the oven.
-fn shortfall(bakery: Bakery, recipe: Recipe) -> Int {
-  orders = waiting(bakery).filter(order => order.recipe == recipe)
+fn shortfall(bakery: Bakery, plan: Plan, recipe: Recipe) -> Int {
+  orders = wishes(bakery, plan).filter(order => order.recipe == recipe)
   coming = bakery.kitchen.items.count(item => {
     (item.is_in_oven() and item.dough.recipe == recipe) or orders.any(order => order.can_take(item))
   })
@@ -49,8 +84,10 @@ fn shortfall(bakery: Bakery, recipe: Recipe) -> Int {
   orders.sum(order => order.count) - coming
 }
 
-fn wanted(bakery: Bakery) -> List<Recipe> {
-  waiting(bakery).map(order => order.recipe).filter(recipe => shortfall(bakery, recipe) > 0)
+fn wanted(bakery: Bakery, plan: Plan) -> List<Recipe> {
+  wishes(bakery, plan)
+    .map(order => order.recipe)
+    .filter(recipe => shortfall(bakery, plan, recipe) > 0)
 }
 
 // Whoever is due first for a recipe is served first.
@@ -58,7 +95,7 @@ fn serving(bakery: Bakery) -> Move? {
   :serve(try bakery.orders_that_are(:waiting).first_where(id => {
     order = bakery.orders[id]
     bakery.can_serve(id)
-      and not waiting(bakery).any(other => other.recipe == order.recipe and other.due < order.due)
+      and not bakery.waiting().any(other => other.recipe == order.recipe and other.due < order.due)
   }))
 }
 
@@ -73,19 +110,22 @@ fn unloading(bakery: Bakery) -> Move? {
 fn is_done(bakery: Bakery, baking: Dough) -> Bool {
   if baking.color_percent() >= 80 or baking.bake_percent() >= 180 { return baking.is_set() }
   if baking.fault() is not none { return false }
-  first = waiting(bakery).first_where(order => order.recipe == baking.recipe) else return true
+  first = bakery.waiting().first_where(order => order.recipe == baking.recipe) else return true
   first.crust != :dark or first.accepts(baking)
 }
 
-fn loading(bakery: Bakery) -> Move? {
+fn loading(bakery: Bakery, plan: Plan) -> Move? {
   kitchen = bakery.kitchen
   if kitchen.oven.is_firing() { return none }
   for slot in slots() {
     tray = kitchen.tray_at(slot)
     piece = tray.first() else continue
-    if piece.ripeness() != :ripe or shortfall(bakery, piece.recipe) <= 0 { continue }
-    if wanted(bakery).first() is some(urgent)
-        and is_cold_for(bakery, urgent)
+
+    // What's baked for a crowd has to be fresh when it comes.
+    soon = Plan { ..plan, notice: piece.recipe.baking_minutes + 30 }
+    if piece.ripeness() != :ripe or shortfall(bakery, soon, piece.recipe) <= 0 { continue }
+    if wanted(bakery, plan).first() is some(urgent)
+        and is_cold_for(bakery, plan, urgent)
         and urgent != piece.recipe {
       continue
     }
@@ -111,23 +151,23 @@ fn would_trap(bakery: Bakery, patch: Patch, recipe: Recipe) -> Bool {
   })
 }
 
-fn firing(bakery: Bakery) -> Move? {
+fn firing(bakery: Bakery, plan: Plan) -> Move? {
   kitchen = bakery.kitchen
-  recipes = wanted(bakery)
+  recipes = wanted(bakery, plan)
   recipe = try recipes.first()
   if kitchen.oven.is_firing() {
-    return if kitchen.oven.degrees() >= recipe.best_heat + 28 { :rake_out } else { none }
+    return if kitchen.oven.degrees() >= recipe.best_heat + 22 { :rake_out } else { none }
   }
 
-  if is_cold_for(bakery, recipe) and kitchen.loaded_patches().is_empty() {
+  if is_cold_for(bakery, plan, recipe) and kitchen.loaded_patches().is_empty() {
     :light_fire
   } else {
     none
   }
 }
 
-fn is_cold_for(bakery: Bakery, recipe: Recipe) -> Bool {
-  bakery.kitchen.oven.degrees() < recipe.best_heat
+fn is_cold_for(bakery: Bakery, plan: Plan, recipe: Recipe) -> Bool {
+  bakery.kitchen.oven.degrees() < recipe.best_heat + plan.margin
 }
 
 fn shelving(bakery: Bakery) -> Move? {
@@ -144,11 +184,11 @@ fn shelving(bakery: Bakery) -> Move? {
   none
 }
 
-fn mixing(bakery: Bakery) -> Move? {
+fn mixing(bakery: Bakery, plan: Plan) -> Move? {
   if slots().all(slot => not bakery.kitchen.tray_at(slot).is_empty()) { return none }
-  :mix(try wanted(bakery).first_where(recipe => {
+  :mix(try wanted(bakery, plan).first_where(recipe => {
     mixed =
       bakery.kitchen.items.count(item => item.place is :shelf(_) and item.dough.recipe == recipe)
-    mixed < shortfall(bakery, recipe)
+    mixed < shortfall(bakery, plan, recipe)
   }))
 }

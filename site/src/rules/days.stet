@@ -93,9 +93,10 @@ pub fn Day.open(self) -> Bakery {
   Bakery(orders, overnight: List.filled(trays, baguette), crowds: @crowds())
 }
 
-// The profits that earn one, two and three stars, which are shares of what the orders are worth.
+// The profits that earn one, two and three stars, which are shares of what the day is worth.
 pub fn Day.goals(self) -> List<Int> {
   worth = @orders().sum(order => order.price())
+    + @crowds().sum(crowd => crowd.size * crowd.folk.recipe.price)
   [25, 45, 60].map(percent => worth * percent / 100)
 }
 

@@ -47,6 +47,11 @@ test "a day opens with enough ripe baguettes for the first round" {
   expect bakery.kitchen.items.map(item => item.dough.rise_percent()) == List.filled(6, 90)
 }
 
+test "the goals count each passer-by at the recipe's price" {
+  expect [Day.monday, :tuesday, :sunday].map(day => day.goals())
+    == [[26, 47, 63], [45, 81, 108], [101, 181, 242]]
+}
+
 test "a star is earned at its goal, and not a coin before" {
   goals = Day.monday.goals()
   expect [-5, goals[0] - 1, goals[0], goals[2] - 1, goals[2]].map(

@@ -37,11 +37,11 @@ test "closing time adds up the day, and the week remembers the best" {
   tab = open_tab("/")
   play_monday(tab)
 
-  // Four baguettes at 5 and two loaves at 6, all with a tip. The orders are worth 64, so the stars
-  // are at 16, 28 and 38.
+  // Four baguettes at 5 and two loaves at 6, all with a tip. The orders are worth 64 and the crowds
+  // 42, so the stars are at 26, 47 and 63.
   expect tab.texts(css(".closing dd")) == ["3 of 8", "38 sous", "4 sous", "34 sous"]
-  expect tab.name_of(css(".award .stars")) == "2 of 3 stars"
-  expect tab.is_visible("The next star takes a profit of 38 sous.")
+  expect tab.name_of(css(".award .stars")) == "1 of 3 stars"
+  expect tab.is_visible("The next star takes a profit of 47 sous.")
   expect tab.count(css(".crusts .bread")) == 7
 
   // A worse second try leaves the record alone.
@@ -55,7 +55,7 @@ test "closing time adds up the day, and the week remembers the best" {
   tab.reload()
   tab.click("Choose a day")
   expect tab.texts(css(".best small"))[..2] == ["best 34 sous", "not played"]
-  expect tab.name_of(css("#day-monday .stars")) == "2 of 3 stars"
+  expect tab.name_of(css("#day-monday .stars")) == "1 of 3 stars"
 }
 
 test "the order book says who paid what, and a closed shop takes no more moves" {

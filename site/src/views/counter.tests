@@ -7,7 +7,7 @@ test "orders appear when they're placed, with what they want and when" {
   tab = open_tab("/")
   expect tab.texts(css(".wish strong")) == ["2 baguettes", "2 baguettes"]
   expect tab.is_visible("6 more to come")
-  expect tab.texts(css(".goals > span")) == ["16 sous", "28 sous", "38 sous"]
+  expect tab.texts(css(".goals > span")) == ["26 sous", "47 sous", "63 sous"]
   pass(tab, 11)
   expect tab.texts(css(".wish small"))
     == ["Bastien the smith, by 5:55", "Mayor Gaspard, by 6:05", "Father Anselm, by 6:40"]
