@@ -163,14 +163,16 @@ spec fn is_slow(item: Item, recipe: Recipe) -> Bool {
     and item.dough.ripeness() == :young
 }
 
-// It's in the oven, good and golden, and those who want it dark need fewer than are baking.
+// It's in the oven, good and golden, and either the next minute would dry it or those who want it
+// dark need fewer than are baking.
 spec fn darkens_in_vain(bakery: Bakery, item: Item) -> Bool {
   (items, recipe) = (bakery.kitchen.items, item.dough.recipe)
-  item.place is :oven(_)
+  item.place is :oven(patch)
     and item.dough.fault() is none
     and item.dough.shade() == :golden
-    and items.count(other => is_coming(other, recipe))
-      > -rulebook.spare(items, bakery.waiting(), recipe, :dark)
+    and (item.dough.bake_after(bakery.kitchen.oven.degrees_at(patch)) >= 190_00
+      or items.count(other => is_coming(other, recipe))
+        > -rulebook.spare(items, bakery.waiting(), recipe, :dark))
 }
 
 // What the waiting orders ask for, less what the window can give them and what's baking for them.
@@ -205,7 +207,7 @@ fn about_oven(bakery: Bakery) -> Advice? {
         and every seen in bakery.kitchen.items[..at] { not darkens_in_vain(bakery, seen) })
 
     patch = item.patch() else continue
-    if not is_done(bakery, item.dough) { continue }
+    if not is_done(bakery, item.dough, patch) { continue }
     if bakery.kitchen.can_reach(patch) { return :take_out(item.dough.recipe) }
     trapped = :dig_out(item.dough.recipe)
   }
@@ -213,10 +215,12 @@ fn about_oven(bakery: Bakery) -> Advice? {
   trapped
 }
 
-// A good golden piece isn't done if all of its recipe that's baking goes to dark orders.
-fn is_done(bakery: Bakery, piece: Dough) -> Bool {
+// A good golden piece isn't done if all of its recipe that's baking goes to dark orders, and it can
+// stand another minute.
+fn is_done(bakery: Bakery, piece: Dough, patch: Patch) -> Bool {
   if not piece.is_set() or piece.fault() is some(:doughy | :pale) { return false }
   if piece.fault() is not none or piece.shade() != :golden { return true }
+  if piece.would_dry(bakery.kitchen.oven.degrees_at(patch)) { return true }
   not shares.is_all_for_dark(lacks(bakery, piece.recipe), baking(bakery, piece.recipe))
 }
 

@@ -156,6 +156,15 @@ pub fn Dough.fault(self) -> Fault? {
   none
 }
 
+// Whether one more minute on a floor this hot would leave it dry.
+pub fn Dough.would_dry(self, degrees: Degrees) -> Bool {
+  @bake + bake_in(@recipe, :baking(degrees)) >= dry_from * percent
+}
+
+pub spec fn Dough.bake_after(self, degrees: Degrees) -> Int {
+  (@history + [:baking(degrees)]).sum(minute => bake_in(@recipe, minute))
+}
+
 // How long it can rest at this temperature before it's ripe, or if it is, before it's overblown.
 pub fn Dough.minutes_to_turn(self, degrees: Degrees) -> Int? {
   rate = rise_in(@recipe, :resting(degrees))

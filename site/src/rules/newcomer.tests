@@ -119,8 +119,9 @@ fn move_for(bakery: Bakery, advice: Advice) -> Move? {
         .filter(patch => kitchen.dough_at(patch)?.recipe == recipe)
         .max_by(patch => kitchen.dough_at(patch)?.bake else 0)
     )
-    :serve(_) =>
-      :serve(try bakery.orders_that_are(:waiting).first_where(id => bakery.can_serve(id)))
+    :serve(customer) => :serve(try bakery.orders_that_are(:waiting).first_where(id => {
+      bakery.orders[id].customer == customer and bakery.can_serve(id)
+    }))
     :load(recipe, patch) => {
       ripe = trays(bakery, :warm, recipe, :ripe) + trays(bakery, :cool, recipe, :ripe)
       :load(ripe[0], patch)
@@ -151,7 +152,9 @@ fn check(bakery: Bakery, advice: Advice) {
     expect not wanted.any(recipe => could_load(bakery, recipe))
   }
 
-  done = bakery.kitchen.items.filter(item => item.is_in_oven() and is_done(bakery, item.dough))
+  done = bakery.kitchen.items.filter(
+    item => item.patch() is some(patch) and is_done(bakery, item.dough, patch)
+  )
   expect (advice is :take_out(_) | :dig_out(_)) == not done.is_empty()
   match advice {
     :take_out(recipe) | :dig_out(recipe) => expect done.any(item => item.dough.recipe == recipe)
@@ -211,8 +214,11 @@ fn baking(bakery: Bakery, recipe: Recipe) -> Int {
   })
 }
 
-fn is_done(bakery: Bakery, piece: Dough) -> Bool {
+fn is_done(bakery: Bakery, piece: Dough, patch: Patch) -> Bool {
   if piece.fault() is some(fault) { return fault is not :doughy | :pale and piece.is_set() }
+  var later = copy bakery.kitchen
+  later.pass_minute()
+  if later.dough_at(patch)?.fault() == :dry { return true }
   (wants, count) = (unmet(bakery, piece.recipe), baking(bakery, piece.recipe))
   piece.shade() == :dark or count > wants.size or wants[..count].any(order => order.crust != :dark)
 }

@@ -171,3 +171,17 @@ test "she sends nothing to a row that's too cool" with test_tabs {
   expect [1, 2, 3, 4].all(lane => tab.texts(css("#patch-{lane}-front .tag")) == ["too cool"])
   expect said(tab) == mix_loaves
 }
+
+test "she has a golden baguette drawn when one more minute would dry it" with test_tabs {
+  set_time_limit(120s)
+  tab = open_day("saturday")
+  pass(tab, 20)
+  load(tab, 1)
+  pass(tab, 31)
+  expect tab.texts(css("#patch-1-back .tag")) == ["golden"] and said(tab) != draw_one
+  pass(tab, 1)
+  expect tab.texts(css("header time")) == ["5:52"] and said(tab) == draw_one
+  tab.click("Lane 1, back")
+  tab.click("Look at the golden baguette")
+  expect tab.texts(css(".figure"))[1] == "186%"
+}
