@@ -11,6 +11,9 @@ Chromium.
 
 ## Questions for the owner
 
+- **Is 7:21 in the ticket's seventh case a slip for 7:20?** A baker who obeys Old Marthe at once on
+  Monday serves the last order at 7:20, as they did before there were crowds. The baking was left
+  alone, and the rest of that case holds as it's written.
 - **Does a crowd that has begun still count for Old Marthe?** The ticket has her name one that "begins
   within 90 minutes". From the minute that its first passer-by comes, she names the next one.
 

@@ -1,5 +1,6 @@
 // What the old baker would point out first, if she were looking over your shoulder.
 import ./bakery { Bakery }
+import ./crowd { Folk }
 import ./dough { Dough, Ripeness }
 import ./floor { Patch }
 import ./forecast
@@ -17,6 +18,9 @@ const firing_minutes = 10
 // A piece that's baked this far would spoil while it waited for a new one in front of it.
 const half_baked = 50
 
+// She mentions a crowd this long before it begins.
+const crowd_notice = 90
+
 pub type Advice =
   | take_out(Recipe)
   | dig_out(Recipe)
@@ -30,6 +34,7 @@ pub type Advice =
   | refire(Recipe)
   | no_room(Recipe)
   | let_burn
+  | wait_for(Folk)
   | wait
 
 pub fn advise(bakery: Bakery) -> Advice {
@@ -42,14 +47,14 @@ pub fn advise(bakery: Bakery) -> Advice {
     else about_orders(bakery)
     else about_shelves(bakery)
     else about_room(bakery)
-    else if bakery.kitchen.oven.is_firing() { :let_burn } else { :wait }
+    else if bakery.kitchen.oven.is_firing() { :let_burn } else { about_crowds(bakery) }
 }
 
 // What a baker who does as she says is relying on.
 spec fn is_sound(bakery: Bakery, advice: Advice) -> Bool {
   kitchen = bakery.kitchen
   (can_be_done(bakery, advice) or not rulebook.is_open(bakery)) and match advice {
-    :wait | :let_burn => every order in bakery.waiting() {
+    :wait | :wait_for(_) | :let_burn => every order in bakery.waiting() {
       not must_mix(bakery, order.recipe) and is_seen_to(bakery, order.recipe)
     }
     :no_room(recipe) =>
@@ -101,7 +106,7 @@ spec fn can_be_done(bakery: Bakery, advice: Advice) -> Bool {
     :mix(recipe) => rulebook.allows(bakery, :mix(recipe))
     :refire(_) => rulebook.allows(bakery, :light_fire)
     :rake_out(_) => rulebook.allows(bakery, :rake_out)
-    :dig_out(_) | :no_room(_) | :let_burn | :wait => true
+    :dig_out(_) | :no_room(_) | :let_burn | :wait_for(_) | :wait => true
   }
 }
 
@@ -394,4 +399,12 @@ fn about_shelves(bakery: Bakery) -> Advice? {
 fn about_room(bakery: Bakery) -> Advice? {
   order = try bakery.waiting().first_where(order => lacks_dough(bakery, order.recipe))
   :no_room(order.recipe)
+}
+
+// She has nothing to say for the orders, so she names the next crowd if it's near.
+fn about_crowds(bakery: Bakery) -> Advice {
+  now = bakery.kitchen.minute
+  near =
+    bakery.crowds.map(crowd => crowd.folk).filter(folk => 0 < folk.begins - now <= crowd_notice)
+  :wait_for(near.min_by(folk => folk.begins) else return :wait)
 }

@@ -1,3 +1,4 @@
+import ./crowd { Crowd }
 import ./days { Day }
 import ./floor { Patch }
 import ./shelves { Slot }
@@ -239,4 +240,20 @@ test "she still says when to rake out a fire that she didn't ask for" {
   bakery.play(:mix(:loaf))
   expect advise(bakery) == :wait
   expect burn(edit bakery) == :rake_out(:loaf)
+}
+
+test "with nothing to do, she names the nearest crowd that begins within 90 minutes" {
+  (minute, advice) = each(
+    (9, Advice.wait),
+    (10, Advice.wait_for(:neighbors)),
+    (99, Advice.wait_for(:neighbors)),
+    (100, Advice.wait_for(:schoolchildren)),
+    (160, Advice.wait),
+  )
+  var bakery = Bakery([], crowds: [
+    Crowd { folk: :schoolchildren, size: 3 },
+    Crowd { folk: :neighbors, size: 3 },
+  ])
+  wait(edit bakery, minute)
+  expect advise(bakery) == advice
 }

@@ -2,7 +2,7 @@
 // itself, so that a slip in her counting shows.
 import ./advice { Advice, advise }
 import ./bakery { Bakery, Move }
-import ./days { Day }
+import ./days { Day, clock_time }
 import ./dough { Dough, Ripeness }
 import ./floor { Patch, Row, patches }
 import ./order { Count, Crust, Customer, Order }
@@ -44,6 +44,22 @@ test "a baker who obeys her on Wednesday burns nothing" {
   var bakery = Day.wednesday.open()
   obey(edit bakery, 400)
   expect bakery.kitchen.items.count(item => item.dough.fault() == :burnt) == 0
+}
+
+test "a baker who obeys her on Monday fills every order, and sells nothing to passers-by" {
+  var bakery = Day.monday.open()
+
+  // The last custards are done and served at 7:20, so this reads her at 7:21.
+  obey(edit bakery, 140)
+  expect advise(bakery) == :take_out(:custard)
+  obey(edit bakery, 1)
+  expect bakery.orders_that_are(:served).size == 8 and advise(bakery) == :wait_for(:schoolchildren)
+  obey(edit bakery, 24)
+  expect not bakery.is_closed()
+  obey(edit bakery, 1)
+  expect bakery.is_closed() and clock_time(bakery.kitchen.minute) == "7:46"
+  expect bakery.visits.size == 9 and bakery.visits.all(visit => visit.outcome is :walked_on(_))
+  expect bakery.profit() == 62 and Day.monday.stars(62) == 2
 }
 
 type Few = Int where 0 <= it <= 3
@@ -132,7 +148,7 @@ fn move_for(bakery: Bakery, advice: Advice) -> Move? {
     :feed_hens(shelf, recipe) => :discard_tray(trays(bakery, shelf, recipe, :overblown)[0])
     :refire(_) => :light_fire
     :rake_out(_) => :rake_out
-    :dig_out(_) | :no_room(_) | :let_burn | :wait => none
+    :dig_out(_) | :no_room(_) | :let_burn | :wait_for(_) | :wait => none
   }
 }
 
@@ -148,7 +164,7 @@ fn check(bakery: Bakery, advice: Advice) {
     expect advice is :take_out(_) | :dig_out(_) | :serve(_)
   }
 
-  if advice is :wait | :chill(_) | :no_room(_) {
+  if advice is :wait | :wait_for(_) | :chill(_) | :no_room(_) {
     expect not wanted.any(recipe => could_load(bakery, recipe))
   }
 
@@ -162,7 +178,7 @@ fn check(bakery: Bakery, advice: Advice) {
       filled = orders.filter(order => not unmet(bakery, order.recipe).has(order))
       expect filled.is_empty() or filled.any(order => order.customer == customer)
     }
-    :wait | :let_burn =>
+    :wait | :wait_for(_) | :let_burn =>
       expect lacking.is_empty() and (cold.is_empty() or good_trays(bakery, :warm) == 3)
     :no_room(recipe) => expect lacking.first() == recipe
       and good_trays(bakery, :warm) + good_trays(bakery, :cool) == 6

@@ -1,6 +1,7 @@
 // Old Marthe, who ran the oven before you and can't keep quiet about it.
 import ../game
 import ../rules/advice { Advice, advise }
+import ../rules/days { clock_time }
 import ../rules/floor { Patch }
 import ./words
 
@@ -11,7 +12,7 @@ pub view OldBaker() {
 fn remark() -> Text {
   if game.shop.is_closed() { return "That's the day done. Sweep the floor." }
   advice = advise(game.shop)
-  if advice is :wait | :let_burn and not game.is_running {
+  if advice is :wait | :wait_for(_) | :let_burn and not game.is_running {
     return if game.kitchen.minute == 0 {
       "Now open the shop, and watch those crusts."
     } else {
@@ -42,6 +43,7 @@ fn sentence(advice: Advice) -> Text {
     :refire(recipe) => "The oven has fallen too far for {recipe.plural()}. Refire it."
     :no_room(recipe) => "There's no room to mix {recipe.plural()}. Both shelves are full."
     :let_burn => "Nothing bakes while it burns, but the dough is still rising."
+    :wait_for(folk) => "The {folk.title.lower_ascii()} come by at {clock_time(folk.begins)}, for {folk.recipe.plural()}."
     :wait => "Patience. Hurry the clock if you must."
   }
 }

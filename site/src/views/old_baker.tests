@@ -1,5 +1,5 @@
 import test_tabs { BrowserTab, css, open_tab }
-import ../playing { load, open_day, pass }
+import ../playing { load, open_at, open_day, pass }
 import ../rules/floor { patches }
 import ./words { patch_name }
 
@@ -60,7 +60,8 @@ test "she has dough that's needed moved to the warm shelf" with test_tabs {
 
   tab.click("Move cool tray 1 to the warm shelf")
   pass(tab, 1)
-  expect said(tab) == "Patience. Hurry the clock if you must."
+  expect said(tab) == "The field hands come by at 5:40, for baguettes."
+  expect tab.texts(speech) == ["Nothing moves until you carry on."]
 }
 
 test "she doesn't count on baguettes that went in unripe" with test_tabs {
@@ -184,4 +185,11 @@ test "she has a golden baguette drawn when one more minute would dry it" with te
   tab.click("Lane 1, back")
   tab.click("Look at the golden baguette")
   expect tab.texts(css(".figure"))[1] == "186%"
+}
+
+test "she goes back to patience once the last crowd has begun" with test_tabs {
+  tab = open_at(:monday, 159)
+  expect said(tab) == "The schoolchildren come by at 7:40, for buns."
+  pass(tab, 1)
+  expect said(tab) == "Patience. Hurry the clock if you must."
 }
