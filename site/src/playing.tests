@@ -21,6 +21,11 @@ pub fn load(tab: BrowserTab, count: Int) {
   }
 }
 
+// Draws out what `load` put in.
+pub fn draw(tab: BrowserTab, count: Int) {
+  for patch in patches[..count].reversed() { tab.click(patch_name(patch)) }
+}
+
 // Bakes two of the overnight baguettes to golden, which takes until 5:16.
 pub fn bake_two(tab: BrowserTab) {
   tab.click("Lane 1, front")

@@ -477,6 +477,11 @@ fn is_reserved(item: Item, items: [Item], others: [Order]) -> Bool {
   })
 }
 
+// How many of a crowd have bought something.
+pub fn Bakery.sales_to(self, folk: Folk) -> Int {
+  @kitchen.items.count(item => item.is_sold_to_crowd(folk))
+}
+
 // What an order's customer paid, with tips.
 pub fn Bakery.paid_for(self, id: Int) -> Int {
   claim result == @kitchen.items.sum(item => {

@@ -5,3 +5,4 @@ li { display: flex; gap: 8px; align-items: baseline; margin: 0; padding: 2px 8px
 time { color: var(--frost); font-weight: 700; }
 .who { flex: 1; }
 .gone, .gone time { color: var(--dim); }
+.bought { flex: none; color: var(--gold); }

@@ -1,4 +1,4 @@
-// The day's crowds, with when each comes and what for.
+// The day's crowds, with when each comes, what for, and then how many bought.
 import ../game
 import ../rules/crowd { Crowd }
 import ../rules/days { clock_time }
@@ -18,5 +18,8 @@ view Notice(crowd: Crowd) {
   <li class.gone={game.kitchen.minute >= crowd.ends()}>
     <time>{clock_time(folk.begins)}</time>
     <span class="who">"{crowd.size} {folk.title.lower_ascii()}, for {folk.recipe.plural()}"</span>
+    if game.kitchen.minute >= folk.begins {
+      <strong class="bought">"{game.shop.sales_to(folk)} bought"</strong>
+    }
   </li>
 }

@@ -1,4 +1,5 @@
 // The villagers' faces, which sour as their time runs out.
+import ../rules/crowd { Folk }
 import ../rules/order { Customer }
 
 data Look { skin: Literal, hair: Literal, coat: Literal, hat_color: Literal, hat: Literal }
@@ -27,12 +28,36 @@ table look_of(customer: Customer) -> Look {
   :yasmine => look("#c48c62", "#2a1a14", "#c9822b", "#2d8585", bonnet)
 }
 
+table look_of_folk(folk: Folk) -> Look {
+  :field_hands     => look("#dfa67c", "#6e4423", "#8a9a4b", "#d9b65c", wide_hat)
+  :neighbors       => look("#f3c7a5", "#7a4a2a", "#b5654f", "#e9dcc3", bonnet)
+  :schoolchildren  => look("#c48c62", "#2a1a14", "#4f86c6", "#c8354c", cap)
+  :coach_travelers => look("#eab99b", "#5b4636", "#8a5fa3", "#4a4452", top_hat)
+  :carters         => look("#a96f48", "#211713", "#a9793f", "#5d7480", cap)
+}
+
 pub view Portrait(customer: Customer, is_worried: Bool) {
   face = look_of(customer)
 
   <svg viewBox="0 0 48 48" width="44" height="44" aria-hidden="true">
     <circle cx="24" cy="26" r="22" fill="#e4cfa8"/>
     <path d="M9 42C12 33 36 33 39 42A22 22 0 0 1 9 42Z" fill={face.coat}/>
+    <Head face={face} is_worried={is_worried}/>
+  </svg>
+}
+
+// A passer-by, from head to foot.
+pub view Figure(folk: Folk, is_let_down: Bool) {
+  face = look_of_folk(folk)
+
+  <svg viewBox="0 0 48 78" height={if folk == :schoolchildren { 48 } else { 58 }} aria-hidden="true">
+    <path d="M20 62L16 76h-3M28 62l4 14h4" fill="none" stroke="#8d7b6a" stroke-width="4" stroke-linecap="round"/>
+    <path d="M10 65C10 24 38 24 38 65Z" fill={face.coat}/>
+    <Head face={face} is_worried={is_let_down}/>
+  </svg>
+}
+
+view Head(face: Look, is_worried: Bool) {
     <circle cx="24" cy="21" r="13" fill={face.hair}/>
     <ellipse cx="24" cy="25" rx="11" ry="11.5" fill={face.skin}/>
     <path d={face.hat} fill={face.hat_color}/>
@@ -40,5 +65,4 @@ pub view Portrait(customer: Customer, is_worried: Bool) {
       <path d="M20 24h0M28 24h0" stroke-width="2.6"/>
       <path d={if is_worried { "M20 31q4 -3 8 0" } else { "M20 29q4 4 8 0" }} stroke-width="1.4"/>
     </g>
-  </svg>
 }

@@ -4,6 +4,7 @@ import ../rules/item { Item }
 import ../rules/order { is_warm }
 import ./bread { BreadPicture }
 import ./looks
+import ./passers_by { PassersBy }
 import ./tag { Tag }
 import ./words
 
@@ -13,8 +14,11 @@ pub view ShopWindow() {
   <section class="window" aria-label="The shop window">
     <div class="awning"></div>
     <div class="glass" style.background-color="rgb({@sky.red} {@sky.green} {@sky.blue})">
-      <div class="sun" style.bottom="{game.kitchen.minute / 3 - 30}%"></div>
-      <Street/>
+      <div class="outside">
+        <div class="sun" style.bottom="{game.kitchen.minute / 3 - 30}%"></div>
+        <Street/>
+        <PassersBy/>
+      </div>
       if not game.kitchen.items.any(item => item.is_in_window()) {
         <p class="sign">"What you take from the oven goes on show here."</p>
       }
