@@ -18,12 +18,17 @@ pub table Reason | text: Str {
 pub type Outcome = paid(coins: Int) | walked_on(Reason)
 pub data Visit { folk: Folk, key minute: Int, outcome: Outcome }
 
-pub fn is_fresh(item: Item, minute: Int) -> Bool {
+fn is_fresh(item: Item, minute: Int) -> Bool {
   item.place is :window(since) and minute - since < fresh_minutes
 }
 
 fn is_fit(item: Item, recipe: Recipe) -> Bool {
   item.is_in_window() and item.dough.recipe == recipe and item.dough.fault() is none
+}
+
+// It's in the window and an order would take it, but it's too old for passers-by.
+pub fn is_past_fresh(item: Item, minute: Int) -> Bool {
+  is_fit(item, item.dough.recipe) and not is_fresh(item, minute)
 }
 
 // The oldest piece that's fit, fresh and spare, and golden before dark.

@@ -2,11 +2,12 @@
 import ../game
 import ../rules/item { Item }
 import ../rules/order { is_warm }
+import ../rules/passing { is_past_fresh }
 import ./bread { BreadPicture }
 import ./looks
 import ./passers_by { PassersBy }
 import ./tag { Tag }
-import ./words
+import ./words { Label }
 
 pub view ShopWindow() {
   live sky = looks.sky_color(game.kitchen.minute)
@@ -50,15 +51,20 @@ pub view ShopWindow() {
 }
 
 view OnShow(id: Int, item: Item) {
+  is_old = is_past_fresh(item, game.kitchen.minute)
+
   <button
     class="crust plain"
-    aria-label="Look at the {words.described(item.dough)}"
+    aria-label="Look at the {words.described(item.dough)}{if is_old { ", not fresh" } else { "" }}"
     on.click={game.open_overlay(:story(id))}
   >
     if is_warm(item, game.kitchen.minute) {
       <svg class="steam" viewBox="0 0 40 24" aria-hidden="true">
         <path d="M8 23q-5 -5 0 -10t0 -10M20 23q-5 -5 0 -10t0 -10M32 23q-5 -5 0 -10t0 -10"/>
       </svg>
+    }
+    if is_old {
+      <span class="old"><Tag label={Label { text: "not fresh", tone: :neutral }}/></span>
     }
     <BreadPicture piece={item.dough}/>
     <Tag label={words.verdict(item.dough)}/>

@@ -1,5 +1,5 @@
 import test_tabs { css, open_tab, wait }
-import ../playing { bake_two, pass }
+import ../playing { bake_two, draw, load, pass, skip_to }
 
 with test_tabs
 
@@ -42,4 +42,24 @@ test "an item's story gives its figures and its temperatures, and stops the cloc
   expect (tab.attribute(css(".color-line"), "points") else "").ends_with(" 214,260")
   tab.click("Give it to the hens")
   expect tab.count(css(".for-sale li")) == 0 and tab.texts(css("header time")) == ["5:04"]
+}
+
+test "a fit piece shows when it's too old for passers-by, and a spoiled one doesn't" {
+  set_time_limit(120s)
+  tab = open_tab("/")
+  load(tab, 2)
+  skip_to(tab, 10)
+  tab.click("Lane 2, back")
+  skip_to(tab, 16)
+  draw(tab, 1)
+  skip_to(tab, 60)
+  expect tab.texts(css(".for-sale .tag")) == ["golden", "doughy"]
+  tab.click("Look at the golden baguette")
+  expect tab.texts(css(".lesson"))
+    == ["It's baked through and fit to sell. It'll be too old for passers-by at 6:01."]
+  tab.click("Close")
+  pass(tab, 1)
+  expect tab.texts(css(".for-sale .tag")) == ["not fresh", "golden", "doughy"]
+  tab.click("Look at the golden baguette, not fresh")
+  expect tab.is_visible("It's too old for passers-by, but an order will still take it.")
 }

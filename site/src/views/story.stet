@@ -1,8 +1,10 @@
 // A close look at one baked item, with the history of temperatures that made it.
 import widgets/dialog
 import ../game
+import ../rules/days { clock_time }
 import ../rules/dough { Dough, Fault, Minute }
 import ../rules/item { Buyer }
+import ../rules/passing { fresh_minutes, is_past_fresh }
 import ./bread { BreadPicture }
 import ./words
 
@@ -28,8 +30,10 @@ pub view Story(id: Int) {
           "{lesson(fault)} Nobody will buy it."
         } else if item.place is :sold(buyer, coins) {
           "{name_of(buyer)} bought it for {words.sous(coins)}."
-        } else {
-          "It's baked through and fit to sell."
+        } else if is_past_fresh(item, game.kitchen.minute) {
+          "It's too old for passers-by, but an order will still take it."
+        } else if item.place is :window(since) {
+          "It's baked through and fit to sell. It'll be too old for passers-by at {clock_time(since + fresh_minutes)}."
         }
       </p>
       <dl>
