@@ -125,7 +125,7 @@ test "a tab follows a day to its close, and its takings go when the next day beg
   skip_to(second, 199)
   pass(second, 1)
   first.click("See the takings")
-  expect first.texts(css(".closing dd"))[3] == "-2 sous"
+  expect first.texts(css(".closing dd"))[5] == "-2 sous"
   second.click("On to Tuesday")
   expect summary(first) == ["Tuesday 5:00", "0 sous"] and first.count(css(".closing")) == 0
 }

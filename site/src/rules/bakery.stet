@@ -107,8 +107,21 @@ pub fn Bakery.takings(self) -> Int {
   @kitchen.items.sum(item => item.coins())
 }
 
+pub fn Bakery.takings_from_orders(self) -> Int {
+  claim result == @kitchen.items.sum(rulebook.paid_by_order)
+
+  @kitchen.items.filter(item => item.place is :sold(:order(_), _)).sum(item => item.coins())
+}
+
+pub fn Bakery.takings_from_crowds(self) -> Int {
+  claim result == @kitchen.items.sum(rulebook.paid_by_passer_by)
+
+  @kitchen.items.filter(item => item.place is :sold(:passer_by(_), _)).sum(item => item.coins())
+}
+
 pub fn Bakery.profit(self) -> Int {
   claim result == @kitchen.items.sum(rulebook.paid) - @spent
+  claim result == @kitchen.items.sum(rulebook.paid_by_order) + @kitchen.items.sum(rulebook.paid_by_passer_by) - @spent
 
   @takings() - @spent
 }

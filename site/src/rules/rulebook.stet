@@ -133,6 +133,14 @@ pub spec fn paid(item: Item) -> Int {
   if item.place is :sold(_, coins) { coins } else { 0 }
 }
 
+pub spec fn paid_by_order(item: Item) -> Int {
+  if item.place is :sold(:order(_), coins) { coins } else { 0 }
+}
+
+pub spec fn paid_by_passer_by(item: Item) -> Int {
+  if item.place is :sold(:passer_by(_), coins) { coins } else { 0 }
+}
+
 pub spec fn is_served(bakery: Bakery, id: Int) -> Bool {
   any item in bakery.kitchen.items { item.place is :sold(:order(buyer), _) and buyer == id }
 }

@@ -30,7 +30,16 @@ pub view Closing() {
           <dt>"Orders filled"</dt>
           <dd>"{game.shop.orders_that_are(:served).size} of {game.shop.orders.size}"</dd>
         </div>
-        <div><dt>"Takings"</dt><dd>{words.sous(game.shop.takings())}</dd></div>
+        <div><dt>"From orders"</dt><dd>{words.sous(game.shop.takings_from_orders())}</dd></div>
+        <div>
+          <dt>"Passers-by who bought"</dt>
+          <dd>
+            "{game.shop.crowds.sum(crowd => game.shop.sales_to(crowd.folk))} of {game.shop.visits.size}"
+          </dd>
+        </div>
+        <div>
+          <dt>"From passing trade"</dt><dd>{words.sous(game.shop.takings_from_crowds())}</dd>
+        </div>
         <div><dt>"Flour and wood"</dt><dd>{words.sous(game.shop.spent)}</dd></div>
         <div><dt>"Profit"</dt><dd>{words.sous(profit)}</dd></div>
       </dl>

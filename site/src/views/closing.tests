@@ -1,6 +1,6 @@
 import json
 import test_tabs { BrowserTab, css, open_tab }
-import ../playing { bake_two, pass, skip_to }
+import ../playing { bake_two, draw, load, open_at, pass, skip_to }
 import ../rules/apprentice
 import ../rules/bakery { Move }
 import ../rules/floor { Patch }
@@ -39,7 +39,8 @@ test "closing time adds up the day, and the week remembers the best" {
 
   // Four baguettes at 5 and two loaves at 6, all with a tip. The orders are worth 64 and the crowds
   // 42, so the stars are at 26, 47 and 63.
-  expect tab.texts(css(".closing dd")) == ["3 of 8", "38 sous", "4 sous", "34 sous"]
+  expect tab.texts(css(".closing dd"))
+    == ["3 of 8", "38 sous", "0 of 9", "0 sous", "4 sous", "34 sous"]
   expect tab.name_of(css(".award .stars")) == "1 of 3 stars"
   expect tab.is_visible("The next star takes a profit of 47 sous.")
   expect tab.count(css(".crusts .bread")) == 7
@@ -58,6 +59,35 @@ test "closing time adds up the day, and the week remembers the best" {
   expect tab.name_of(css("#day-monday .stars")) == "1 of 3 stars"
 }
 
+test "the takings show orders and passing trade apart" {
+  set_time_limit(120s)
+  tab = open_tab("/")
+  load(tab, 6)
+  skip_to(tab, 16)
+  draw(tab, 6)
+  tab.click("Mix buns")
+  skip_to(tab, 199)
+  pass(tab, 1)
+
+  // Two field hands, Bastien and Gaspard all have cold baguettes at 5.
+  expect tab.texts(css(".closing dl > div > *")) == [
+    "Orders filled", "2 of 8", "From orders", "20 sous",
+    "Passers-by who bought", "2 of 9", "From passing trade", "10 sous",
+    "Flour and wood", "2 sous", "Profit", "28 sous",
+  ]
+}
+
+test "the last passer-by closes the shop, if every order is settled" {
+  tab = open_at(:monday, 165)
+  expect tab.is_visible("No more orders today.") and tab.is_visible("Carry on")
+  pass(tab, 1)
+  expect tab.texts(css("header time")) == ["7:46"] and tab.texts(css(".closing dd"))[0] == "8 of 8"
+  profit = tab.texts(css(".closing dd"))[5]
+  tab.reload()
+  tab.click("Choose a day")
+  expect tab.texts(css(".best small"))[0] == "best {profit}"
+}
+
 test "the order book says who paid what, and a closed shop takes no more moves" {
   set_time_limit(120s)
   tab = open_tab("/")
@@ -72,7 +102,7 @@ test "the order book says who paid what, and a closed shop takes no more moves" 
   tab.click("Mix buns")
   expect tab.is_visible("The shop has closed for the day.")
   tab.click("See the takings")
-  expect tab.texts(css(".closing dd"))[3] == "12 sous"
+  expect tab.texts(css(".closing dd"))[5] == "12 sous"
 }
 
 test "serving the last customer closes the shop there and then, and sets the record" {

@@ -20,7 +20,7 @@ pub view Counter() {
     </ul>
     if @waiting.is_empty() {
       <p class="quiet">
-        if @coming > 0 { "Nobody is waiting just now." } else { "That's everyone for today." }
+        if @coming > 0 { "Nobody is waiting just now." } else { "No more orders today." }
       </p>
     }
     <Slate/>
