@@ -15,3 +15,5 @@ polyline { fill: none; stroke: var(--gold); stroke-width: 2.5; stroke-linejoin: 
 .coming { stroke-width: 1.5; stroke-dasharray: 3 4; opacity: 0.8; }
 .now { fill: var(--gold); stroke: var(--soot); stroke-width: 1.5; }
 .due { fill: var(--cream); }
+.crowd { fill: none; stroke: var(--frost); stroke-width: 1.5; }
+.crowd-key { margin-left: 4px; color: var(--frost); }

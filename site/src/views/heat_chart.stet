@@ -31,7 +31,9 @@ pub view HeatChart() {
   live coming = forecast.coming_degrees(game.kitchen, @last_minute - @now)
 
   <section class="chart">
-    <h2>"The oven's fall" <small>"● an order is due"</small></h2>
+    <h2>
+      "The oven's fall" <small>"● order due " <span class="crowd-key">"◇ crowd"</span></small>
+    </h2>
     <svg
       viewBox="0 0 320 160"
       role="img"
@@ -46,6 +48,11 @@ pub view HeatChart() {
       <svg height={plot_height}>
         <polyline class="coming" points={line(@now, @coming)}/>
         <polyline class="past" points={line(0, game.kitchen.past_degrees + [@degrees])}/>
+        // A crowd's mark is hollow, since an order can be due at the same spot.
+        for crowd in game.shop.crowds {
+          (x, y) = (x_of(crowd.folk.begins), y_of(band(crowd.folk.recipe).low + 7))
+          <path class="crowd" d="M{x.to_fixed(1)} {y}m-7 0l7 -7l7 7l-7 7Z"/>
+        }
         for id in game.shop.orders_that_are(:waiting) {
           order = game.shop.orders[id]
           <circle class="due" cx={x_of(order.due)} cy={y_of(band(order.recipe).low + 7)} r="3.5"/>

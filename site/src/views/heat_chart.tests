@@ -20,3 +20,11 @@ test "the chart draws the heat so far, the fall to come and the orders that are 
   pass(tab, 58)
   expect tab.name_of(css(".chart > svg")) == "The oven is at 236°, which suits loaves"
 }
+
+test "the chart marks each crowd at its time, in its recipe's band" {
+  tab = open_tab("/")
+  expect tab.count(css(".crowd")) == 3 and tab.count(css(".due")) == 2
+  for nth, center in ["M84.8 23m", "M170.0 48m", "M255.2 83m"] {
+    expect (tab.attribute(css(".crowd:nth-of-type({nth + 1})"), "d") else "").starts_with(center)
+  }
+}

@@ -3,7 +3,9 @@ import widgets/dialog
 import widgets/shortcuts
 import ../game
 import ../keys
+import ../rules/crowd { minutes_apart }
 import ../rules/order { warm_minutes }
+import ../rules/passing { fresh_minutes }
 import ../rules/recipe { Recipe, band }
 import ./bread { BreadPicture }
 import ./looks
@@ -26,6 +28,12 @@ pub view Help() {
         <li>
           <strong>"Serve "</strong>
           "each order whole, before it's due. Anything sold within {warm_minutes} minutes of the oven earns a tip."
+        </li>
+        <li>
+          <strong>"Bake extra "</strong>
+          "for the crowds. They pass {minutes_apart} minutes apart and never wait. "
+          "Each buys one piece of their recipe from the window, with no click from you, "
+          "if it's fit, under {fresh_minutes} minutes old, and not needed for a waiting order."
         </li>
         <li>
           <strong>"Refire "</strong>
