@@ -163,7 +163,7 @@ pub fn Bakery.is_closed(self) -> Bool {
 }
 
 // How many items in the window would do for this order.
-pub fn Bakery.ready_for(self, id: Int) -> Int {
+fn Bakery.ready_for(self, id: Int) -> Int {
   @kitchen.items.count(item => @orders[id].can_take(item))
 }
 

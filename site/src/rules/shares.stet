@@ -48,6 +48,12 @@ pub fn share_window(items: [Item], orders: [Order], recipe: Recipe) -> List<Lack
   lacks
 }
 
+// How many pieces in the window are this order's. It has to be one of the orders.
+pub fn share_of(items: [Item], orders: [Order], order: Order) -> Int {
+  lack = share_window(items, orders, order.recipe).first_where(lack => lack.order == order)
+  order.count - (lack else panic("the order is among those that share")).count
+}
+
 // What's baking goes to what the orders lack, in turn. Any that's left over is for nobody.
 pub fn is_all_for_dark(lacks: [Lack], baking: Int) -> Bool {
   claim if result { baking <= lacks.sum(dark_count) }

@@ -1,6 +1,7 @@
 // The orders that are waiting, with the most urgent first.
 import ../game
 import ../rules/days { clock_time }
+import ../rules/shares
 import ./portrait { Portrait }
 import ./stars { Stars }
 import ./words
@@ -47,7 +48,9 @@ view Ticket(id: Int) {
       </button>
     } else {
       <div class="tally">
-        <strong>"{game.shop.ready_for(id)} of {order.count}"</strong>
+        <strong>
+          "{shares.share_of(game.kitchen.items, game.shop.waiting(), order)} of {order.count}"
+        </strong>
         <small>{words.sous(order.price())}</small>
       </div>
     }

@@ -1,5 +1,5 @@
 import test_tabs { css, open_tab }
-import ../playing { bake_two, open_at, pass }
+import ../playing { bake_two, draw, load, open_at, open_day, pass, skip_to }
 
 with test_tabs
 
@@ -34,7 +34,7 @@ test "a doughy baguette doesn't count toward an order" {
   tab.click("Lane 1, front")
   pass(tab, 6)
   tab.click("Lane 2, front")
-  expect tab.texts(css(".tally strong")) == ["1 of 2", "1 of 2", "0 of 2"]
+  expect tab.texts(css(".tally strong")) == ["1 of 2", "0 of 2", "0 of 2"]
 }
 
 test "at the due time one customer takes the cold bread, and the next goes without" {
@@ -55,4 +55,33 @@ test "a particular order names its crust and pays more, and turns urgent near it
   expect tab.count(css(".urgent")) == 0
   pass(tab, 1)
   expect tab.texts(css(".urgent .wish strong")) == ["1 baguette"]
+}
+
+test "one baguette counts on one ticket, and no field hand buys it" {
+  tab = open_tab("/")
+  load(tab, 1)
+  skip_to(tab, 16)
+  draw(tab, 1)
+  skip_to(tab, 46)
+  expect tab.texts(css(".tally strong"))[..2] == ["1 of 2", "0 of 2"]
+  expect tab.texts(css(".crowds .bought")) == ["0 bought"]
+
+  // It passes to Gaspard when Bastien has left without it.
+  skip_to(tab, 54)
+  pass(tab, 1)
+  expect tab.texts(css(".tally strong"))[0] == "1 of 2"
+}
+
+test "golden baguettes count for whoever asked for golden, but Serve shows wherever it would work" {
+  set_time_limit(120s)
+  count = each(2, 3)
+  tab = open_day("saturday")
+  load(tab, count)
+  skip_to(tab, 16)
+  draw(tab, count)
+  if count == 2 {
+    expect tab.texts(css(".tally strong"))[..3] == ["0 of 3", "0 of 3", "2 of 3"]
+  } else {
+    expect tab.is_visible("Serve Little Lucie") and tab.is_visible("Serve Margot of the inn")
+  }
 }
