@@ -27,6 +27,9 @@ pub fn Item.is_in_oven(self) -> Bool { @place is :oven(_) }
 pub fn Item.is_in_window(self) -> Bool { @place is :window(_) }
 pub fn Item.is_sold(self) -> Bool { @place is :sold(_, _) }
 
+// It has come out of the oven, wherever it has gone since.
+pub fn Item.has_been_drawn(self) -> Bool { @dough.is_set() and not @is_in_oven() }
+
 pub fn Item.is_sold_to(self, order: Int) -> Bool { @place is :sold(:order(id), _) and id == order }
 
 pub fn Item.is_sold_to_crowd(self, folk: Folk) -> Bool {

@@ -20,7 +20,7 @@ pub view ShopWindow() {
         <Street/>
         <PassersBy/>
       </div>
-      if not game.kitchen.items.any(item => item.is_in_window()) {
+      if not game.kitchen.items.any(item => item.has_been_drawn()) {
         <p class="sign">"What you take from the oven goes on show here."</p>
       }
       <ul class="for-sale" aria-label="For sale" tabindex="-1">

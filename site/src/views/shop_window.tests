@@ -63,3 +63,24 @@ test "a fit piece shows when it's too old for passers-by, and a spoiled one does
   tab.click("Look at the golden baguette, not fresh")
   expect tab.is_visible("It's too old for passers-by, but an order will still take it.")
 }
+
+test "the hint goes for good once anything has been drawn out" {
+  set_time_limit(120s)
+  hint = "What you take from the oven goes on show here."
+  tab = open_tab("/")
+  load(tab, 2)
+  tab.click("Give cool tray 2 to the hens")
+  skip_to(tab, 16)
+  expect tab.is_visible(hint)
+  if each(true, false) {
+    draw(tab, 2)
+    tab.click("Serve Bastien the smith")
+  } else {
+    draw(tab, 1)
+    for target in ["Look at the golden baguette", "Give it to the hens"] { tab.click(target) }
+  }
+
+  expect tab.count(css(".for-sale li")) == 0 and not tab.is_visible(hint)
+  tab.reload()
+  expect not tab.is_visible(hint)
+}
