@@ -57,6 +57,10 @@ h2 {
 
 @media (max-width: 640px) {
   .bakery { display: flex; flex-direction: column; padding: 0 10px; }
+
+  /* The orders come straight after the oven and Marthe, and the rest of the side after the bench. */
+  .side { display: contents; }
+  .bench, .chart, .crowds, .window { order: 1; }
 }
 
 @media (prefers-reduced-motion: reduce) {

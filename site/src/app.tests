@@ -198,6 +198,17 @@ test "a busy morning fits across a phone, a tablet and a laptop" {
   }
 }
 
+test "on a phone the orders are directly below the oven and Marthe" {
+  set_time_limit(120s)
+  tab = open_tab("/")
+  tab.resize(390, 800)
+  (marthe, orders) = (tab.bounding_box(css(".advice")), tab.bounding_box(css(".counter")))
+  expect 0.0 <= orders.y - (marthe.y + marthe.height) < 20.0
+  for below in [".bench", ".chart", ".crowds", ".window"] {
+    expect tab.bounding_box(css(below)).y >= orders.y + orders.height
+  }
+}
+
 test "clicking and reloading at random breaks nothing" {
   set_time_limit(120s)
   open_at(:wednesday, 70).run_random_steps(120)
