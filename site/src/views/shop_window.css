@@ -20,7 +20,6 @@ li { margin: 0; }
 .for-sale { position: relative; justify-content: center; min-height: 32px; margin-top: -1px; padding: 0 4px 4px; background: #241c2c; }
 .crust { position: relative; display: grid; justify-items: center; width: 104px; padding: 0; background: none; animation: set-down 0.4s ease-out; transition: translate 0.15s; }
 .crust:hover { translate: 0 -3px; }
-.old { position: absolute; top: 0; display: flex; border-radius: 1em; box-shadow: 0 0 0 1px var(--dim); }
 .steam { position: absolute; top: 0; width: 30px; fill: none; stroke: #fff; stroke-width: 2.4; stroke-linecap: round; opacity: 0.6; animation: steam 2s ease-in-out infinite; }
 
 .ledge { display: flex; gap: 12px; align-items: center; min-height: 32px; margin: 0 -4px; padding: 0 14px 2px; border-top: 3px solid #b07b48; border-radius: 0 0 6px 6px; background: #5e3b20; }

@@ -63,11 +63,9 @@ view OnShow(id: Int, item: Item) {
         <path d="M8 23q-5 -5 0 -10t0 -10M20 23q-5 -5 0 -10t0 -10M32 23q-5 -5 0 -10t0 -10"/>
       </svg>
     }
-    if is_old {
-      <span class="old"><Tag label={Label { text: "not fresh", tone: :neutral }}/></span>
-    }
     <BreadPicture piece={item.dough}/>
     <Tag label={words.verdict(item.dough)}/>
+    if is_old { <Tag label={Label { text: "not fresh", tone: :neutral }}/> }
   </button>
 }
 

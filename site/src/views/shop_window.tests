@@ -59,7 +59,7 @@ test "a fit piece shows when it's too old for passers-by, and a spoiled one does
     == ["It's baked through and fit to sell. It'll be too old for passers-by at 6:01."]
   tab.click("Close")
   pass(tab, 1)
-  expect tab.texts(css(".for-sale .tag")) == ["not fresh", "golden", "doughy"]
+  expect tab.texts(css(".for-sale .tag")) == ["golden", "not fresh", "doughy"]
   tab.click("Look at the golden baguette, not fresh")
   expect tab.is_visible("It's too old for passers-by, but an order will still take it.")
 }
