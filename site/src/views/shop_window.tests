@@ -38,8 +38,8 @@ test "an item's story gives its figures and its temperatures, and stops the cloc
     == ["210 minutes on the shelves, then 4 in the oven, from 280° down to 269°."]
   expect tab.count(css("figure .cool")) == 210
   expect tab.attribute(css("figure rect:last-of-type"), "height") == "269"
-  expect (tab.attribute(css(".rise-line"), "points") else "").ends_with(" 213,120 214,120")
-  expect (tab.attribute(css(".color-line"), "points") else "").ends_with(" 214,260")
+  expect (tab.attribute(css(".rise-line"), "points") else "").ends_with(" 750.0,120 900.0,120")
+  expect (tab.attribute(css(".color-line"), "points") else "").ends_with(" 900.0,260")
   tab.click("Give it to the hens")
   expect tab.count(css(".for-sale li")) == 0 and tab.texts(css("header time")) == ["5:04"]
 }

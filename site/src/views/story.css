@@ -1,12 +1,17 @@
 .story { display: grid; gap: 12px; text-align: center; }
 .plate { padding: 6px 24% 14px; border-radius: 12px; background: radial-gradient(closest-side at 50% 58%, #7a5335, #0000); }
 p, dl, dd, figure { margin: 0; }
-dl { display: flex; justify-content: space-evenly; }
+dl { display: grid; grid-auto-columns: 1fr; grid-auto-flow: column; gap: 12px; }
 dt, .aim, figcaption { color: var(--dim); font-size: 0.82rem; }
+.aim span { white-space: nowrap; }
 .figure { color: var(--good); font: 700 1.4rem/1.2 var(--font-heading); }
 .off .figure { color: var(--bad); }
 
-svg { display: block; width: 100%; height: 110px; margin-bottom: 4px; border-radius: 6px 6px 0 0; background: #0004; shape-rendering: crispEdges; }
+.history { display: block; width: 100%; margin-bottom: 4px; shape-rendering: crispEdges; }
+.plot { fill: #0004; }
+.grid { stroke: #fff3; }
+text { fill: var(--dim); font-size: 11px; }
+.heat-label { fill: #f5904f; }
 rect { fill: var(--gold); }
 .cool { fill: var(--frost); }
 .baking { fill: #e2661f; }
@@ -19,3 +24,7 @@ polyline { fill: none; stroke-width: 2.5; shape-rendering: auto; vector-effect: 
 .heat-key::before { content: "▮ "; }
 .rise-key::before, .color-key::before { content: "━ "; }
 figcaption { text-wrap: balance; }
+
+@media (max-width: 640px) {
+  .aim span { display: block; }
+}

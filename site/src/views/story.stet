@@ -80,28 +80,51 @@ view Measure(name: Str, percent: Int, from: Int, until: Int) {
   <div class.off={not from <= percent < until}>
     <dt>{name}</dt>
     <dd class="figure">"{percent}%"</dd>
-    <dd class="aim">"aim for {from} to {until - 1}"</dd>
+    <dd class="aim">"aim for " <span>"{from} to {until - 1}"</span></dd>
   </div>
+}
+
+// The plot's own units are 900 across, and one for each degree up to 300.
+const plot_width = 900.0
+
+// The shelves and the oven each have their own scale of time, so that the bake has two thirds of
+// the width however long the dough rested.
+fn x_of(minute: Int, rested: Int, total: Int) -> F64 {
+  door = if rested == 0 { 0.0 } else { plot_width / 3.0 }
+  if minute < rested { return door * F64(minute) / F64(rested) }
+  door + (plot_width - door) * F64(minute - rested) / F64(total - rested)
 }
 
 // There's a bar for each minute, as tall as that minute was hot, and lines for what came of it.
 view History(piece: Dough) {
   baked = piece.history.filter(minute => minute is :baking(_)).map(degrees_of)
+  total = piece.history.size
+  rested = total - baked.size
 
   <figure>
-    <svg viewBox="0 0 {piece.history.size} 300" preserveAspectRatio="none" aria-hidden="true">
-      for at, minute in piece.history key at {
-        <rect
-          class.baking={minute is :baking(_)}
-          class.cool={degrees_of(minute) < 15}
-          x={at}
-          y={300 - degrees_of(minute)}
-          width="1"
-          height={degrees_of(minute)}
-        />
-      }
-      <polyline class="rise-line" points={curve(piece, stage => stage.rise_percent())}/>
-      <polyline class="color-line" points={curve(piece, stage => stage.color_percent())}/>
+    <svg class="history" viewBox="0 0 340 150" aria-hidden="true">
+      <Axes rested={rested} total={total}/>
+      <svg
+        x="33"
+        y="8"
+        width="270"
+        height="111"
+        viewBox="0 0 {plot_width} 300"
+        preserveAspectRatio="none"
+      >
+        for at, minute in piece.history key at {
+          <rect
+            class.baking={minute is :baking(_)}
+            class.cool={degrees_of(minute) < 15}
+            x={x_of(at, rested, total)}
+            y={300 - degrees_of(minute)}
+            width={x_of(at + 1, rested, total) - x_of(at, rested, total)}
+            height={degrees_of(minute)}
+          />
+        }
+        <polyline class="rise-line" points={curve(piece, rested, stage => stage.rise_percent())}/>
+        <polyline class="color-line" points={curve(piece, rested, stage => stage.color_percent())}/>
+      </svg>
     </svg>
     <p class="legend">
       <span class="heat-key">"temperature"</span>
@@ -109,10 +132,33 @@ view History(piece: Dough) {
       <span class="color-key">"color"</span>
     </p>
     <figcaption>
-      "{(piece.history.size - baked.size).with_noun("minute", "minutes")} on the shelves, then "
+      "{rested.with_noun("minute", "minutes")} on the shelves, then "
       "{baked.size} in the oven, from {baked.first() else 0}° down to {baked.last() else 0}°."
     </figcaption>
   </figure>
+}
+
+// Degrees go up the left, percentages up the right, and minutes along the bottom.
+view Axes(rested: Int, total: Int) {
+  door = 33.0 + 270.0 * x_of(rested, rested, total) / plot_width
+
+  <path class="plot" d="M33 8h270v111h-270Z"/>
+  for step in 0..=3 {
+    y = 119 - 37 * step
+    <path class="grid" d="M33 {y}h270"/>
+    <text class="heat-label" x="29" y={y + 3} text-anchor="end">"{100 * step}°"</text>
+    <text class="percent-label" x="307" y={y + 3}>"{50 * step}%"</text>
+  }
+  <g class="time-labels" text-anchor="middle">
+    <text x="33" y="133">"0"</text>
+    if rested > 0 {
+      <path class="grid" d="M{door} 8V123"/>
+      <text x={(33.0 + door) / 2.0} y="146">"on the shelves"</text>
+      <text x={door} y="133">"{rested}"</text>
+    }
+    <text x={(door + 303.0) / 2.0} y="146">"in the oven"</text>
+    <text x="303" y="133">"{total} min"</text>
+  </g>
 }
 
 fn degrees_of(minute: Minute) -> Int {
@@ -122,11 +168,12 @@ fn degrees_of(minute: Minute) -> Int {
 }
 
 // Lives the piece's minutes over again, and plots a percentage after each. The chart's top is 150%.
-fn curve(piece: Dough, percent_of: fn(Dough) -> Int) -> Text {
+fn curve(piece: Dough, rested: Int, percent_of: fn(Dough) -> Int) -> Text {
   var stage = Dough(piece.recipe), points = "0,300"
   for minute in piece.history {
     stage.spend(minute)
-    points.add(" {stage.history.size},{300 - 2 * min(percent_of(stage), 149)}")
+    x = x_of(stage.history.size, rested, piece.history.size)
+    points.add(" {x.to_fixed(1)},{300 - 2 * min(percent_of(stage), 149)}")
   }
 
   points

@@ -1,0 +1,37 @@
+import test_tabs { css, open_tab }
+import ../playing { draw, load, skip_to }
+
+with test_tabs
+
+test "on a phone, an overnight baguette's chart is labeled, its bake is wide, and its aims are apart" {
+  set_time_limit(120s)
+  tab = open_tab("/")
+  load(tab, 1)
+  skip_to(tab, 16)
+  draw(tab, 1)
+  tab.resize(360, 800)
+  tab.click("Look at the golden baguette")
+  expect tab.texts(css(".heat-label")) == ["0°", "100°", "200°", "300°"]
+  expect tab.texts(css(".percent-label")) == ["0%", "50%", "100%", "150%"]
+  expect tab.texts(css(".time-labels text"))
+    == ["0", "on the shelves", "210", "in the oven", "226 min"]
+
+  first = tab.bounding_box(css(".history .cool + .baking"))
+  last = tab.bounding_box(css(".history rect:last-of-type"))
+  expect last.x + last.width - first.x >= tab.bounding_box(css(".history")).width / 2.0
+
+  aims = [1, 2, 3].map(nth => tab.bounding_box(css(".story dl > :nth-child({nth}) .aim")))
+  expect [0, 1].all(at => aims[at + 1].x - (aims[at].x + aims[at].width) >= 10.0)
+  expect not tab.overflows_horizontally(css(".story"))
+}
+
+test "a custard that never rested has the whole chart for its bake" {
+  tab = open_tab("/")
+  for target in ["Mix custards", css("#tray-cool-3"), "Lane 1, back"] { tab.click(target) }
+  skip_to(tab, 4)
+  draw(tab, 1)
+  tab.click(css(".crust"))
+  expect tab.texts(css(".time-labels text")) == ["0", "in the oven", "4 min"]
+  expect tab.attribute(css(".history rect:first-of-type"), "x") == "0"
+  expect tab.attribute(css(".history rect:first-of-type"), "width") == "225"
+}
