@@ -7,8 +7,9 @@ dd { margin: 0; font: 700 1.35rem/1.3 var(--font-heading); }
 
 .crusts { display: flex; flex-wrap: wrap; justify-content: center; padding: 10px; border-bottom: 6px solid var(--wood); border-radius: 8px 8px 3px 3px; background: #4a3324; }
 .crusts:empty { display: none; }
-.crusts span { width: 72px; }
+.crusts span { width: 56px; }
 
 @media (max-width: 640px) {
   dl { grid-template-columns: 1fr 1fr; grid-auto-flow: row; align-items: end; }
+  .crusts span { width: 32px; }
 }

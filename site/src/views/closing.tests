@@ -169,3 +169,11 @@ test "choosing a day asks first just when there's work to lose" {
     expect tab.stored(:local, "journal") == json.encode(workday.journal)
   }
 }
+
+test "a big day's crusts don't push its takings off a phone" {
+  set_time_limit(120s)
+  tab = open_at(:saturday, 400)
+  tab.resize(360, 800)
+  tab.click("See the takings")
+  expect tab.bounding_box(css(".closing dl")).y > 0.0
+}
