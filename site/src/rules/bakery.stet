@@ -1,7 +1,7 @@
 // One day's trade. The baker changes it only by `play`, and the clock only by `pass_minute`.
 import json { Json }
 import ./crowd { Crowd, Folk }
-import ./dough { Dough }
+import ./dough { Dough, Shade }
 import ./floor { Patch }
 import ./item { Item }
 import ./kitchen { Kitchen }
@@ -121,7 +121,10 @@ pub fn Bakery.takings_from_crowds(self) -> Int {
 
 pub fn Bakery.profit(self) -> Int {
   claim result == @kitchen.items.sum(rulebook.paid) - @spent
-  claim result == @kitchen.items.sum(rulebook.paid_by_order) + @kitchen.items.sum(rulebook.paid_by_passer_by) - @spent
+  claim result
+    == @kitchen.items.sum(rulebook.paid_by_order)
+      + @kitchen.items.sum(rulebook.paid_by_passer_by)
+      - @spent
 
   @takings() - @spent
 }
@@ -282,6 +285,32 @@ pub fn Bakery.pass_minute(edit self) {
     }
   }
 
+  // Whoever is passing buys one piece, unless there's nothing whole, fresh and spare for them.
+  claim every folk: Folk {
+    sales = @sales_to(folk) - old @sales_to(folk)
+    has_choice = rulebook.is_passing(self, folk) and any item in @kitchen.items {
+      rulebook.is_on_offer(
+        item,
+        @kitchen.items,
+        rulebook.waiting(self),
+        folk.recipe,
+        @kitchen.minute,
+      )
+    }
+
+    sales == 1 or (sales == 0 and not has_choice)
+  }
+
+  // With that piece put back, it's the one to choose, and the orders would lack just as much.
+  claim every id, was in before.items {
+    if not was.is_sold() and @kitchen.items[id].place is :sold(:passer_by(folk), _) {
+      (found, waiting) = (@kitchen.items + [was], rulebook.waiting(self))
+      rulebook.is_first_choice(was, found, waiting, folk.recipe, @kitchen.minute)
+        and rulebook.unfilled(@kitchen.items, waiting, folk.recipe)
+          == rulebook.unfilled(found, waiting, folk.recipe)
+    }
+  }
+
   // Time takes nothing out of the oven, and puts nothing in.
   claim every id, was in old @kitchen.items { @kitchen.items[id].patch() == was.patch() }
   claim every id, was in old @kitchen.items {
@@ -347,18 +376,91 @@ pub fn Bakery.pass_minute(edit self) {
   }
 
   @kitchen.pass_minute()
+
+  // The passer-by finds the window as the orders left it. These steps speed up the proof.
+  prove every at, was in before.items {
+    now = @kitchen.items[at]
+    rulebook.goes_forward(was, now, before.minute)
+      and (not now.is_in_window() or now == was)
+      and (now.place == was.place
+        or (now.place is :sold(:order(order), coins)
+          and rulebook.is_waiting(old self, order)
+          and coins == rulebook.bill(@orders[order], was, before.minute)))
+  }
+
+  prove every folk: Folk { @sales_to(folk) == old @sales_to(folk) }
+  prove every id, order in @orders {
+    if rulebook.is_waiting(old self, id) and order.due == @kitchen.minute {
+      rulebook.is_served(self, id) or not rulebook.can_fill(@kitchen, order)
+    }
+  }
+
   if @crowds.first_where(crowd => crowd.passes_at(@kitchen.minute)) is some(crowd) {
+    prove every folk: Folk { rulebook.is_passing(self, folk) == (folk == crowd.folk) }
     @greet(crowd.folk)
   }
 }
 
 // One passer-by buys a piece, or walks on.
 fn Bakery.greet(edit self, folk: Folk) {
+  // Whatever the rule for what's spare, no order that the window could fill is left unable to be.
+  claim every order in rulebook.waiting(old self) {
+    if rulebook.can_fill(old @kitchen, order) { rulebook.can_fill(@kitchen, order) }
+  }
+
+  claim every order in @orders {
+    if rulebook.can_fill(@kitchen, order) { rulebook.can_fill(old @kitchen, order) }
+  }
+
+  // They buy one piece if there's any on offer, and otherwise nothing changes.
+  spec has_choice = any item in old @kitchen.items {
+    rulebook.is_on_offer(
+      item,
+      old @kitchen.items,
+      rulebook.waiting(old self),
+      folk.recipe,
+      old @kitchen.minute,
+    )
+  }
+
+  claim every other: Folk {
+    @sales_to(other) == old @sales_to(other) + if has_choice and other == folk { 1 } else { 0 }
+  }
+
+  claim has_choice or @kitchen == old @kitchen
+
+  // Nobody starts or stops waiting, and only the piece that's chosen changes.
+  claim rulebook.waiting(self) == rulebook.waiting(old self)
+  claim every id, was in old @kitchen.items {
+    (found, waiting) = (@kitchen.items + [was], rulebook.waiting(self))
+    @kitchen.items[id] == was
+      or (@kitchen.items[id].dough == was.dough
+        and @kitchen.items[id].place
+          == :sold(:passer_by(folk), rulebook.plain_bill(folk.recipe, was, @kitchen.minute))
+        and rulebook.is_first_choice(was, found, waiting, folk.recipe, @kitchen.minute)
+        and rulebook.unfilled(@kitchen.items, waiting, folk.recipe)
+          == rulebook.unfilled(found, waiting, folk.recipe))
+  }
+
   minute = @kitchen.minute
   outcome: passing.Outcome = if passing.pick(@kitchen.items, @waiting(), folk.recipe, minute)
       is some(id) {
     coins = folk.recipe.price + tip_for(@kitchen.items[id], minute)
+    spec (found, piece, waiting) = (@kitchen.items, @kitchen.items[id], rulebook.waiting(self))
     @kitchen.sell(id, :passer_by(folk), coins)
+    prove every shade: Shade {
+      rulebook.spare(@kitchen.items + [piece], waiting, folk.recipe, shade)
+        == rulebook.spare(found, waiting, folk.recipe, shade)
+    }
+
+    prove every order in waiting {
+      if rulebook.can_fill(old @kitchen, order) { rulebook.can_fill(@kitchen, order) }
+    } by {
+      if order.accepts(piece.dough) {
+        rulebook.unmissed_is_extra(piece.dough, found, waiting, order)
+      }
+    }
+
     :paid(coins)
   } else {
     :walked_on(passing.reason(@kitchen.items, folk.recipe, minute))

@@ -43,6 +43,11 @@ pub fn pick(items: [Item], waiting: [Order], recipe: Recipe, minute: Int) -> Int
 
   var offered = List<Int>()
   for id, item in items {
+    invariant every at: Int {
+      offered.has(at)
+        == (0 <= at < id and rulebook.is_on_offer(items[at], items, waiting, recipe, minute))
+    }
+
     if is_fit(item, recipe)
         and is_fresh(item, minute)
         and shares.can_spare(items, waiting, item.dough) {

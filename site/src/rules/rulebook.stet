@@ -190,19 +190,34 @@ pub spec fn is_on_offer(
   recipe: Recipe,
   minute: Int,
 ) -> Bool {
-  (golden, dark) = (spare(items, orders, recipe, :golden), spare(items, orders, recipe, :dark))
-  easy = demand(orders, recipe, :either)
-  lack_without_it = if item.dough.shade() == :dark {
-    lack(golden, dark - 1, easy)
-  } else {
-    lack(golden - 1, dark, easy)
-  }
-
   item.place is :window(since)
     and minute < since + 45
     and item.dough.recipe == recipe
     and item.dough.fault() is none
-    and lack_without_it <= lack(golden, dark, easy)
+    and is_unmissed(item.dough, items, orders)
+}
+
+// With one piece fewer like this in the window, the orders would lack no more than they do.
+pub spec fn is_unmissed(piece: Dough, items: [Item], orders: [Order]) -> Bool {
+  golden = spare(items, orders, piece.recipe, :golden)
+  dark = spare(items, orders, piece.recipe, :dark)
+  easy = demand(orders, piece.recipe, :either)
+  if piece.shade() == :dark {
+    lack(golden, dark - 1, easy) <= lack(golden, dark, easy)
+  } else {
+    lack(golden - 1, dark, easy) <= lack(golden, dark, easy)
+  }
+}
+
+// An order that would take a piece that won't be missed has enough without it.
+pub proof fn unmissed_is_extra(piece: Dough, items: [Item], orders: [Order], order: Order) {
+  require orders.has(order) and order.accepts(piece) and is_unmissed(piece, items, orders)
+  claim items.count(item => item.place is :window(_) and order.accepts(item.dough)) > order.count
+
+  prove demand(orders, order.recipe, order.crust) >= order.count
+  prove items.count(item => item.place is :window(_) and order.accepts(item.dough))
+    == (if order.crust == :dark { 0 } else { stock(items, order.recipe, :golden) })
+      + (if order.crust == :golden { 0 } else { stock(items, order.recipe, :dark) })
 }
 
 // It's on offer, and nothing else that is would be older, or as old and golden where it's dark.

@@ -69,6 +69,8 @@ pub fn is_all_for_dark(lacks: [Lack], baking: Int) -> Bool {
 // Whether a piece like this one, which is fit and in the window, would be left over after the
 // shares.
 pub fn can_spare(items: [Item], orders: [Order], piece: Dough) -> Bool {
+  claim result == rulebook.is_unmissed(piece, items, orders)
+
   queue = orders.filter(order => order.recipe == piece.recipe)
   golden = max(on_show(items, piece.recipe, :golden) - wanted(queue, :golden), 0)
   dark = max(on_show(items, piece.recipe, :dark) - wanted(queue, :dark), 0)

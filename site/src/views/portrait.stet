@@ -50,19 +50,29 @@ pub view Portrait(customer: Customer, is_worried: Bool) {
 pub view Figure(folk: Folk, is_let_down: Bool) {
   face = look_of_folk(folk)
 
-  <svg viewBox="0 0 48 78" height={if folk == :schoolchildren { 48 } else { 58 }} aria-hidden="true">
-    <path d="M20 62L16 76h-3M28 62l4 14h4" fill="none" stroke="#8d7b6a" stroke-width="4" stroke-linecap="round"/>
+  <svg
+    viewBox="0 0 48 78"
+    height={if folk == :schoolchildren { 48 } else { 58 }}
+    aria-hidden="true"
+  >
+    <path
+      d="M20 62L16 76h-3M28 62l4 14h4"
+      fill="none"
+      stroke="#8d7b6a"
+      stroke-width="4"
+      stroke-linecap="round"
+    />
     <path d="M10 65C10 24 38 24 38 65Z" fill={face.coat}/>
     <Head face={face} is_worried={is_let_down}/>
   </svg>
 }
 
 view Head(face: Look, is_worried: Bool) {
-    <circle cx="24" cy="21" r="13" fill={face.hair}/>
-    <ellipse cx="24" cy="25" rx="11" ry="11.5" fill={face.skin}/>
-    <path d={face.hat} fill={face.hat_color}/>
-    <g fill="none" stroke="#38261a" stroke-linecap="round">
-      <path d="M20 24h0M28 24h0" stroke-width="2.6"/>
-      <path d={if is_worried { "M20 31q4 -3 8 0" } else { "M20 29q4 4 8 0" }} stroke-width="1.4"/>
-    </g>
+  <circle cx="24" cy="21" r="13" fill={face.hair}/>
+  <ellipse cx="24" cy="25" rx="11" ry="11.5" fill={face.skin}/>
+  <path d={face.hat} fill={face.hat_color}/>
+  <g fill="none" stroke="#38261a" stroke-linecap="round">
+    <path d="M20 24h0M28 24h0" stroke-width="2.6"/>
+    <path d={if is_worried { "M20 31q4 -3 8 0" } else { "M20 29q4 4 8 0" }} stroke-width="1.4"/>
+  </g>
 }
