@@ -1,3 +1,4 @@
+import ./apprentice
 import ./bakery { Bakery }
 import ./crowd { Crowd }
 import ./days { Day }
@@ -88,6 +89,19 @@ test "nobody buys a doughy baguette" {
   var bakery = baked(:monday, 6, drawn_at: 10)
   wait_until(edit bakery, 46)
   expect outcomes(bakery) == [nothing, nothing, nothing] and bakery.profit() == 0
+}
+
+test "everyone in every crowd passes, and what they're seen to pay is what's in the till" {
+  bakery =
+    apprentice.play(Day.all[each(0..7)]).replay() else panic("the apprentice keeps to the rules")
+  for crowd in bakery.crowds {
+    visits = bakery.visits.filter(visit => visit.folk == crowd.folk)
+    expect visits.size == crowd.size
+    expect visits.count(visit => visit.outcome is :paid(_)) == bakery.sales_to(crowd.folk)
+  }
+
+  expect bakery.takings_from_crowds()
+    == outcomes(bakery).sum(outcome => if outcome is :paid(coins) { coins } else { 0 })
 }
 
 fn baguette(baked_for: Int) -> Dough {

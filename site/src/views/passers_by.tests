@@ -46,3 +46,12 @@ test "all of a crowd of six can be read at once" {
   expect remarks(tab) == List<Text>.filled(3, "paid 5 sous") + List<Text>.filled(3, "spoken for")
   expect tab.texts(css(".crowds .bought")) == ["3 bought"]
 }
+
+test "the carters won't have a baguette from first thing" {
+  tab = open_day("thursday")
+  load(tab, 1)
+  skip_to(tab, 16)
+  draw(tab, 1)
+  skip_to(tab, 280)
+  expect remarks(tab) == ["not fresh"]
+}
