@@ -22,15 +22,16 @@ Chromium.
 Mix a tray, and let it rise on the warm shelf or wait on the cool one. Click the tray and then the
 oven's floor to slide a piece in, and click the piece to draw it out. Serve each customer before
 they're due. The oven suits baguettes, then loaves, then buns and custards, and when it has fallen
-too far you empty it and refire. Old Marthe says what to do next, and `?` opens the help.
+too far you empty it and refire. Crowds pass at set times, and buy what's spare. Old Marthe says what
+to do next, and `?` opens the help.
 
 A second is a minute, and you can pause, hurry, or make moves while paused. There are seven days,
-each with the same orders every time and three stars to earn by profit. Click any crust in the shop
-window to see the temperatures that made it. The day in progress and your best profits are kept in
-the browser. The page says so if it can't save them, or can't bring the day back, and it asks before
-you give up a day that you've begun. A day that was saved under another version of the rules isn't
-replayed: that weekday starts afresh, the page says that the rules have changed, and best profits
-stay. A save with no version counts as the first.
+each with the same orders and crowds every time and three stars to earn by profit. Click any crust
+in the shop window to see the temperatures that made it. The day in progress and your best profits
+are kept in the browser. The page says so if it can't save them, or can't bring the day back, and it
+asks before you give up a day that you've begun. A day that was saved under another version of the
+rules isn't replayed: that weekday starts afresh, the page says that the rules have changed, and
+best profits stay. A save with no version counts as the first, and crowds came with the second.
 
 ## Passing trade
 
@@ -55,6 +56,9 @@ Monday, four on Tuesday, five on Wednesday and otherwise six. They pass three mi
   usual tip.
 - One who walks on says "spoken for" if there's a fit, fresh piece of their recipe, or else "not
   fresh" if there's a fit one, or else "nothing for me".
+- The street shows the latest crowd, and what came of each visit, until the next crowd begins.
+- A fit piece is tagged "not fresh" once it's too old for them, and until then its story gives the
+  time.
 - The shop closes once every order is settled and the last passer-by has gone.
 - The stars are at 25%, 45% and 60% of the day's worth, which is its orders and each passer-by at the
   recipe's price. Best profits from before there were crowds are judged by these goals.
@@ -114,7 +118,8 @@ These are **proved**, for every sequence of moves and minutes:
 - **A loaf's rise and color come from its own history of temperatures.** Each is a sum over that
   history, in which a warmer shelf or a hotter floor never counts for less. Each minute of the day
   adds the temperature of the piece's own shelf or patch, and no move changes any dough.
-- **The paddle can't reach through another loaf,** going in or coming out, and no two pieces share a patch.
+- **The paddle can't reach through another loaf,** going in or coming out, and no two pieces share a
+  patch.
 - **Nothing bakes during a firing.** The oven is empty for the whole of it. Only the baker lights a
   fire, and it heats the oven until it's raked out or reaches 280°.
 - **The oven is always cooling** unless there's a fire, until it's as cool as the room.
@@ -126,23 +131,30 @@ These are **proved**, for every sequence of moves and minutes:
   waiting. Nobody whose time is up leaves without an order that the window could still fill.
 - **If the window has enough for all who are waiting for a recipe,** serving one of them leaves
   enough for the rest.
-- **Each item sells once.** Once it's sold, nothing about it changes.
+- **A passer-by buys exactly one whole, fresh, spare piece if there is one, and otherwise nothing.**
+  It's the oldest, golden before dark, and it's sold only at that person's own minute.
+- **A passer-by never leaves the waiting orders shorter than they were,** and any of them that the
+  window could fill before, it can still fill.
+- **Each item sells once, to anyone.** Once it's sold, nothing about it changes.
 - **A move takes only what it names, and bread only goes forward.** Nothing returns to a shelf or
   the oven, comes back from the hens, or gets any fresher in the window.
 - **The money adds up.** A tray of three costs its recipe's price and a fire costs 5 sous. Nothing
-  else costs anything, and nothing is refunded. An item sells for its price and its crust's extra,
-  with 1 sou more if it left the oven less than 15 minutes before. Profit is takings less spending.
+  else costs anything, and nothing is refunded. An item sells for its price, and to an order
+  for its crust's extra too, with 1 sou more if it left the oven less than 15 minutes before. Profit
+  is what orders and passers-by paid, less spending.
 - **A move is accepted just when the rules allow it,** and a refused one changes nothing. The shop
-  is closed just when nobody is waiting or still to come.
+  is closed just when nobody is waiting, still to come or still to pass by.
 - A tray's pieces are alike, and there are never more than three.
 - **A saved day replays to the day that was in play,** with every piece's history, and reads back
   unchanged from its JSON. One that's marked with another version of the rules is never resumed.
-- **Old Marthe never says just to wait** while a waiting order needs more dough mixed, or needs a
-  tray warmed and the warm shelf has room or an overblown tray. She counts nothing in the oven that
-  went in unripe or overblown, or is burnt or dry, and a piece in the window only toward one order
-  that would take it. She counts the rest of what's in the oven whatever its color.
+- **Old Marthe never says just to wait,** for a crowd or otherwise, while a waiting order needs more
+  dough mixed, or needs a tray warmed and the warm shelf has room or an overblown tray. She counts
+  nothing in the oven that went in unripe or overblown, or is burnt or dry, and a piece in the
+  window only toward one order that would take it. She counts the rest of what's in the oven
+  whatever its color.
 - **She lets no good golden piece darken in vain.** While one is in the oven she calls for bread to
-  be drawn out, unless the dark orders lack at least as many as are baking.
+  be drawn out, unless the dark orders lack at least as many as are baking and the next minute
+  won't dry it.
 - **She never calls for a fire** without both the dough and the time for a waiting order.
 - **While the shop is open, the rules accept any move that she advises.** When she says to load,
   there's ripe dough, the patch that she names takes it, and nothing behind that is half baked. Its
@@ -160,9 +172,9 @@ These are **proved**, for every sequence of moves and minutes:
 - The prover says that 13 claims assume that the code they call returns. They're all in
   journal.stet, and the code is opening a day, making a move and passing a minute. So a replay that
   ends is proved to give the right day, and that it ends is only tested.
-- That the version goes up when the rules change is only tested, by a fingerprint of the orders,
-  the prices, the baking numbers and a fixed routine on each day. A change of logic that the routine
-  doesn't meet gets past it.
+- That the version goes up when the rules change is only tested, by a fingerprint of the orders, the
+  crowds, the prices, the baking numbers and a fixed routine on each day. A change of logic that the
+  routine doesn't meet gets past it.
 - Which item an easy customer is handed is proved of the function that picks. That a sale uses its
   answer is proved only as far as leaving enough for the rest, and is otherwise tested.
 
@@ -170,13 +182,17 @@ These are **only tested**:
 
 - The other numbers: how fast dough rises and browns, how fast the oven and its patches cool and
   warm, just what the warm shelf reads, and which heat suits which recipe.
-- Each day's orders and overnight dough, the stars, and the best profits.
+- Each day's orders, crowds and overnight dough, which recipe a crowd wants, the stars, and the best
+  profits.
+- Why a passer-by walked on, and that what the street says they paid is what went into the till.
+- That someone whose time is up goes before a passer-by, and each ticket's count.
 - Which fault is named when a piece has several, and the reason that's given for a refusal.
 - The forecasts on the floor and the trays, and the rest of Old Marthe's advice: what comes first,
   which order gets which share, that she does leave a piece in when it's wanted dark, which of
   several patches she names, that she does say to load when one will do, that she does call for a
-  fire when one would help, when she has it raked out, and her words.
-- That every day can be played to three stars, which a simple automatic player does.
+  fire when one would help, when she has it raked out, which crowd she names, and her words.
+- That every day can be played to three stars, which a simple automatic player does with a plan for
+  each day. On Sunday it makes the 242 sous exactly.
 - That no tab discards a saved move of a day under way, unless you agree to give that day up or are
   told that it can't be brought back. Two tabs are put through drawn steps, with full storage and
   missed saves among them.
@@ -198,9 +214,10 @@ These are **only tested**:
 
 ## The code
 
-- site/src/rules/ has the game, with no page in it. Start at bakery.stet, kitchen.stet and dough.stet.
-  Beside them, rulebook.stet words the rules again for the claims. Keep it apart from the code, and
-  its numbers written out, so that changing a price or an edge takes two edits and a slip is caught.
+- site/src/rules/ has the game, with no page in it. Start at bakery.stet, kitchen.stet and
+  dough.stet, and at passing.stet for what a passer-by buys. Beside them, rulebook.stet words the
+  rules again for the claims. Keep it apart from the code, and its numbers written out, so that
+  changing a price or an edge takes two edits and a slip is caught.
 - If you change the rules, raise the number in rules/version.stet, and add the new fingerprint to
   version.tests.
 - site/src/game.stet has the page's state, and site/src/views/ draws it. The day in play is one
