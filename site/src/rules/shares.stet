@@ -18,6 +18,12 @@ pub fn share_window(items: [Item], orders: [Order], recipe: Recipe) -> List<Lack
   var golden = on_show(items, recipe, :golden), dark = on_show(items, recipe, :dark)
   var spare = max(golden - wanted(queue, :golden), 0) + max(dark - wanted(queue, :dark), 0)
   var lacks = List<Lack>()
+
+  // Filtering and sorting lose none of the demand. This step steadies the proof.
+  prove every crust: Crust {
+    rulebook.demand(queue, recipe, crust) == rulebook.demand(orders, recipe, crust)
+  }
+
   spec (all_golden, all_dark, all_spare) = (golden, dark, spare)
   for turn, order in queue {
     invariant {
