@@ -11,11 +11,9 @@ Chromium.
 
 ## Questions for the owner
 
-- **Is 7:21 in the ticket's seventh case a slip for 7:20?** A baker who obeys Old Marthe at once on
-  Monday serves the last order at 7:20, as they did before there were crowds. The baking was left
-  alone, and the rest of that case holds as it's written.
-- **Does a crowd that has begun still count for Old Marthe?** The ticket has her name one that "begins
-  within 90 minutes". From the minute that its first passer-by comes, she names the next one.
+- **Should the button leave a done piece that's behind one that isn't done?** The ticket doesn't say.
+  The paddle can't reach through another loaf, and the button draws only what's done, so that piece
+  stays in and isn't counted. It can burn there, unless you click out the one in front.
 
 ## How to play
 
@@ -32,6 +30,21 @@ are kept in the browser. The page says so if it can't save them, or can't bring 
 asks before you give up a day that you've begun. A day that was saved under another version of the
 rules isn't replayed: that weekday starts afresh, the page says that the rules have changed, and
 best profits stay. A save with no version counts as the first, and crowds came with the second.
+
+## Drawing out a batch
+
+The button at the top left of the oven draws out what's done. So does the D key, unless a dialog is
+open.
+
+- A piece is done if it's at least 100% baked and is golden or dark, or if it's burnt or dry. How it
+  rose doesn't matter, and nor do the orders.
+- Each lane is drawn from the front, as far as the first piece that isn't done.
+- The button reads "Draw out 4", with the number that it would draw out now. If that's none, or the
+  shop has closed, it reads "Nothing to draw" and is disabled, and D does nothing.
+- It costs nothing, takes no time and works while paused. It serves nobody, shows no toast, and
+  leaves the tray in hand.
+- The pieces go to the window, as fresh as any that's drawn that minute. The day is saved as if each
+  had been clicked.
 
 ## Passing trade
 
