@@ -156,6 +156,12 @@ pub fn Dough.fault(self) -> Fault? {
   none
 }
 
+// It's baked through and has a crust, or it's past saving. How it rose doesn't matter.
+pub fn Dough.is_done(self) -> Bool {
+  if @shade() == :burnt or @bake_percent() >= dry_from { return true }
+  @bake_percent() >= baked_from and @shade() != :pale
+}
+
 // Whether one more minute on a floor this hot would leave it dry.
 pub fn Dough.would_dry(self, degrees: Degrees) -> Bool {
   @bake + bake_in(@recipe, :baking(degrees)) >= dry_from * percent

@@ -60,6 +60,20 @@ test "of several faults, the worst is named" {
   expect proved_and_baked(:loaf, 100, 150).fault() == :dry
 }
 
+test "a piece is done once it's baked and has a crust, or is burnt or dry, however it rose" {
+  rest = each(0, 45, 70)
+  (degrees, minutes, bake, shade): (Degrees, Int, Int, Shade) = each(
+    (220, 25, 104, :golden),
+    (240, 22, 101, :dark),
+    (200, 43, 159, :golden),
+    (270, 17, 90, :burnt),
+    (180, 59, 191, :pale),
+  )
+  loaf = after(:loaf, [(rest, :resting(30)), (minutes, :baking(degrees))])
+  expect loaf.is_done() and (loaf.bake_percent(), loaf.shade()) == (bake, shade)
+  expect not after(:loaf, [(rest, :resting(30)), (minutes - 1, :baking(degrees))]).is_done()
+}
+
 test "the cool shelf holds ripe dough for hours, and a custard needs no rise" {
   expect after(:loaf, [(40, :resting(30)), (120, :resting(8))]).ripeness() == :ripe
   expect Dough(:custard).ripeness() == :ripe

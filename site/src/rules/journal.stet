@@ -3,6 +3,7 @@
 // them.
 import json { Json }
 import ./bakery { Bakery, Move }
+import ./batch
 import ./days { Day }
 import ./refusal { Refusal }
 import ./rulebook
@@ -66,6 +67,13 @@ pub fn Workday.play(edit self, move: Move) {
 
   @bakery.play(move)
   @journal.entries.push(Entry { minute: @journal.minute, move })
+}
+
+// The journal gets a move for each piece, as if they had been drawn out one by one.
+pub fn Workday.draw_batch(edit self) {
+  for patch in batch.to_draw(@bakery) {
+    @play(:unload(patch)) catch Refusal(_) { panic("the paddle can lift each of a batch in turn") }
+  }
 }
 
 // The clock stops at closing time, as it does in a replay.

@@ -1,0 +1,18 @@
+// Which pieces come out of the oven when the baker draws out what's done.
+import ./bakery { Bakery }
+import ./floor { Patch, patches }
+import ./kitchen { Kitchen }
+
+// They're listed from the front, so that each is in reach when its turn comes.
+pub fn to_draw(bakery: Bakery) -> List<Patch> {
+  if bakery.is_closed() { return [] }
+  patches.reversed().filter(patch => can_come_out(bakery.kitchen, patch))
+}
+
+// The paddle can't reach through another loaf, so whatever is in front has to be done too.
+fn can_come_out(kitchen: Kitchen, patch: Patch) -> Bool {
+  kitchen.items.any(item => item.place == :oven(patch) and item.dough.is_done())
+    and not kitchen.items.any(item => {
+      item.place is :oven(near) and near.is_in_front_of(patch) and not item.dough.is_done()
+    })
+}
