@@ -21,8 +21,10 @@ import ./views/week { Week }
 
 with Bells = BrowserBells {}
 
-// No handler can make a move or pass a minute, except by the two functions that then save the day.
-claim never uses Workday.play except [game.attempt]
+// No handler can make a move, draw a batch or pass a minute, except by the three functions that
+// then save the day.
+claim never uses Workday.play except [game.attempt, Workday.draw_batch]
+claim never uses Workday.draw_batch except [game.draw_batch]
 claim never uses Workday.pass_minute except [game.pass_minute]
 
 view Page() {

@@ -5,6 +5,7 @@ import widgets/toasts
 import ./chimes
 import ./records
 import ./rules/bakery { Move }
+import ./rules/batch
 import ./rules/days { Day }
 import ./rules/dough { Dough }
 import ./rules/floor { Patch }
@@ -46,6 +47,7 @@ var told: Notice? = none
 pub live day = @workday.journal.day
 pub live shop = @workday.bakery
 pub live kitchen = @shop.kitchen
+pub live batch_size = batch.to_draw(@shop).size
 
 // Whether there's work to lose, which may have been done before the shop opened.
 live is_under_way =
@@ -234,6 +236,12 @@ pub fn use_paddle(patch: Patch) {
   if is_made {
     @stroke = Stroke { number: (@stroke?.number else 0) + 1, patch, drawn_out }
   }
+}
+
+pub fn draw_batch() {
+  if catch_up() or @batch_size == 0 { return }
+  @workday.draw_batch()
+  save()
 }
 
 pub fn tend_fire() {

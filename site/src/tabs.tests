@@ -2,7 +2,7 @@
 import json
 import test_tabs { BrowserTab, css, open_tab, role, wait }
 import ./chimes { Bells, Chime }
-import ./playing { bake_two, pass, skip_to }
+import ./playing { bake_two, load, pass, skip_to }
 import ./rules/days { Day, clock_time }
 import ./rules/journal { Entry, Journal }
 import ./rules/version { rules_version }
@@ -146,6 +146,18 @@ test "a tab that missed a save catches up, and doesn't act on the day that it ha
   wait(3s)
   expect summary(tab) == ["Monday 5:03", "-4 sous", "3 loaves"] and times_told(tab, why) == 1
   expect shows(tab, saved(tab))
+}
+
+test "a batch that one tab draws is drawn in the other, and a tab that missed a save draws none" {
+  set_time_limit(120s)
+  (first, second) = (open_tab("/"), open_tab("/"))
+  load(first, 4)
+  pass(first, 16)
+  save_unheard(second)
+  second.click("Draw out 4")
+  expect summary(second)[0] == "Monday 5:19" and second.count(css(".baking")) == 4
+  second.click("Draw out 4")
+  expect [first, second].all(tab => tab.count(css(".crust")) == 4 and shows(tab, saved(tab)))
 }
 
 test "a tab that missed the start of a day still asks before giving it up" {

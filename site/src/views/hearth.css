@@ -22,8 +22,11 @@
 .thermometer strong { color: var(--gold); font: 700 5cqw/1.1 var(--font-heading); }
 .thermometer small { color: var(--dim); font-size: max(2cqw, 0.7rem); }
 
-.fire-button { position: absolute; top: 2.5%; right: 2%; font-size: clamp(0.68rem, 2.2cqw, 0.9rem); }
-.fire-button:not(.primary) { background: #20140eeb; border-color: #c59b55; }
+.draw-button, .fire-button { position: absolute; top: 2.5%; font-size: clamp(0.68rem, 2.2cqw, 0.9rem); }
+.draw-button { left: 2%; }
+.fire-button { right: 2%; }
+:is(.draw-button, .fire-button):not(.primary) { background: #20140eeb; border-color: #c59b55; }
+.draw-button:disabled { opacity: 1; color: #a08c77; }
 
 .patch { position: absolute; padding: 0; border-radius: 10px; background: none; cursor: pointer; }
 .patch:hover { background: #ffe9b81f; box-shadow: inset 0 0 0 2px #ffe9b899; }
@@ -37,7 +40,7 @@
 
 @media (max-width: 640px) {
   .patch :global(.tag) { padding: 0 0.3em; font-size: 0.58rem; }
-  .fire-button { min-height: 0; padding: 0.4em 0.5em; gap: 0.2em; }
+  .draw-button, .fire-button { min-height: 0; padding: 0.4em 0.5em; gap: 0.2em; }
 }
 
 /* On a tall phone the oven stays in sight, while the shelves and orders scroll under it. */

@@ -1,4 +1,4 @@
-// The oven, with a button over each patch of its floor, and the fire's control.
+// The oven, with a button over each patch of its floor, and controls for a batch and the fire.
 import icons { Icon }
 import ../game
 import ../rules/bakery { firewood_cost }
@@ -16,6 +16,7 @@ pub view Hearth() {
   <section class="hearth" aria-label="The oven">
     <div class="oven">
       <OvenPicture/>
+      <DrawButton/>
       <p class="thermometer">
         <strong>"{game.kitchen.oven.degrees()}°"</strong>
         <small>
@@ -36,6 +37,19 @@ pub view Hearth() {
     </div>
     <OldBaker/>
   </section>
+}
+
+view DrawButton() {
+  live has_batch = game.batch_size > 0
+
+  <button
+    class="draw-button"
+    class.primary={@has_batch}
+    disabled={not @has_batch}
+    on.click={game.draw_batch()}
+  >
+    if @has_batch { "Draw out {game.batch_size}" } else { "Nothing to draw" }
+  </button>
 }
 
 view PatchButton(patch: Patch) {
