@@ -21,7 +21,9 @@ test "one click draws four golden baguettes, and costs nothing and serves nobody
   tab = open_tab("/")
   load(tab, 4)
   pass(tab, 15)
+  tab.press("d")
   expect tab.texts(css(".patch .tag"))[..4] == List.filled(4, "98%") and button(tab) == nothing
+  expect window(tab).is_empty() and tab.count(css(".toast")) == 0
   pass(tab, 1)
   expect button(tab) == "Draw out 4"
   tab.click("Draw out 4")
@@ -38,7 +40,7 @@ test "Saturday's nine come out golden though one order is for dark, and a reload
   load(tab, 9)
   pass(tab, 16)
   expect button(tab) == "Draw out 9"
-  tab.click("Draw out 9")
+  tab.press("d")
   for _ in 0..2 {
     expect tab.count(css(".baking")) == 0 and window(tab) == List.filled(9, "golden")
     tab.reload()
@@ -125,7 +127,55 @@ test "the clock runs on after a batch, and there's nothing to draw once the shop
   skip_to(tab, 199)
   expect button(tab) == "Draw out 1"
   skip_to(tab, 200)
+  tab.press("d")
+  expect tab.count(css(".toast")) == 0
   expect button(tab) == nothing and tab.count(css(".baking")) == 1
+}
+
+test "the help lists D, which draws nothing until the help is closed" {
+  set_time_limit(120s)
+  tab = open_tab("/")
+  load(tab, 4)
+  pass(tab, 16)
+  tab.click("How to play")
+  expect tab.texts(css(".keys > *")).has("Draw out what's done D")
+  tab.press("d")
+  tab.click("Back to the oven")
+  expect window(tab).is_empty()
+  tab.press("d")
+  expect window(tab) == List.filled(4, "golden")
+}
+
+test "D draws nothing behind a story, the week or a question, even after a click on its words" {
+  set_time_limit(120s)
+  tab = open_tab("/")
+  load(tab, 2)
+  pass(tab, 16)
+  tab.click("Lane 1, back")
+  openers: List<Text> =
+    each([css(".crust")], ["Choose a day"], ["Choose a day", css("#day-friday")])
+  for target in openers { tab.click(target) }
+  tab.press("d")
+  tab.click(css("dialog h2", showing: if openers.size == 2 { "Give up" } else { "" }))
+  tab.press("d")
+  tab.press("escape")
+  expect window(tab) == ["golden"]
+  tab.press("d")
+  expect window(tab) == ["golden", "golden"]
+}
+
+test "the keys still work when the button that was just clicked has become disabled" {
+  set_time_limit(120s)
+  tab = open_tab("/")
+  load(tab, 1)
+  pass(tab, 5)
+  tab.click("Lane 2, back")
+  pass(tab, 11)
+  tab.click("Draw out 1")
+  tab.press("p")
+  wait(5.1s)
+  tab.press("d")
+  expect window(tab) == ["golden", "golden"]
 }
 
 // As the game saved it before there was a button, with one piece drawn and one still in.

@@ -3,11 +3,12 @@ import widgets/shortcuts { Command }
 import ./game
 import ./rules/recipe { Recipe }
 
-pub type Shortcut = clock | speed | fire | mix(Recipe) | help
+pub type Shortcut = clock | speed | draw | fire | mix(Recipe) | help
 
 pub const commands: List<Command<Shortcut>> = [
   Command { id: :clock, label: "Pause or carry on", keys: "p" },
   Command { id: :speed, label: "Hurry the clock", keys: "h" },
+  Command { id: :draw, label: "Draw out what's done", keys: "d" },
   Command { id: :fire, label: "Refire or rake out", keys: "f" },
   Command { id: :help, label: "How to play", keys: "?" },
   Command { id: :mix(:baguette), label: "Mix baguettes", keys: "1" },
@@ -25,6 +26,7 @@ pub fn press(event: KeyEvent) {
   match shortcut {
     :clock => game.toggle_clock()
     :speed => game.toggle_speed()
+    :draw => game.draw_batch()
     :fire => game.tend_fire()
     :mix(recipe) => game.mix(recipe)
     :help => game.open_overlay(:help)

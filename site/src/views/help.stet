@@ -24,7 +24,11 @@ pub view Help() {
           <strong>"Bake "</strong>
           "it when it's ready: click the tray, then the oven floor. Each piece chills its patch and blocks those behind it."
         </li>
-        <li><strong>"Draw it out "</strong>"with another click, once it's golden or dark."</li>
+        <li>
+          <strong>"Draw it out "</strong>
+          "with another click, once it's golden or dark. "
+          "The button at the oven's top left draws out all that's done and in the paddle's reach."
+        </li>
         <li>
           <strong>"Serve "</strong>
           "each order whole, before it's due. Anything sold within {warm_minutes} minutes of the oven earns a tip."
