@@ -35,6 +35,8 @@ pub type Dough {
   claim @rise == @history.sum(minute => rise_in(@recipe, minute))
   claim @bake == @history.sum(minute => bake_in(@recipe, minute))
   claim @color == @history.sum(minute => color_in(@recipe, minute))
+  // Even on the hottest floor, the crust can get only so far ahead of the middle.
+  claim @color <= 3 * @bake
 
 pub fn Dough.new(recipe: Recipe) -> Dough {
   claim result.recipe == recipe and result.history.is_empty()
@@ -158,6 +160,9 @@ pub fn Dough.fault(self) -> Fault? {
 
 // It's baked through and has a crust, or it's past saving. How it rose doesn't matter.
 pub fn Dough.is_done(self) -> Bool {
+  // Nothing burns before it has set, so the paddle can lift whatever is done.
+  claim if result { @is_set() }
+
   if @shade() == :burnt or @bake_percent() >= dry_from { return true }
   @bake_percent() >= baked_from and @shade() != :pale
 }

@@ -5,6 +5,8 @@ import json { Json }
 import ./bakery { Bakery, Move }
 import ./batch
 import ./days { Day }
+import ./floor { Patch }
+import ./item { Item }
 import ./refusal { Refusal }
 import ./rulebook
 import ./version { rules_version }
@@ -71,8 +73,60 @@ pub fn Workday.play(edit self, move: Move) {
 
 // The journal gets a move for each piece, as if they had been drawn out one by one.
 pub fn Workday.draw_batch(edit self) {
-  for patch in batch.to_draw(@bakery) {
-    @play(:unload(patch)) catch Refusal(_) { panic("the paddle can lift each of a batch in turn") }
+  spec before = old @bakery.kitchen
+  claim succeeds
+
+  // The batch goes to the window, as fresh as this minute, and no other piece is touched.
+  claim @bakery.kitchen.items.size == before.items.size and every id, was in before.items {
+    is_drawn = was.place is :oven(patch) and rulebook.is_in_batch(old @bakery, patch)
+    @bakery.kitchen.items[id]
+      == if is_drawn { Item { ..was, place: :window(before.minute) } } else { was }
+  }
+
+  // The window gains just as many as the button said.
+  claim @bakery.kitchen.items.count(item => item.is_in_window())
+    == before.items.count(item => item.is_in_window()) + batch.to_draw(old @bakery).size
+
+  // Nothing comes out that isn't done, or past a loaf that's left in.
+  claim every id, was in before.items {
+    @bakery.kitchen.items[id] == was
+      or (rulebook.is_done(was.dough) and rulebook.is_in_reach(was, @bakery.kitchen.items))
+  }
+
+  claim @bakery.spent == old @bakery.spent and @bakery.kitchen.minute == before.minute
+
+  drawing = batch.to_draw(@bakery)
+  for done, patch in drawing {
+    invariant @bakery.spent == old @bakery.spent and @bakery.kitchen.minute == before.minute
+    invariant rulebook.is_open(@bakery) == rulebook.is_open(old @bakery)
+    invariant @bakery.kitchen.items.size == before.items.size and every id, was in before.items {
+      is_drawn = was.place is :oven(from) and drawing[..done].has(from)
+      @bakery.kitchen.items[id]
+        == if is_drawn { Item { ..was, place: :window(before.minute) } } else { was }
+    }
+
+    invariant @bakery.kitchen.items.count(item => item.is_in_window())
+      == before.items.count(item => item.is_in_window()) + done
+
+    prove rulebook.is_in_batch(old @bakery, patch) and not drawing[..done].has(patch)
+    prove every near: Patch {
+      if near.is_in_front_of(patch) and not rulebook.is_bare(before, :oven(near)) {
+        drawing[..done].has(near)
+      }
+    } by {
+      if near.is_in_front_of(patch) and not rulebook.is_bare(before, :oven(near)) {
+        prove rulebook.is_in_batch(old @bakery, near)
+        prove drawing.has(near)
+      }
+    }
+
+    prove @bakery.kitchen.can_reach(patch)
+    prove any item in @bakery.kitchen.items {
+      item.place == :oven(patch) and item.dough.bake >= 25_00
+    }
+
+    prove rulebook.allows(@bakery, :unload(patch))
+    @play(:unload(patch))
   }
 }
 

@@ -87,6 +87,25 @@ spec fn is_clear_to(patch: Patch, items: [Item]) -> Bool {
   }
 }
 
+// It's fully baked and golden or dark, or it's burnt, or it's dry.
+pub spec fn is_done(piece: Dough) -> Bool {
+  (piece.bake >= 100_00 and 40_00 <= piece.color < 92_00)
+    or piece.color >= 92_00
+    or piece.bake >= 190_00
+}
+
+// The shop is open, the piece on this patch is done, and so is all between it and the door.
+pub spec fn is_in_batch(bakery: Bakery, patch: Patch) -> Bool {
+  is_open(bakery)
+    and not is_bare(bakery.kitchen, :oven(patch))
+    and every item in bakery.kitchen.items {
+      if item.place is :oven(near) and near.lane == patch.lane {
+        is_done(item.dough)
+          or (near.row != patch.row and (near.row == :back or patch.row == :front))
+      }
+    }
+}
+
 // The dough has spent one minute at the temperature of its shelf or its patch.
 pub spec fn has_aged(was: Item, now: Dough, oven: Oven) -> Bool {
   now.recipe == was.dough.recipe and match was.place {
