@@ -18,10 +18,10 @@ Chromium.
 ## How to play
 
 Mix a tray, and let it rise on the warm shelf or wait on the cool one. Click the tray and then the
-oven's floor to slide a piece in, and click the piece to draw it out. Serve each customer before
-they're due. The oven suits baguettes, then loaves, then buns and custards, and when it has fallen
-too far you empty it and refire. Crowds pass at set times, and buy what's spare. Old Marthe says what
-to do next, and `?` opens the help.
+oven's floor to slide a piece in, and click the piece to draw it out, or press `D` for all that's
+done. Serve each customer before they're due. The oven suits baguettes, then loaves, then buns and
+custards, and when it has fallen too far you empty it and refire. Crowds pass at set times, and buy
+what's spare. Old Marthe says what to do next, and `?` opens the help.
 
 A second is a minute, and you can pause, hurry, or make moves while paused. There are seven days,
 each with the same orders and crowds every time and three stars to earn by profit. Click any crust
@@ -133,6 +133,10 @@ These are **proved**, for every sequence of moves and minutes:
   adds the temperature of the piece's own shelf or patch, and no move changes any dough.
 - **The paddle can't reach through another loaf,** going in or coming out, and no two pieces share a
   patch.
+- **Drawing out a batch takes only pieces that are done, and just as many as were counted for the
+  button.** While the shop is open it takes every done piece that has only done pieces in front of
+  it, and once the shop has closed it takes none. They go to the window at that minute. No other
+  piece changes, nothing is spent and no time passes.
 - **Nothing bakes during a firing.** The oven is empty for the whole of it. Only the baker lights a
   fire, and it heats the oven until it's raked out or reaches 280°.
 - **The oven is always cooling** unless there's a fire, until it's as cool as the room.
@@ -158,8 +162,9 @@ These are **proved**, for every sequence of moves and minutes:
 - **A move is accepted just when the rules allow it,** and a refused one changes nothing. The shop
   is closed just when nobody is waiting, still to come or still to pass by.
 - A tray's pieces are alike, and there are never more than three.
-- **A saved day replays to the day that was in play,** with every piece's history, and reads back
-  unchanged from its JSON. One that's marked with another version of the rules is never resumed.
+- **A saved day replays to the day that was in play,** with every piece's history and every batch
+  that was drawn, and reads back unchanged from its JSON. One that's marked with another version of
+  the rules is never resumed.
 - **Old Marthe never says just to wait,** for a crowd or otherwise, while a waiting order needs more
   dough mixed, or needs a tray warmed and the warm shelf has room or an overblown tray. She counts
   nothing in the oven that went in unripe or overblown, or is burnt or dry, and a piece in the
@@ -177,14 +182,14 @@ These are **proved**, for every sequence of moves and minutes:
 **Where the proofs stop:**
 
 - They're about site/src/rules/. No proof says what the page draws, which move a click makes, or
-  when it saves. The compiler does check that one function of the page makes every move in the day,
-  and one passes every minute, and tests show that those two save it.
+  when it saves. The compiler does check that one function of the page makes every single move, one
+  draws every batch and one passes every minute, and tests show that those three save the day.
 - They cover the calls that return, and don't show that no call panics or runs forever. Sums that
   could overflow and some indexes are **checked at run time**, and so is the window's having another
   item for an order that's being handed over.
-- The prover says that 13 claims assume that the code they call returns. They're all in
-  journal.stet, and the code is opening a day, making a move and passing a minute. So a replay that
-  ends is proved to give the right day, and that it ends is only tested.
+- The prover says that 19 claims assume that the code they call returns. They're all in
+  journal.stet, and the code is opening a day, making a move and passing a minute. So a replay or a
+  batch that ends is proved to give the right day, and that it ends is only tested.
 - That the version goes up when the rules change is only tested, by a fingerprint of the orders, the
   crowds, the prices, the baking numbers and a fixed routine on each day. A change of logic that the
   routine doesn't meet gets past it.
@@ -204,6 +209,8 @@ These are **only tested**:
   which order gets which share, that she does leave a piece in when it's wanted dark, which of
   several patches she names, that she does say to load when one will do, that she does call for a
   fire when one would help, when she has it raked out, which crowd she names, and her words.
+- That the oven's button shows the count and draws the batch, that D does too unless a dialog is
+  open, that the tray stays in hand, and where the button sits on a phone.
 - That every day can be played to three stars, which a simple automatic player does with a plan for
   each day. On Sunday it makes the 242 sous exactly.
 - That no tab discards a saved move of a day under way, unless you agree to give that day up or are
@@ -228,9 +235,10 @@ These are **only tested**:
 ## The code
 
 - site/src/rules/ has the game, with no page in it. Start at bakery.stet, kitchen.stet and
-  dough.stet, and at passing.stet for what a passer-by buys. Beside them, rulebook.stet words the
-  rules again for the claims. Keep it apart from the code, and its numbers written out, so that
-  changing a price or an edge takes two edits and a slip is caught.
+  dough.stet, at passing.stet for what a passer-by buys, and at batch.stet for what the oven's button
+  draws. Beside them, rulebook.stet words the rules again for the claims. Keep it apart from the
+  code, and its numbers written out, so that changing a price or an edge takes two edits and a slip
+  is caught.
 - If you change the rules, raise the number in rules/version.stet, and add the new fingerprint to
   version.tests.
 - site/src/game.stet has the page's state, and site/src/views/ draws it. The day in play is one

@@ -108,6 +108,7 @@ pub fn Workday.draw_batch(edit self) {
     invariant @bakery.kitchen.items.count(item => item.is_in_window())
       == before.items.count(item => item.is_in_window()) + done
 
+    // Whatever was in front of this piece was in the batch too, and has already come out.
     prove rulebook.is_in_batch(old @bakery, patch) and not drawing[..done].has(patch)
     prove every near: Patch {
       if near.is_in_front_of(patch) and not rulebook.is_bare(before, :oven(near)) {
