@@ -143,9 +143,10 @@ These are **proved**, for every sequence of moves and minutes:
 - **Each loaf chills its own patch,** by up to 22°, and a bare patch recovers. A patch reads the
   oven's temperature less its chill and its row's draught, and never less than the room's 20°.
 - **Customers take only whole items that meet their order:** the right recipe, risen from 80% to
-  under 140% if it has yeast, and baked from 100% to under 190%. A crust is golden from 40% color,
-  dark from 65% and burnt from 92%. They take the whole order or nothing, and only while they're
-  waiting. Nobody whose time is up leaves without an order that the window could still fill.
+  under 140% if it has yeast, baked from 100% to under 190%, and golden or dark, as they asked. A
+  crust is golden from 40% color, dark from 65% and burnt from 92%. They take the whole order or
+  nothing, and only while they're waiting. Nobody whose time is up leaves without an order that the
+  window could still fill.
 - **If the window has enough for all who are waiting for a recipe,** serving one of them leaves
   enough for the rest.
 - **A passer-by buys exactly one whole, fresh, spare piece if there is one, and otherwise nothing.**
@@ -155,10 +156,12 @@ These are **proved**, for every sequence of moves and minutes:
 - **Each item sells once, to anyone.** Once it's sold, nothing about it changes.
 - **A move takes only what it names, and bread only goes forward.** Nothing returns to a shelf or
   the oven, comes back from the hens, or gets any fresher in the window.
-- **The money adds up.** A tray of three costs its recipe's price and a fire costs 5 sous. Nothing
-  else costs anything, and nothing is refunded. An item sells for its price, and to an order
-  for its crust's extra too, with 1 sou more if it left the oven less than 15 minutes before. Profit
-  is what orders and passers-by paid, less spending.
+- **The money adds up.** Profit is what orders and passers-by paid, less spending.
+  - A tray of three costs 3 sous for baguettes or custards, 4 for loaves and 2 for buns. A fire
+    costs 5. Nothing else costs anything, and nothing is refunded.
+  - A baguette sells for 5 sous, a loaf for 6, a bun for 3 and a custard for 4. An order pays 1 more
+    for each if it asked for golden, and 2 more for dark.
+  - A piece that left the oven less than 15 minutes before earns a tip of 1 sou.
 - **A move is accepted just when the rules allow it,** and a refused one changes nothing. The shop
   is closed just when nobody is waiting, still to come or still to pass by.
 - A tray's pieces are alike, and there are never more than three.
@@ -170,31 +173,31 @@ These are **proved**, for every sequence of moves and minutes:
   nothing in the oven that went in unripe or overblown, or is burnt or dry, and a piece in the
   window only toward one order that would take it. She counts the rest of what's in the oven
   whatever its color.
-- **She lets no good golden piece darken in vain.** While one is in the oven she calls for bread to
-  be drawn out, unless the dark orders lack at least as many as are baking and the next minute
+- **While a good golden piece is in the oven, she says that something is done.** She may keep quiet
+  only if the dark orders lack at least as many of its recipe as are baking, and the next minute
   won't dry it.
 - **She never calls for a fire** without both the dough and the time for a waiting order.
 - **While the shop is open, the rules accept any move that she advises.** When she says to load,
   there's ripe dough, the patch that she names takes it, and nothing behind that is half baked. Its
-  forecast is neither too hot nor too cool, though that forecasts come true is only tested. What she
-  picks for the hens is overblown.
+  forecast is neither too hot nor too cool. What she picks for the hens is overblown.
 
 **Where the proofs stop:**
 
 - They're about site/src/rules/. No proof says what the page draws, which move a click makes, or
   when it saves. The compiler does check that one function of the page makes every single move, one
   draws every batch and one passes every minute, and tests show that those three save the day.
-- They cover the calls that return, and don't show that no call panics or runs forever. Sums that
-  could overflow and some indexes are **checked at run time**, and so is the window's having another
-  item for an order that's being handed over.
-- The prover says that 19 claims assume that the code they call returns. They're all in
-  journal.stet, and the code is opening a day, making a move and passing a minute. So a replay or a
-  batch that ends is proved to give the right day, and that it ends is only tested.
+- They don't show that Marthe is right when she says that a piece is done, or that it's stuck. A
+  Marthe who said nothing else all day would meet every proof. That she names the right piece at the
+  right time is only tested, and so is that a forecast comes true.
+- They don't show that the game never crashes or hangs. Sums that could overflow and some indexes
+  are **checked at run time**, and so is that the window doesn't run out partway through an order.
+  A replay or a batch is proved to give the right day if it finishes, and that it finishes is only
+  tested. That's why the prover lists 19 claims in journal.stet under "Assumed".
 - That the version goes up when the rules change is only tested, by a fingerprint of the orders, the
   crowds, the prices, the baking numbers and a fixed routine on each day. A change of logic that the
   routine doesn't meet gets past it.
-- Which item an easy customer is handed is proved of the function that picks. That a sale uses its
-  answer is proved only as far as leaving enough for the rest, and is otherwise tested.
+- The best piece to hand an easy customer is proved to be worked out rightly. That they're then
+  handed that very piece is only tested.
 
 These are **only tested**:
 
