@@ -1,6 +1,6 @@
 // Steps that the page tests share.
 import json
-import test_tabs { BrowserTab, css, open_tab, wait }
+import test_tabs { BrowserTab, css, open_blank_tab, open_tab, wait }
 import ./rules/apprentice
 import ./rules/days { Day }
 import ./rules/floor { patches }
@@ -9,8 +9,20 @@ import ./views/words { patch_name }
 
 pub fn open_day(day: Str) -> BrowserTab {
   tab = open_tab("/")
-  for target in ["Choose a day", css("#day-{day}")] { tab.click(target) }
+  choose_day(tab, day)
   tab
+}
+
+pub fn open_phone(width: Int, height: Int) -> BrowserTab {
+  tab = open_blank_tab()
+  tab.add_touch_screen()
+  tab.resize(width, height)
+  tab.visit("/")
+  tab
+}
+
+pub fn choose_day(tab: BrowserTab, day: Str) {
+  for target in ["Choose a day", css("#day-{day}")] { tab.click(target) }
 }
 
 // Fills the floor from the back with the overnight baguettes.
