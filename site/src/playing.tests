@@ -1,6 +1,6 @@
 // Steps that the page tests share.
 import json
-import test_tabs { BrowserTab, css, open_blank_tab, open_tab, wait }
+import test_tabs { BoundingBox, BrowserTab, css, open_blank_tab, open_tab, wait }
 import ./rules/apprentice
 import ./rules/days { Day }
 import ./rules/floor { patches }
@@ -67,4 +67,11 @@ pub fn skip_to(tab: BrowserTab, minute: Int) {
   saved = tab.stored(:local, "journal") else panic("nothing has been saved")
   tab.store(:local, "journal", json.encode(Journal { ..json.decode<Journal>(saved), minute }))
   tab.reload()
+}
+
+pub fn encloses(outer: BoundingBox, inner: BoundingBox) -> Bool {
+  outer.x <= inner.x
+    and inner.x + inner.width <= outer.x + outer.width
+    and outer.y <= inner.y
+    and inner.y + inner.height <= outer.y + outer.height
 }
