@@ -76,6 +76,11 @@ Monday, four on Tuesday, five on Wednesday and otherwise six. They pass three mi
 - The stars are at 25%, 45% and 60% of the day's worth, which is its orders and each passer-by at the
   recipe's price. Best profits from before there were crowds are judged by these goals.
 
+## Small screens
+
+- From 320 wide up, on any day and with any profit or loss, the whole top bar fits the screen's
+  width. It covers none of the oven while the page is at its top.
+
 ## Several tabs
 
 A browser has one day. When a tab saves a move, a minute or a choice of day, every other tab pauses

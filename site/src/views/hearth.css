@@ -7,7 +7,7 @@
   left: 50%;
   display: grid;
   width: 19%;
-  min-width: 5.2rem;
+  min-width: min(5.2rem, 25%);
   margin: 0;
   padding: 0.7cqw 0 1cqw;
   translate: -50%;

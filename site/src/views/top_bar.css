@@ -18,12 +18,16 @@ time, strong { color: var(--cream); font: 700 1.3rem var(--font-heading); }
 
 @media (max-width: 1080px) {
   header { position: sticky; top: 0; z-index: 3; gap: 4px 12px; background: var(--soot); }
-  .controls { flex: 1 0 100%; }
+  .controls { flex: 1 0 100%; min-width: 0; }
   .run { flex: 1; min-width: 0; }
 }
 
+/* The words shrink with the screen, to keep the clock and the profit on one line. If they wrap all
+   the same, the bar grows. */
 @media (max-width: 640px) {
-  header { top: -30px; justify-content: space-between; height: 106px; margin: 0 -10px -12px; padding: 4px 10px; border: 0; }
+  header { top: -30px; justify-content: space-between; column-gap: 6px; min-height: 106px; margin: 0 -10px -12px; padding: 4px 10px; border: 0; }
   h1 { width: 100%; font-size: 1.15rem; text-align: center; }
-  time, strong { font-size: 1.05rem; }
+  p, .run { font-size: min(1em, 4vw); }
+  time, strong { font-size: min(1.05rem, 4.2vw); }
+  .run { gap: 4px; padding: 0 8px; line-height: 1.1; white-space: normal; }
 }

@@ -8,14 +8,19 @@ import ../rules/shelves { Slot }
 
 with test_tabs
 
+// The browser tries to keep its place after a reload, and may scroll if the day has changed.
+fn scroll_to_top(tab: BrowserTab) {
+  tab.scroll_by(css(".clock"), 0.0, -2000.0)
+  expect tab.bounding_box(css(".bakery")).y == 0.0
+}
+
 test "on a narrow phone, Wednesday's bar leaves the oven's buttons and its temperature clear" {
   set_time_limit(120s)
   tab = open_phone(320, 568)
   choose_day(tab, "wednesday")
   load(tab, 3)
   skip_to(tab, 16)
-  tab.scroll_by(css(".clock"), 0.0, -2000.0)
-  expect tab.bounding_box(css(".bakery > header")).y == 0.0
+  scroll_to_top(tab)
   bar = tab.bounding_boxes(css(".bakery > header, .controls button"))
   for target in ["Draw out 3", css(".thermometer"), "Refire for 5 sous"] {
     expect not bar.any(part => part.overlaps(tab.bounding_box(target)))
@@ -41,6 +46,7 @@ const oven_parts = css(".draw-button, .thermometer, .fire-button")
 fn check_layout(tab: BrowserTab, journal: Journal) {
   tab.store(:local, "journal", json.encode(journal), is_heard: false)
   tab.reload()
+  scroll_to_top(tab)
   for width in [320, 344, 360, 390, 640, 641, 1080, 1081] {
     tab.resize(width, 800)
     bar = tab.bounding_box(css(".bakery > header"))
