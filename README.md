@@ -80,6 +80,8 @@ Monday, four on Tuesday, five on Wednesday and otherwise six. They pass three mi
 
 - From 320 wide up, on any day and with any profit or loss, the whole top bar fits the screen's
   width. It covers none of the oven while the page is at its top.
+- Every dialog opens at its top, on any screen. Enter closes a story, and goes on from the takings,
+  even if that button is out of sight.
 
 ## Several tabs
 

@@ -83,3 +83,7 @@ dialog h2 { color: var(--gold); font-size: 1.5rem; }
 
 dialog.broad { width: min(46rem, 100vw - 1.5rem); max-width: none; }
 dialog footer { display: flex; flex-wrap: wrap; gap: 8px; justify-content: end; }
+
+/* A question's buttons stay in sight, so that giving one the focus doesn't scroll its title away. */
+dialog.confirm > :has(> button) { position: sticky; bottom: 0; margin-top: 0; }
+dialog.confirm > p { margin-bottom: 24px; }

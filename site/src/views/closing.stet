@@ -1,9 +1,9 @@
 // The end of a day: its stars, its sums, every crust that was baked, and how each order ended.
 import fields
 import extra/data_table
-import widgets/dialog
 import ../game
 import ./bread { BreadPicture }
+import ./overlay { OverlayDialog }
 import ./stars { Stars }
 import ./words
 
@@ -21,7 +21,7 @@ pub view Closing() {
   profit = game.shop.profit()
   stars = game.day.stars(profit)
 
-  <dialog.Dialog class="broad" aria-label="The day's takings" on.close={game.close_overlay()}>
+  <OverlayDialog label="The day's takings" is_broad>
     <div class="closing">
       <div class="award"><Stars count={stars}/></div>
       <h2>{headlines[stars]}</h2>
@@ -67,7 +67,7 @@ pub view Closing() {
         }
       </footer>
     </div>
-  </dialog.Dialog>
+  </OverlayDialog>
 }
 
 view OrderBook() {

@@ -1,5 +1,4 @@
 // How to play, with a card for each recipe.
-import widgets/dialog
 import widgets/shortcuts
 import ../game
 import ../keys
@@ -9,10 +8,11 @@ import ../rules/passing { fresh_minutes }
 import ../rules/recipe { Recipe, band }
 import ./bread { BreadPicture }
 import ./looks
+import ./overlay { OverlayDialog }
 import ./words
 
 pub view Help() {
-  <dialog.Dialog class="broad" aria-label="How to play" on.close={game.close_overlay()}>
+  <OverlayDialog label="How to play" is_broad>
     <div class="help">
       <h2 tabindex="-1" autofocus>"How to play"</h2>
       <ol>
@@ -53,7 +53,7 @@ pub view Help() {
         <button class="primary" on.click={game.close_overlay()}>"Back to the oven"</button>
       </footer>
     </div>
-  </dialog.Dialog>
+  </OverlayDialog>
 }
 
 view RecipeCard(recipe: Recipe) {

@@ -1,11 +1,11 @@
 // A close look at one baked item, with the history of temperatures that made it.
-import widgets/dialog
 import ../game
 import ../rules/days { clock_time }
 import ../rules/dough { Dough, Fault, Minute }
 import ../rules/item { Buyer }
 import ../rules/passing { fresh_minutes, is_past_fresh }
 import ./bread { BreadPicture }
+import ./overlay { OverlayDialog }
 import ./words
 
 table lesson(fault: Fault) -> Str {
@@ -21,7 +21,7 @@ pub view Story(id: Int) {
   item = game.kitchen.items.get(id) else return
   piece = item.dough
 
-  <dialog.Dialog aria-label="The story of a {piece.recipe.name}" on.close={game.close_overlay()}>
+  <OverlayDialog label="The story of a {piece.recipe.name}">
     <div class="story">
       <h2>"A {words.described(piece)}"</h2>
       <div class="plate"><BreadPicture piece={piece}/></div>
@@ -66,7 +66,7 @@ pub view Story(id: Int) {
         <button class="primary" autofocus on.click={game.close_overlay()}>"Close"</button>
       </footer>
     </div>
-  </dialog.Dialog>
+  </OverlayDialog>
 }
 
 fn name_of(buyer: Buyer) -> Text {

@@ -1,19 +1,19 @@
 // The list of days to choose from, with the best that's been done on each.
-import widgets/dialog
 import ../game
 import ../records
 import ../rules/days { Day }
+import ./overlay { OverlayDialog }
 import ./stars { Stars }
 import ./words
 
 pub view Week() {
-  <dialog.Dialog class="broad" aria-label="The week" on.close={game.close_overlay()}>
+  <OverlayDialog label="The week" is_broad>
     <h2>"The week"</h2>
     <ul>
       for day in Day.all { <li><DayButton day={day}/></li> }
     </ul>
     <footer><button on.click={game.close_overlay()}>"Close"</button></footer>
-  </dialog.Dialog>
+  </OverlayDialog>
 }
 
 view DayButton(day: Day) {
