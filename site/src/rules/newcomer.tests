@@ -46,6 +46,25 @@ test "a baker who obeys her on Wednesday burns nothing" {
   expect bakery.kitchen.items.count(item => item.dough.fault() == :burnt) == 0
 }
 
+test "a baker who obeys her on Wednesday loads nothing at 8:19, and has two dark for Gaspard" {
+  var bakery = Day.wednesday.open()
+  obey(edit bakery, 199)
+  expect clock_time(bakery.kitchen.minute) == "8:19"
+  loaded = bakery.kitchen.loaded_patches()
+  obey(edit bakery, 1)
+  expect bakery.kitchen.loaded_patches().all(patch => loaded.has(patch))
+  obey(edit bakery, 200)
+  expect bakery.orders_that_are(:served).any(id => {
+    bakery.orders[id] is Order { customer: :gaspard, recipe: :baguette, count: 2, crust: :dark, .. }
+  })
+}
+
+test "a baker who obeys her on Thursday fills every order" {
+  var bakery = Day.thursday.open()
+  obey(edit bakery, 400)
+  expect bakery.orders_that_are(:served).size == bakery.orders.size
+}
+
 test "a baker who obeys her on Monday fills every order, and sells nothing to passers-by" {
   var bakery = Day.monday.open()
 

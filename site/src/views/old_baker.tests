@@ -1,5 +1,5 @@
 import test_tabs { BrowserTab, css, open_tab }
-import ../playing { load, open_at, open_day, pass }
+import ../playing { load, open_at, open_day, pass, skip_to }
 import ../rules/floor { patches }
 import ./words { patch_name }
 
@@ -170,6 +170,18 @@ test "she sends nothing to a row that's too cool" with test_tabs {
   pass(tab, 25)
   load(tab, 8)
   expect [1, 2, 3, 4].all(lane => tab.texts(css("#patch-{lane}-front .tag")) == ["too cool"])
+  expect said(tab) == mix_loaves
+}
+
+test "she has nothing loaded for a dark order, when it would dry before it's dark" with test_tabs {
+  set_time_limit(120s)
+  tab = open_day("saturday")
+  load(tab, 6)
+  skip_to(tab, 16)
+  for target in ["Draw out 6", "Serve Little Lucie", "Serve Margot of the inn"] {
+    tab.click(target)
+  }
+
   expect said(tab) == mix_loaves
 }
 
