@@ -85,24 +85,29 @@ type Few = Int where 0 <= it <= 3
 type Wishes = List<(Crust, Few, Few)> where it.size <= 4
 
 // The orders come in any order, and several may be due at once.
+fn orders_for(wishes: Wishes, recipe: Recipe, due: Int) -> List<Order> {
+  var orders = List<Order>()
+  for at, (crust, count, delay) in wishes {
+    orders.push(Order {
+      customer: Customer.all[at],
+      recipe,
+      count: Count(max(count, 1)),
+      crust,
+      placed: 0,
+      due: due + delay,
+    })
+  }
+
+  orders
+}
+
 test "she shares out a batch, whatever is ordered and whatever is in the window" (
   wishes: Wishes,
   golden: Few,
   dark: Few,
   in_oven: Few,
 ) {
-  var orders = List<Order>()
-  for at, (crust, count, delay) in wishes {
-    orders.push(Order {
-      customer: Customer.all[at],
-      recipe: :baguette,
-      count: Count(max(count, 1)),
-      crust,
-      placed: 0,
-      due: 100 + delay,
-    })
-  }
-
+  orders = orders_for(wishes, :baguette, due: 100)
   if orders.is_empty() { return }
   var bakery = Bakery(orders, overnight: [baked_for(16), baked_for(25), baked_for(16)])
   for position, count in [golden, dark, in_oven] {
@@ -113,6 +118,19 @@ test "she shares out a batch, whatever is ordered and whatever is in the window"
   }
 
   check(bakery, advise(bakery))
+}
+
+test "her advice holds up through a bake, whatever crusts are wanted and whatever the heat" (
+  wishes: Wishes,
+  recipe: Recipe,
+  delay: Minutes,
+) {
+  var piece = Dough(recipe)
+  while piece.ripeness() == :young { piece.spend(:resting(30)) }
+  var bakery = Bakery(orders_for(wishes, recipe, due: 300), overnight: [piece, piece, piece])
+  while bakery.kitchen.oven.degrees() > band(recipe).high { bakery.pass_minute() }
+  for _ in 1..delay { bakery.pass_minute() }
+  obey(edit bakery, 45)
 }
 
 fn baked_for(minutes: Int) -> Dough {
@@ -274,6 +292,8 @@ fn could_load(bakery: Bakery, recipe: Recipe) -> Bool {
 
 fn best_patch(bakery: Bakery, recipe: Recipe) -> Patch? {
   tray = try Shelf.all.flat_map(shelf => trays(bakery, shelf, recipe, :ripe)).first()
+  wants = unmet(bakery, recipe)
+  still_wanted = wants[min(baking(bakery, recipe), wants.size)..]
   var behind = List<Patch>()
   for row in [Row.back, :middle, :front] {
     for lane in 0..4 {
@@ -282,7 +302,7 @@ fn best_patch(bakery: Bakery, recipe: Recipe) -> Patch? {
         other.lane == lane and (bakery.kitchen.dough_at(other)?.bake_percent() else 0) >= 50
       })
 
-      if not would_trap and comes_good(bakery, tray, patch) { return patch }
+      if not would_trap and comes_to_suit(bakery, tray, patch, still_wanted) { return patch }
       behind.push(patch)
     }
   }
@@ -291,11 +311,15 @@ fn best_patch(bakery: Bakery, recipe: Recipe) -> Patch? {
 }
 
 // Bakes a piece there on a copy of the kitchen, and takes no forecast's word for it.
-fn comes_good(bakery: Bakery, tray: Slot, patch: Patch) -> Bool {
+fn comes_to_suit(bakery: Bakery, tray: Slot, patch: Patch, orders: [Order]) -> Bool {
   var kitchen = copy bakery.kitchen
   kitchen.load(tray, patch) catch Refusal(_) { return false }
-  while kitchen.dough_at(patch)?.fault() is some(:doughy | :pale) { kitchen.pass_minute() }
-  kitchen.dough_at(patch)?.fault() is none
+  while kitchen.dough_at(patch) is some(piece) and piece.bake_percent() < 190 {
+    if orders.any(order => order.accepts(piece)) { return true }
+    kitchen.pass_minute()
+  }
+
+  false
 }
 
 fn trays(bakery: Bakery, shelf: Shelf, recipe: Recipe, ripeness: Ripeness) -> List<Slot> {
