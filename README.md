@@ -114,8 +114,9 @@ they're due.
   She has it drawn out as soon as the paddle can lift it.
 - She says to load when a recipe is short, has ripe dough and suits the oven's heat, and she names
   the patch. It's bare and in reach, its forecast is neither too hot nor too cool, and nothing behind
-  it is 50% baked or more. Of several she takes the furthest back, and then the lowest lane. With
-  none she goes on to her other advice.
+  it is 50% baked or more. And a piece put there now, with nothing else changed, would at some minute
+  suit a waiting order that still lacks some after its shares. Of several she takes the furthest
+  back, and then the lowest lane. With none she goes on to her other advice.
 - If an order needs more dough and both shelves are full, she has an overblown tray given to the
   hens, from the warm shelf if it has one. If there's none, and nothing else to do, she says what
   there's no room to mix.

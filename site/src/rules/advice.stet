@@ -59,7 +59,8 @@ spec fn is_sound(bakery: Bakery, advice: Advice) -> Bool {
     }
     :no_room(recipe) =>
       must_mix(bakery, recipe) and is_jammed(kitchen, :warm) and is_jammed(kitchen, :cool)
-    :load(recipe, patch) => spoils_nothing(kitchen, recipe, patch)
+    :load(recipe, patch) =>
+      spoils_nothing(kitchen, recipe, patch) and has_taker(bakery, recipe, patch)
     :feed_hens(shelf, recipe) => has_tray(kitchen, shelf, recipe, :overblown)
     :chill(recipe) =>
       has_tray(kitchen, :warm, recipe, :ripe) and kitchen.free_slot(:cool) is not none
@@ -120,6 +121,16 @@ spec fn spoils_nothing(kitchen: Kitchen, recipe: Recipe, patch: Patch) -> Bool {
         item.dough.bake < 50_00
       }
     }
+}
+
+// Dough that's on a shelf is forecast to come out there as someone who's waiting wants it.
+spec fn has_taker(bakery: Bakery, recipe: Recipe, patch: Patch) -> Bool {
+  any item in bakery.kitchen.items {
+    is_usable(item, recipe) and any order in bakery.waiting() {
+      order.recipe == recipe
+        and if forecast.would_suit(bakery.kitchen, item.dough, patch, order) returns told { told }
+    }
+  }
 }
 
 spec fn has_tray(kitchen: Kitchen, shelf: Shelf, recipe: Recipe, ripeness: Ripeness) -> Bool {
@@ -258,7 +269,7 @@ fn about_orders(bakery: Bakery) -> Advice? {
     recipe = order.recipe
     if kitchen.oven.is_firing() {
       if turn == (fire_turn else 0) and is_hot_enough(kitchen, recipe) { return :rake_out(recipe) }
-    } else if is_ready(kitchen, recipe) and patch_for(kitchen, recipe) is some(patch) {
+    } else if is_ready(kitchen, recipe) and patch_for(bakery, recipe) is some(patch) {
       return :load(recipe, patch)
     }
 
@@ -281,14 +292,19 @@ fn is_ready(kitchen: Kitchen, recipe: Recipe) -> Bool {
     and shelved(kitchen, recipe).any(item => item.dough.ripeness() == :ripe)
 }
 
-// The first free patch where the recipe would come good, without shutting in what's nearly done.
-fn patch_for(kitchen: Kitchen, recipe: Recipe) -> Patch? {
+// The first free patch where the recipe would come good for an order that still needs it, without
+// shutting in what's nearly done.
+fn patch_for(bakery: Bakery, recipe: Recipe) -> Patch? {
   claim if result is some(patch) {
-    kitchen.can_reach(patch)
-      and rulebook.is_bare(kitchen, :oven(patch))
-      and spoils_nothing(kitchen, recipe, patch)
+    bakery.kitchen.can_reach(patch)
+      and rulebook.is_bare(bakery.kitchen, :oven(patch))
+      and spoils_nothing(bakery.kitchen, recipe, patch)
+      and has_taker(bakery, recipe, patch)
   }
 
+  kitchen = bakery.kitchen
+  ripe = try shelved(kitchen, recipe).first_where(item => item.dough.ripeness() == :ripe)
+  short = shares.still_short(lacks(bakery, recipe), baking(bakery, recipe))
   kitchen.free_patches().first_where(patch => {
     would_trap = kitchen.items.any(item => {
       item.place is :oven(other)
@@ -296,7 +312,9 @@ fn patch_for(kitchen: Kitchen, recipe: Recipe) -> Patch? {
         and item.dough.bake_percent() >= half_baked
     })
 
-    not would_trap and forecast.outlook(kitchen, recipe, patch) is :good(_) | :hot(_)
+    not would_trap
+      and forecast.outlook(kitchen, recipe, patch) is :good(_) | :hot(_)
+      and short.any(order => forecast.would_suit(kitchen, ripe.dough, patch, order))
   })
 }
 

@@ -2,6 +2,7 @@
 import ./dough { Dough }
 import ./floor { Patch }
 import ./kitchen { Kitchen }
+import ./order { Order }
 import ./recipe { Recipe }
 
 // hot bakes dark with no golden moment, and too_hot burns before the middle is baked.
@@ -20,6 +21,19 @@ pub fn outlook(kitchen: Kitchen, recipe: Recipe, patch: Patch) -> Outlook {
 
   minutes = piece.history.size
   if piece.shade() == :golden { :good(minutes) } else { :hot(minutes) }
+}
+
+// Whether the order would take this piece at some minute of its bake there, on the same terms.
+pub fn would_suit(kitchen: Kitchen, take piece: Dough, patch: Patch, order: Order) -> Bool {
+  loaded = kitchen.loaded_patches() + [patch]
+  var oven = copy kitchen.oven
+  while not order.accepts(piece) {
+    if piece.bake_percent() >= dough.dry_from { return false }
+    piece.spend(:baking(oven.degrees_at(patch)))
+    oven.pass_minute(loaded)
+  }
+
+  true
 }
 
 // The oven's temperature now and after each coming minute, with nothing baking in it.

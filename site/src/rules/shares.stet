@@ -13,6 +13,7 @@ pub data Lack { order: Order, count: Int } where count >= 0
 pub fn share_window(items: [Item], orders: [Order], recipe: Recipe) -> List<Lack> {
   claim result.sum(lack => lack.count) == rulebook.unfilled(items, orders, recipe)
   claim result.sum(dark_count) == max(-rulebook.spare(items, orders, recipe, :dark), 0)
+  claim every lack in result { orders.has(lack.order) and lack.order.recipe == recipe }
 
   queue = orders.filter(order => order.recipe == recipe).sorted_by(order => order.due)
   var golden = on_show(items, recipe, :golden), dark = on_show(items, recipe, :dark)
@@ -70,6 +71,19 @@ pub fn is_all_for_dark(lacks: [Lack], baking: Int) -> Bool {
   }
 
   left <= 0
+}
+
+// The orders that still lack some, once they've had those shares of what's baking too.
+pub fn still_short(lacks: [Lack], baking: Int) -> List<Order> {
+  claim every order in result { lacks.any(lack => lack.order == order) }
+
+  var left = baking, short = List<Order>()
+  for lack in lacks {
+    if lack.count > left { short.push(lack.order) }
+    left -= min(left, lack.count)
+  }
+
+  short
 }
 
 // Whether a piece like this one, which is fit and in the window, would be left over after the
