@@ -65,6 +65,14 @@ test "a baker who obeys her on Thursday fills every order" {
   expect bakery.orders_that_are(:served).size == bakery.orders.size
 }
 
+test "a baker who obeys her on Saturday dries no loaf" {
+  var bakery = Day.saturday.open()
+  obey(edit bakery, 400)
+  expect not bakery.kitchen.items.any(
+    item => item.dough.recipe == :loaf and item.dough.fault() == :dry
+  )
+}
+
 test "a baker who obeys her on Monday fills every order, and sells nothing to passers-by" {
   var bakery = Day.monday.open()
 

@@ -199,6 +199,42 @@ test "she has a golden baguette drawn when one more minute would dry it" with te
   expect tab.texts(css(".figure"))[1] == "186%"
 }
 
+const stuck = "There's a baguette done, and it's stuck behind something."
+
+test "she has a golden baguette drawn, to save a dark one behind it from drying" with test_tabs {
+  set_time_limit(120s)
+  tab = open_day("saturday")
+  load(tab, 1)
+  pass(tab, 5)
+  tab.click("Lane 1, front")
+  skip_to(tab, 29)
+  expect said(tab) == stuck
+  pass(tab, 1)
+  for row in ["front", "back"] {
+    expect said(tab) == draw_one
+    tab.click("Lane 1, {row}")
+  }
+
+  expect tab.texts(css(".for-sale .tag")).sorted() == ["dark", "golden"]
+  tab.click("Look at the dark baguette")
+  expect tab.texts(css(".figure"))[1] == "188%"
+}
+
+const serve_for_tip = "Serve Bastien the smith. There's a tip in it while it's warm."
+
+test "she has a customer served before she says that a baguette is stuck" with test_tabs {
+  set_time_limit(120s)
+  tab = open_tab("/")
+  load(tab, 3)
+  skip_to(tab, 15)
+  for target in [css("#tray-cool-2"), "Lane 1, front"] { tab.click(target) }
+  pass(tab, 1)
+  tab.press("d")
+  expect tab.count(css(".for-sale .crust")) == 2 and said(tab) == serve_for_tip
+  tab.click("Serve Bastien the smith")
+  expect said(tab) == stuck
+}
+
 test "she goes back to patience once the last crowd has begun" with test_tabs {
   tab = open_at(:monday, 159)
   expect said(tab) == "The schoolchildren come by at 7:40, for buns."
