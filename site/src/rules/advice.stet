@@ -41,6 +41,10 @@ pub fn advise(bakery: Bakery) -> Advice {
   claim is_sound(bakery, result)
   claim result is :take_out(_) | :dig_out(_)
     or every item in bakery.kitchen.items { not darkens_in_vain(bakery, item) }
+  claim result is :take_out(_)
+    or every item in bakery.kitchen.items { not has_last_chance(bakery, item) }
+  claim result is :take_out(_) | :serve(_)
+    or every id in 0..bakery.orders.size { not rulebook.allows(bakery, :serve(id)) }
 
   about_oven(bakery)
     else about_counter(bakery)
@@ -56,6 +60,9 @@ spec fn is_sound(bakery: Bakery, advice: Advice) -> Bool {
   (can_be_done(bakery, advice) or not rulebook.is_open(bakery)) and match advice {
     :wait | :wait_for(_) | :let_burn => every order in bakery.waiting() {
       not must_mix(bakery, order.recipe) and is_seen_to(bakery, order.recipe)
+    }
+    :dig_out(recipe) => any item in kitchen.items {
+      item.dough.recipe == recipe and is_stuck(kitchen, item)
     }
     :no_room(recipe) =>
       must_mix(bakery, recipe) and is_jammed(kitchen, :warm) and is_jammed(kitchen, :cool)
@@ -189,6 +196,21 @@ spec fn darkens_in_vain(bakery: Bakery, item: Item) -> Bool {
     and (item.dough.bake_after(bakery.kitchen.oven.degrees_at(patch)) >= 190_00
       or items.count(other => is_coming(other, recipe))
         > -rulebook.spare(items, bakery.waiting(), recipe, :dark))
+}
+
+// It's good, the oven's button would draw it out, and the next minute would dry or burn it.
+spec fn has_last_chance(bakery: Bakery, item: Item) -> Bool {
+  :oven(patch) = item.place else return false
+  degrees = bakery.kitchen.oven.degrees_at(patch)
+  item.dough.fault() is none
+    and rulebook.is_in_batch(bakery, patch)
+    and (item.dough.bake_after(degrees) >= 190_00 or item.dough.color_after(degrees) >= 92_00)
+}
+
+// It's behind another piece, and it's either done or was spoiled before it went in.
+spec fn is_stuck(kitchen: Kitchen, item: Item) -> Bool {
+  not rulebook.is_in_reach(item, kitchen.items)
+    and (rulebook.is_done(item.dough) or item.dough.ripeness() != :ripe)
 }
 
 // What the waiting orders ask for, less what the window can give them and what's baking for them.

@@ -176,6 +176,10 @@ pub spec fn Dough.bake_after(self, degrees: Degrees) -> Int {
   (@history + [:baking(degrees)]).sum(minute => bake_in(@recipe, minute))
 }
 
+pub spec fn Dough.color_after(self, degrees: Degrees) -> Int {
+  (@history + [:baking(degrees)]).sum(minute => color_in(@recipe, minute))
+}
+
 // How long it can rest at this temperature before it's ripe, or if it is, before it's overblown.
 pub fn Dough.minutes_to_turn(self, degrees: Degrees) -> Int? {
   rate = rise_in(@recipe, :resting(degrees))

@@ -2,6 +2,7 @@
 // itself, so that a slip in her counting shows.
 import ./advice { Advice, advise }
 import ./bakery { Bakery, Move }
+import ./batch
 import ./days { Day, clock_time }
 import ./dough { Dough, Ripeness }
 import ./floor { Patch, Row, patches }
@@ -141,6 +142,38 @@ test "her advice holds up through a bake, whatever crusts are wanted and whateve
   obey(edit bakery, 45)
 }
 
+type Baked = Int where 12 <= it <= 31
+type Heat = Int where 235 <= it <= 275
+type Lane = List<(Bool, Baked, Heat)> where it.size <= 3
+
+// The orders are for dark, so she'd keep whatever is golden.
+test "she saves what she can of a lane, whatever is in it" (lane: Lane) {
+  var pieces = List<Dough>()
+  for (is_loaf, minutes, heat) in lane {
+    var piece = Dough(if is_loaf { :loaf } else { :baguette })
+    while piece.ripeness() == :young { piece.spend(:resting(30)) }
+    for _ in 0..minutes {
+      piece.spend(:baking(heat - if is_loaf { 30 } else { 0 }))
+    }
+
+    pieces.push(piece)
+  }
+
+  orders =
+    [Recipe.baguette, :loaf].flat_map(recipe => orders_for([(:dark, 3, 0)], recipe, due: 100))
+  var bakery = Bakery(orders, overnight: pieces)
+  for at in 0..lane.size {
+    tray = Shelf.cool.slots()[at]
+    bakery.play(:load(tray, Patch { lane: 0, row: Row.all.reversed()[at] }))
+    bakery.play(:discard_tray(tray))
+  }
+
+  for _ in 0..20 {
+    check(bakery, advise(bakery))
+    bakery.pass_minute()
+  }
+}
+
 fn baked_for(minutes: Int) -> Dough {
   var piece = Dough(:baguette)
   for _ in 0..35 { piece.spend(:resting(30)) }
@@ -205,20 +238,12 @@ fn check(bakery: Bakery, advice: Advice) {
   cold = wanted.filter(
     recipe => uncovered(bakery, recipe) > 0 and pieces(bakery, :cool, recipe, :young) > 0
   )
-  if bakery.orders_that_are(:waiting).any(id => bakery.can_serve(id)) {
-    expect advice is :take_out(_) | :dig_out(_) | :serve(_)
-  }
-
   if advice is :wait | :wait_for(_) | :chill(_) | :no_room(_) {
     expect not wanted.any(recipe => could_load(bakery, recipe))
   }
 
-  done = bakery.kitchen.items.filter(
-    item => item.patch() is some(patch) and is_done(bakery, item.dough, patch)
-  )
-  expect (advice is :take_out(_) | :dig_out(_)) == not done.is_empty()
+  check_first_things(bakery, advice)
   match advice {
-    :take_out(recipe) | :dig_out(recipe) => expect done.any(item => item.dough.recipe == recipe)
     :serve(customer) => {
       filled = orders.filter(order => not unmet(bakery, order.recipe).has(order))
       expect filled.is_empty() or filled.any(order => order.customer == customer)
@@ -246,6 +271,36 @@ fn check(bakery: Bakery, advice: Advice) {
     }
     else => {}
   }
+}
+
+// Drawing out comes first, then serving, and then saying that something is stuck.
+fn check_first_things(bakery: Bakery, advice: Advice) {
+  kitchen = bakery.kitchen
+  done = patches.filter(
+    patch => kitchen.dough_at(patch) is some(piece) and is_done(bakery, piece, patch)
+  )
+  at_risk = batch.to_draw(bakery).filter(patch => is_about_to_spoil(bakery, patch))
+  to_draw = kitchen.loaded_patches().filter(patch => {
+    kitchen.can_reach(patch) and (done.has(patch) or at_risk.any(other => other.lane == patch.lane))
+  })
+
+  if not to_draw.is_empty() {
+    expect advice is :take_out(recipe)
+      and to_draw.any(patch => kitchen.dough_at(patch)?.recipe == recipe)
+  } else if bakery.orders_that_are(:waiting).any(id => bakery.can_serve(id)) {
+    expect advice is :serve(_)
+  } else if not done.is_empty() {
+    expect advice is :dig_out(recipe)
+      and done.any(patch => kitchen.dough_at(patch)?.recipe == recipe)
+  } else {
+    expect advice is not :take_out(_) | :serve(_) | :dig_out(_)
+  }
+}
+
+fn is_about_to_spoil(bakery: Bakery, patch: Patch) -> Bool {
+  var later = copy bakery.kitchen
+  later.pass_minute()
+  bakery.kitchen.dough_at(patch)?.fault() is none and later.dough_at(patch)?.fault() is not none
 }
 
 fn waiting(bakery: Bakery) -> List<Order> {
