@@ -100,8 +100,8 @@ in that tab.
 ## Old Marthe
 
 She looks only at the orders now waiting, and plans for none that are still to come. So doing just
-as she says won't win every day. Drawing out and serving come first, and then the orders by when
-they're due.
+as she says won't win every day. Drawing out comes first, then serving, then saying that a done piece
+is stuck behind another, and then the orders by when they're due.
 
 - She shares out each recipe, counting each piece once. What's fit in the window goes to the orders
   that name a crust, and then to the easy ones, each by due time. What's in the oven goes to what
@@ -112,6 +112,8 @@ they're due.
   one more minute wouldn't dry it. She looks no further ahead than that.
 - A piece that went in unripe or overblown, or is burnt or dry, is left out of both of those rules.
   She has it drawn out as soon as the paddle can lift it.
+- If one more minute would dry or burn a good piece, and the oven's button would draw it out now, she
+  has the pieces in front of it drawn, front first, even one that she'd keep for a dark order.
 - She says to load when a recipe is short, has ripe dough and suits the oven's heat, and she names
   the patch. It's bare and in reach, its forecast is neither too hot nor too cool, and nothing behind
   it is 50% baked or more. And a piece put there now, with nothing else changed, would at some minute

@@ -1,5 +1,6 @@
 // What the old baker would point out first, if she were looking over your shoulder.
 import ./bakery { Bakery }
+import ./batch
 import ./crowd { Folk }
 import ./dough { Dough, Ripeness }
 import ./floor { Patch }
@@ -39,8 +40,12 @@ pub type Advice =
 
 pub fn advise(bakery: Bakery) -> Advice {
   claim is_sound(bakery, result)
-  claim result is :take_out(_) | :dig_out(_)
-    or every item in bakery.kitchen.items { not darkens_in_vain(bakery, item) }
+  claim result is :take_out(_) or every item in bakery.kitchen.items {
+    if darkens_in_vain(bakery, item) {
+      is_stuck(bakery.kitchen, item) and result is :serve(_) | :dig_out(_)
+    }
+  }
+
   claim result is :take_out(_)
     or every item in bakery.kitchen.items { not has_last_chance(bakery, item) }
   claim result is :take_out(_) | :serve(_)
@@ -48,6 +53,7 @@ pub fn advise(bakery: Bakery) -> Advice {
 
   about_oven(bakery)
     else about_counter(bakery)
+    else about_stuck(bakery)
     else about_orders(bakery)
     else about_shelves(bakery)
     else about_room(bakery)
@@ -230,27 +236,52 @@ spec fn is_coming(item: Item, recipe: Recipe) -> Bool {
 }
 
 fn about_oven(bakery: Bakery) -> Advice? {
-  claim if result is some(advice) {
-    is_sound(bakery, advice) and advice is :take_out(_) | :dig_out(_)
-  }
-
+  claim if result is some(advice) { is_sound(bakery, advice) and advice is :take_out(_) }
   claim if result is none {
-    every item in bakery.kitchen.items { not darkens_in_vain(bakery, item) }
+    every item in bakery.kitchen.items {
+      not has_last_chance(bakery, item)
+        and (is_stuck(bakery.kitchen, item) or not darkens_in_vain(bakery, item))
+    }
   }
 
-  var trapped: Advice? = none
-  for at, item in bakery.kitchen.items {
-    invariant trapped is some(:dig_out(_))
-      or (trapped is none
-        and every seen in bakery.kitchen.items[..at] { not darkens_in_vain(bakery, seen) })
+  item = try bakery.kitchen.items.first_where(item => {
+    item.place is :oven(patch)
+      and bakery.kitchen.can_reach(patch)
+      and (is_done(bakery, item.dough, patch) or is_in_the_way(bakery, patch))
+  })
 
+  :take_out(item.dough.recipe)
+}
+
+// Behind this patch there's a good piece that can't stand another minute, and that the oven's
+// button would draw out.
+fn is_in_the_way(bakery: Bakery, patch: Patch) -> Bool {
+  bakery.kitchen.items.any(item => {
+    behind = item.patch() else return false
+    degrees = bakery.kitchen.oven.degrees_at(behind)
+    patch.is_in_front_of(behind)
+      and item.dough.fault() is none
+      and (item.dough.would_dry(degrees) or item.dough.would_burn(degrees))
+      and batch.to_draw(bakery).has(behind)
+  })
+}
+
+fn about_stuck(bakery: Bakery) -> Advice? {
+  claim if result is some(advice) { is_sound(bakery, advice) and advice is :dig_out(_) }
+  claim if result is none {
+    every item in bakery.kitchen.items {
+      not (is_stuck(bakery.kitchen, item) and darkens_in_vain(bakery, item))
+    }
+  }
+
+  for item in reverse bakery.kitchen.items {
     patch = item.patch() else continue
-    if not is_done(bakery, item.dough, patch) { continue }
-    if bakery.kitchen.can_reach(patch) { return :take_out(item.dough.recipe) }
-    trapped = :dig_out(item.dough.recipe)
+    if not bakery.kitchen.can_reach(patch) and is_done(bakery, item.dough, patch) {
+      return :dig_out(item.dough.recipe)
+    }
   }
 
-  trapped
+  none
 }
 
 // A good golden piece isn't done if all of its recipe that's baking goes to dark orders, and it can
@@ -264,6 +295,11 @@ fn is_done(bakery: Bakery, piece: Dough, patch: Patch) -> Bool {
 
 // Whoever has a full share of the window comes before one who'd be taking another's.
 fn about_counter(bakery: Bakery) -> Advice? {
+  claim if result is some(advice) { is_sound(bakery, advice) and advice is :serve(_) }
+  claim if result is none {
+    every id in 0..bakery.orders.size { not bakery.can_serve(id) }
+  }
+
   ready = bakery.orders_that_are(:waiting).filter(id => bakery.can_serve(id))
   id = try (ready.first_where(id => has_full_share(bakery, bakery.orders[id])) else ready.first())
   :serve(bakery.orders[id].customer)

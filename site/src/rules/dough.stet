@@ -172,6 +172,10 @@ pub fn Dough.would_dry(self, degrees: Degrees) -> Bool {
   @bake + bake_in(@recipe, :baking(degrees)) >= dry_from * percent
 }
 
+pub fn Dough.would_burn(self, degrees: Degrees) -> Bool {
+  @color + color_in(@recipe, :baking(degrees)) >= burnt_from * percent
+}
+
 pub spec fn Dough.bake_after(self, degrees: Degrees) -> Int {
   (@history + [:baking(degrees)]).sum(minute => bake_in(@recipe, minute))
 }
