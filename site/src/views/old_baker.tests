@@ -235,6 +235,49 @@ test "she has a customer served before she says that a baguette is stuck" with t
   expect said(tab) == stuck
 }
 
+test "she promises no tip for Saturday's cold baguettes" with test_tabs {
+  set_time_limit(120s)
+  tab = open_day("saturday")
+  load(tab, 9)
+  skip_to(tab, 16)
+  tab.press("d")
+  skip_to(tab, 62)
+  expect said(tab) == "Serve Little Lucie."
+}
+
+fn serve_bastien(tab: BrowserTab) -> Text {
+  tab.click("Serve Bastien the smith")
+  tab.texts(css(".purse strong"))[0]
+}
+
+test "she mentions the tip until the minute that the bread is cold" with test_tabs {
+  set_time_limit(120s)
+  (minute, remark, paid) = each((30, serve_for_tip, 12), (31, "Serve Bastien the smith.", 10))
+  tab = open_tab("/")
+  load(tab, 4)
+  skip_to(tab, 16)
+  tab.press("d")
+  skip_to(tab, minute)
+  expect said(tab) == remark
+  expect serve_bastien(tab) == "{paid} sous"
+}
+
+test "she mentions the tip when only one of the two baguettes is warm" with test_tabs {
+  set_time_limit(120s)
+  tab = open_tab("/")
+  load(tab, 1)
+  pass(tab, 10)
+  tab.click("Lane 2, back")
+  for minute in [16, 26] {
+    skip_to(tab, minute)
+    tab.click("Draw out 1")
+  }
+
+  skip_to(tab, 31)
+  expect said(tab) == serve_for_tip
+  expect serve_bastien(tab) == "11 sous"
+}
+
 test "she goes back to patience once the last crowd has begun" with test_tabs {
   tab = open_at(:monday, 159)
   expect said(tab) == "The schoolchildren come by at 7:40, for buns."
