@@ -9,6 +9,7 @@ import ./item { Item }
 import ./kitchen { Kitchen }
 import ./order { Customer, Order }
 import ./recipe { Recipe, band }
+import ./refusal { Refusal }
 import ./rulebook
 import ./shares { Lack }
 import ./shelves { Shelf, Slot }
@@ -25,7 +26,7 @@ const crowd_notice = 90
 pub type Advice =
   | take_out(Recipe)
   | dig_out(Recipe)
-  | serve(Customer)
+  | serve(Customer, has_tip: Bool)
   | rake_out(Recipe)
   | chill(Recipe)
   | load(Recipe, Patch)
@@ -42,13 +43,13 @@ pub fn advise(bakery: Bakery) -> Advice {
   claim is_sound(bakery, result)
   claim result is :take_out(_) or every item in bakery.kitchen.items {
     if darkens_in_vain(bakery, item) {
-      is_stuck(bakery.kitchen, item) and result is :serve(_) | :dig_out(_)
+      is_stuck(bakery.kitchen, item) and result is :serve(_, _) | :dig_out(_)
     }
   }
 
   claim result is :take_out(_)
     or every item in bakery.kitchen.items { not has_last_chance(bakery, item) }
-  claim result is :take_out(_) | :serve(_)
+  claim result is :take_out(_) | :serve(_, _)
     or every id in 0..bakery.orders.size { not rulebook.allows(bakery, :serve(id)) }
 
   about_oven(bakery)
@@ -69,6 +70,11 @@ spec fn is_sound(bakery: Bakery, advice: Advice) -> Bool {
     }
     :dig_out(recipe) => any item in kitchen.items {
       item.dough.recipe == recipe and is_stuck(kitchen, item)
+    }
+    :serve(customer, has_tip) => any id, order in bakery.orders {
+      order.customer == customer
+        and bakery.can_serve(id)
+        and if after_serving(bakery, id) returns served { has_tip == has_sold_warm(bakery, served) }
     }
     :no_room(recipe) =>
       must_mix(bakery, recipe) and is_jammed(kitchen, :warm) and is_jammed(kitchen, :cool)
@@ -96,7 +102,7 @@ spec fn can_be_done(bakery: Bakery, advice: Advice) -> Bool {
         and item.place is :oven(patch)
         and rulebook.allows(bakery, :unload(patch))
     }
-    :serve(customer) => any id, order in bakery.orders {
+    :serve(customer, _) => any id, order in bakery.orders {
       order.customer == customer and rulebook.allows(bakery, :serve(id))
     }
     :load(recipe, patch) => any item in items {
@@ -143,6 +149,15 @@ spec fn has_taker(bakery: Bakery, recipe: Recipe, patch: Patch) -> Bool {
       order.recipe == recipe
         and if forecast.would_suit(bakery.kitchen, item.dough, patch, order) returns told { told }
     }
+  }
+}
+
+// A piece that was less than 15 minutes out of the oven has been sold since.
+spec fn has_sold_warm(before: Bakery, after: Bakery) -> Bool {
+  any at, was in before.kitchen.items {
+    was.place is :window(since)
+      and before.kitchen.minute < since + 15
+      and after.kitchen.items.get(at)?.place is some(:sold(_, _))
   }
 }
 
@@ -295,14 +310,19 @@ fn is_done(bakery: Bakery, piece: Dough, patch: Patch) -> Bool {
 
 // Whoever has a full share of the window comes before one who'd be taking another's.
 fn about_counter(bakery: Bakery) -> Advice? {
-  claim if result is some(advice) { is_sound(bakery, advice) and advice is :serve(_) }
+  claim if result is some(advice) { is_sound(bakery, advice) and advice is :serve(_, _) }
   claim if result is none {
     every id in 0..bakery.orders.size { not bakery.can_serve(id) }
   }
 
   ready = bakery.orders_that_are(:waiting).filter(id => bakery.can_serve(id))
   id = try (ready.first_where(id => has_full_share(bakery, bakery.orders[id])) else ready.first())
-  :serve(bakery.orders[id].customer)
+  :serve(bakery.orders[id].customer, has_tip: true)
+}
+
+fn after_serving(take bakery: Bakery, id: Int) -> Bakery {
+  bakery.play(:serve(id)) catch Refusal(_) { panic("she names only someone who can be served") }
+  bakery
 }
 
 fn has_full_share(bakery: Bakery, order: Order) -> Bool {

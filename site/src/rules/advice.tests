@@ -33,7 +33,7 @@ test "she takes an order from the bowl to the counter" {
   wait(edit bakery, 15)
   expect advise(bakery) == :take_out(:bun)
   bakery.play(:unload(patch))
-  expect advise(bakery) == :serve(:remy)
+  expect advise(bakery) == :serve(:remy, has_tip: true)
 }
 
 test "she asks for a fire when the oven has fallen too far, and says when it's enough" {
@@ -127,7 +127,7 @@ test "she has a golden piece served to whoever asked for golden, unless they nee
     overnight: [baguette(35, baked: 16)],
   )
   bake(edit bakery, 0, 0, is_drawn: true)
-  expect advise(bakery) == :serve(served)
+  expect advise(bakery) == :serve(served, has_tip: true)
 }
 
 test "she loads in front of a piece that's under half baked, and not once it's half" {

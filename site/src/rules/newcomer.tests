@@ -142,6 +142,29 @@ test "her advice holds up through a bake, whatever crusts are wanted and whateve
   obey(edit bakery, 45)
 }
 
+type Gap = Int where 0 <= it <= 16
+type Window = List<(Bool, Gap)> where it.size <= 6
+
+// A warm piece may be kept back for someone else, so it isn't enough that the window has one.
+test "she's right about the tip, whatever is ordered and however old each piece is" (
+  wishes: Wishes,
+  window: Window,
+) {
+  if wishes.is_empty() { return }
+  orders = orders_for(wishes, :baguette, due: 200)
+  var bakery = Bakery(orders, overnight: [baked_for(16), baked_for(25)])
+  for (is_dark, minutes) in window {
+    tray = Shelf.cool.slots()[if is_dark { 1 } else { 0 }]
+    if bakery.kitchen.tray_at(tray).is_empty() { continue }
+    bakery.play(:load(tray, patches[0]))
+    bakery.play(:unload(patches[0]))
+    for _ in 0..minutes {
+      bakery.pass_minute()
+      check(bakery, advise(bakery))
+    }
+  }
+}
+
 type Baked = Int where 12 <= it <= 31
 type Heat = Int where 235 <= it <= 275
 type Lane = List<(Bool, Baked, Heat)> where it.size <= 3
@@ -213,7 +236,7 @@ fn move_for(bakery: Bakery, advice: Advice) -> Move? {
         .filter(patch => kitchen.dough_at(patch)?.recipe == recipe)
         .max_by(patch => kitchen.dough_at(patch)?.bake else 0)
     )
-    :serve(customer) => :serve(try bakery.orders_that_are(:waiting).first_where(id => {
+    :serve(customer, _) => :serve(try bakery.orders_that_are(:waiting).first_where(id => {
       bakery.orders[id].customer == customer and bakery.can_serve(id)
     }))
     :load(recipe, patch) => {
@@ -244,9 +267,13 @@ fn check(bakery: Bakery, advice: Advice) {
 
   check_first_things(bakery, advice)
   match advice {
-    :serve(customer) => {
+    :serve(customer, has_tip) => {
       filled = orders.filter(order => not unmet(bakery, order.recipe).has(order))
       expect filled.is_empty() or filled.any(order => order.customer == customer)
+      some(:serve(id)) = move_for(bakery, advice) else panic("they can't be served")
+      var served = copy bakery
+      served.play(:serve(id))
+      expect has_tip == (served.profit() - bakery.profit() > bakery.orders[id].price())
     }
     :wait | :wait_for(_) | :let_burn =>
       expect lacking.is_empty() and (cold.is_empty() or good_trays(bakery, :warm) == 3)
@@ -288,12 +315,12 @@ fn check_first_things(bakery: Bakery, advice: Advice) {
     expect advice is :take_out(recipe)
       and to_draw.any(patch => kitchen.dough_at(patch)?.recipe == recipe)
   } else if bakery.orders_that_are(:waiting).any(id => bakery.can_serve(id)) {
-    expect advice is :serve(_)
+    expect advice is :serve(_, _)
   } else if not done.is_empty() {
     expect advice is :dig_out(recipe)
       and done.any(patch => kitchen.dough_at(patch)?.recipe == recipe)
   } else {
-    expect advice is not :take_out(_) | :serve(_) | :dig_out(_)
+    expect advice is not :take_out(_) | :serve(_, _) | :dig_out(_)
   }
 }
 

@@ -27,7 +27,9 @@ fn sentence(advice: Advice) -> Text {
   match advice {
     :take_out(recipe) => "There's a {recipe.name} done. Click it to draw it out."
     :dig_out(recipe) => "There's a {recipe.name} done, and it's stuck behind something."
-    :serve(customer) => "Serve {customer.title}. There's a tip in it while it's warm."
+    :serve(customer, has_tip) if has_tip =>
+      "Serve {customer.title}. There's a tip in it while it's warm."
+    :serve(customer, _) => "Serve {customer.title}."
     :rake_out(recipe) => "That's heat enough for {recipe.plural()}. Rake it out."
     :chill(recipe) => "Move those {recipe.plural()} to the cool shelf before they overblow."
     :load(recipe, patch)
