@@ -108,6 +108,7 @@ is stuck behind another, and then the orders by when they're due.
   the orders still lack, by due time.
 - Her shares decide whom she has served. If nobody's is full, she names the first who can be served.
   A ticket counts its share of the window too, and has Serve whenever that would work.
+- She mentions the tip just when serving that customer now would earn one, on any piece.
 - She leaves a good golden piece in just when all of that recipe in the oven goes to dark orders, and
   one more minute wouldn't dry it. She looks no further ahead than that.
 - A piece that went in unripe or overblown, or is burnt or dry, is left out of both of those rules.

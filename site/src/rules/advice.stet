@@ -317,7 +317,17 @@ fn about_counter(bakery: Bakery) -> Advice? {
 
   ready = bakery.orders_that_are(:waiting).filter(id => bakery.can_serve(id))
   id = try (ready.first_where(id => has_full_share(bakery, bakery.orders[id])) else ready.first())
-  :serve(bakery.orders[id].customer, has_tip: true)
+  :serve(bakery.orders[id].customer, has_tip: would_tip(bakery, id))
+}
+
+// She tries it on a copy, since a warm piece in the window may be kept back for someone else.
+fn would_tip(bakery: Bakery, id: Int) -> Bool {
+  require bakery.can_serve(id)
+  claim if after_serving(bakery, id) returns served { result == has_sold_warm(bakery, served) }
+
+  after_serving(bakery, id).kitchen.items.any(item => {
+    item.is_sold_to(id) and item.coins() > bakery.orders[id].unit_price()
+  })
 }
 
 fn after_serving(take bakery: Bakery, id: Int) -> Bakery {
