@@ -9,12 +9,6 @@ Chromium.
     stet test           # runs the tests, some of them in Chromium
     stet release        # writes the site to site/dist
 
-## Questions for the owner
-
-- **Should the button leave a done piece that's behind one that isn't done?** The ticket doesn't say.
-  The paddle can't reach through another loaf, and the button draws only what's done, so that piece
-  stays in and isn't counted. It can burn there, unless you click out the one in front.
-
 ## How to play
 
 Mix a tray, and let it rise on the warm shelf or wait on the cool one. Click the tray and then the
@@ -38,7 +32,8 @@ open.
 
 - A piece is done if it's at least 100% baked and is golden or dark, or if it's burnt or dry. How it
   rose doesn't matter, and nor do the orders.
-- Each lane is drawn from the front, as far as the first piece that isn't done.
+- Each lane is drawn from the front, as far as the first piece that isn't done. A done piece behind
+  that one stays in, and isn't counted.
 - The button reads "Draw out 4", with the number that it would draw out now. If that's none, or the
   shop has closed, it reads "Nothing to draw" and is disabled, and D does nothing.
 - It costs nothing, takes no time and works while paused. It serves nobody, shows no toast, and
@@ -92,10 +87,7 @@ in that tab.
 
 - A tab that was frozen, and missed a save, catches up before it does anything. The move or the
   "Give up" that woke it isn't carried out, since it was meant for another day.
-- A tab that can't save plays on with its warning, and follows nobody. If another tab saves
-  meanwhile, that day is the one that's kept, and this tab can't save again until it's reloaded.
-- A browser has no lock on its storage. If two tabs save within a few milliseconds of each other,
-  one of those two saves can be lost.
+- A tab that can't save plays on with its warning, and follows nobody.
 
 ## Old Marthe
 
@@ -232,6 +224,22 @@ These are **only tested**:
   missed saves among them.
 - Everything that the page draws and does, including that it saves after each move and each minute,
   and resumes after a reload. Of the bells, only when they ring for an order or for bread is tested.
+
+## Limits
+
+- A done piece can burn behind one that isn't done, while the button reads "Nothing to draw". To
+  save it, click out the one in front.
+- Marthe can spend on an order that can't be met. She has dough mixed and a fire lit without asking
+  whether the dough will be ripe in time, and has it loaded even if it'll be done too late. She may
+  also call the oven "heat enough" for a recipe when it's above the help's range for it.
+- On a phone, the order book's sums are off its right edge until you scroll the table sideways, and
+  its orders can be cut short, as in "3 golden b…".
+- A best profit that couldn't be saved is gone after a reload, even if there's room by then. The
+  page does warn that it couldn't save.
+- One failed save can cost a tab all its later moves. If another tab saves meanwhile, that day is
+  the one that's kept, and this tab can't save again until it's reloaded.
+- A browser has no lock on its storage. If two tabs save within a few milliseconds of each other,
+  one of those two saves can be lost, and that tab says only that the day has moved on.
 
 ## Where the brief was silent
 
