@@ -105,13 +105,13 @@ is stuck behind another, and then the orders by when they're due.
   one more minute wouldn't dry it. She looks no further ahead than that.
 - A piece that went in unripe or overblown, or is burnt or dry, is left out of both of those rules.
   She has it drawn out as soon as the paddle can lift it.
-- If one more minute would dry or burn a good piece, and the oven's button would draw it out now, she
-  has the pieces in front of it drawn, front first, even one that she'd keep for a dark order.
+- If one more minute would dry or burn a good piece, and the oven's button would draw it out now,
+  she has the pieces in front of it drawn, front first, even one that she'd keep for a dark order.
 - She says to load when a recipe is short, has ripe dough and suits the oven's heat, and she names
-  the patch. It's bare and in reach, its forecast is neither too hot nor too cool, and nothing behind
-  it is 50% baked or more. And a piece put there now, with nothing else changed, would at some minute
-  suit a waiting order that still lacks some after its shares. Of several she takes the furthest
-  back, and then the lowest lane. With none she goes on to her other advice.
+  the patch. It's bare and in reach, its forecast is neither too hot nor too cool, and nothing
+  behind it is 50% baked or more. And a piece put there now, with nothing else changed, would at
+  some minute suit a waiting order that still lacks some after its shares. Of several she takes the
+  furthest back, and then the lowest lane. With none she goes on to her other advice.
 - If an order needs more dough and both shelves are full, she has an overblown tray given to the
   hens, from the warm shelf if it has one. If there's none, and nothing else to do, she says what
   there's no room to mix.
@@ -176,22 +176,31 @@ These are **proved**, for every sequence of moves and minutes:
   nothing in the oven that went in unripe or overblown, or is burnt or dry, and a piece in the
   window only toward one order that would take it. She counts the rest of what's in the oven
   whatever its color.
-- **While a good golden piece is in the oven, she says that something is done.** She may keep quiet
-  only if the dark orders lack at least as many of its recipe as are baking, and the next minute
-  won't dry it.
+- **While a good golden piece is in the oven, she has something drawn.** If it's behind another, she
+  may instead have someone served, or say that something is stuck. She may pass it over only if the
+  dark orders lack at least as many of its recipe as are baking, and the next minute won't dry it.
+- **If the next minute would dry or burn a good piece that the oven's button could save, she has
+  something drawn.**
+- **While anyone can be served, she says only to serve or to draw out.**
+- **When she calls a piece stuck, one of that recipe is behind another,** and it's done, or went in
+  unripe or overblown.
+- **She promises a tip just when serving that customer now would sell a warm piece,** which earns
+  one.
 - **She never calls for a fire** without both the dough and the time for a waiting order.
 - **While the shop is open, the rules accept any move that she advises.** When she says to load,
   there's ripe dough, the patch that she names takes it, and nothing behind that is half baked. Its
-  forecast is neither too hot nor too cool. What she picks for the hens is overblown.
+  forecast is neither too hot nor too cool, and a waiting order is forecast to take the piece. What
+  she picks for the hens is overblown.
 
 **Where the proofs stop:**
 
 - They're about site/src/rules/. No proof says what the page draws, which move a click makes, or
   when it saves. The compiler does check that one function of the page makes every single move, one
   draws every batch and one passes every minute, and tests show that those three save the day.
-- They don't show that Marthe is right when she says that a piece is done, or that it's stuck. A
-  Marthe who said nothing else all day would meet every proof. That she names the right piece at the
-  right time is only tested, and so is that a forecast comes true.
+- They don't show that Marthe is right when she has a piece drawn, but only that the paddle can lift
+  it. That she names the right piece at the right time, such as the one in front of what's about to
+  spoil, is only tested. So is that a forecast comes true, and that the order that she loads for
+  still lacks some after its shares.
 - They don't show that the game never crashes or hangs. Sums that could overflow and some indexes
   are **checked at run time**, and so is that the window doesn't run out partway through an order.
   A replay or a batch is proved to give the right day if it finishes, and that it finishes is only
@@ -217,6 +226,8 @@ These are **only tested**:
   fire when one would help, when she has it raked out, which crowd she names, and her words.
 - That the oven's button shows the count and draws the batch, that D does too unless a dialog is
   open, that the tray stays in hand, and where the button sits on a phone.
+- That the top bar fits, at nine widths from 320 and with a loss of up to 1,005 sous, and that each
+  dialog opens at its top, on five screens.
 - That every day can be played to three stars, which a simple automatic player does with a plan for
   each day. On Sunday it makes the 242 sous exactly.
 - That no tab discards a saved move of a day under way, unless you agree to give that day up or are
