@@ -1,5 +1,5 @@
 import test_tabs { BrowserTab, css, open_tab, wait }
-import ./playing { pass, skip_to }
+import ./playing { draw, load, pass, skip_to }
 
 type FakeBells {}
 
@@ -57,4 +57,23 @@ test "the bell rings in just those minutes when a piece comes good, whatever els
   }
 
   expect rung(:baked) > 0
+}
+
+test "a bell rings once as Bastien pays, and another once as Gaspard leaves with nothing" {
+  set_time_limit(120s)
+  tab = open_tab("/")
+  load(tab, 2)
+  pass(tab, 16)
+  draw(tab, 2)
+  for (minutes, time, paid, missed) in [
+    (38, "5:54", 0, 0),
+    (1, "5:55", 1, 0),
+    (9, "6:04", 1, 0),
+    (1, "6:05", 1, 1),
+    (5, "6:10", 1, 1),
+  ] {
+    pass(tab, minutes)
+    expect tab.texts(css("header time")) == [time]
+      and (rung(:paid), rung(:missed)) == (paid, missed)
+  }
 }

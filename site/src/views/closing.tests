@@ -1,6 +1,6 @@
 import json
 import test_tabs { BrowserTab, css, open_tab }
-import ../playing { bake_two, draw, load, open_at, pass, skip_to }
+import ../playing { bake_two, draw, load, open_at, open_day, pass, skip_to }
 import ../rules/apprentice
 import ../rules/bakery { Move }
 import ../rules/floor { Patch }
@@ -122,6 +122,19 @@ test "serving the last customer closes the shop there and then, and sets the rec
   tab.reload()
   tab.click("Choose a day")
   expect tab.texts(css(".best small"))[0] == "best {closed.profit()} sous"
+}
+
+test "Sunday's takings lead to the week, since there's no next day" {
+  set_time_limit(120s)
+  tab = open_day("sunday")
+  skip_to(tab, 364)
+  expect tab.count(css(".closing")) == 0
+  pass(tab, 1)
+  expect tab.texts(css("header time")) == ["11:05"]
+  expect tab.texts(css(".closing footer button")) == ["Try Sunday again", "See the week"]
+  expect tab.texts(css(".advice span")) == ["That's the day done. Sweep the floor."]
+  tab.click("See the week")
+  expect tab.texts(css("#day-sunday small")) == ["best 0 sous"] and tab.count(css(".closing")) == 0
 }
 
 test "leaving a day that's under way asks first" {

@@ -1,5 +1,5 @@
 import test_tabs { css, open_tab }
-import ../playing { pass }
+import ../playing { pass, skip_to }
 
 with test_tabs
 
@@ -88,4 +88,14 @@ test "the floor promises nothing for dough that isn't ripe" {
   expect tab.texts(css("#patch-1-back .tag")) == ["not risen"]
   pass(tab, 50)
   expect tab.texts(css("#patch-1-back .tag")) == ["overblown"]
+}
+
+test "the floor is too hot for custards at first, and later suits them from the front" {
+  tab = open_tab("/")
+  for target in ["Mix custards", css("#tray-cool-3")] { tab.click(target) }
+  expect tab.texts(css(".patch .tag")) == List.filled(12, "too hot")
+  skip_to(tab, 120)
+  tab.click(css("#tray-cool-3"))
+  expect tab.texts(css(".patch .tag"))
+    == ["runs hot", "18 min", "19 min"].flat_map(row => List.filled(4, Text(row)))
 }

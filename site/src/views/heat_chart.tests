@@ -1,5 +1,5 @@
 import test_tabs { css, open_tab }
-import ../playing { pass }
+import ../playing { open_day, pass, skip_to }
 
 with test_tabs
 
@@ -27,4 +27,13 @@ test "the chart marks each crowd at its time, in its recipe's band" {
   for nth, center in ["M84.8 23m", "M170.0 48m", "M255.2 83m"] {
     expect (tab.attribute(css(".crowd:nth-of-type({nth + 1})"), "d") else "").starts_with(center)
   }
+}
+
+test "the chart's name says that the oven needs a fire, once it's too cool even for custards" {
+  tab = open_day("tuesday")
+  skip_to(tab, 202)
+  expect tab.name_of(css(".chart > svg")) == "The oven is at 160°, which suits custards"
+  pass(tab, 1)
+  expect tab.texts(css("header time")) == ["8:23"]
+  expect tab.name_of(css(".chart > svg")) == "The oven is at 159°, and needs a fire"
 }

@@ -284,3 +284,45 @@ test "she goes back to patience once the last crowd has begun" with test_tabs {
   pass(tab, 1)
   expect said(tab) == "Patience. Hurry the clock if you must."
 }
+
+test "she lets a fire burn until there's heat enough, and left alone it goes out" with test_tabs {
+  set_time_limit(120s)
+  tab = open_tab("/")
+  pass(tab, 39)
+  for target in ["Refire for 5 sous", "Mix loaves", "Mix loaves"] { tab.click(target) }
+  for _ in 39..=45 {
+    expect said(tab) == "Nothing bakes while it burns, but the dough is still rising."
+    pass(tab, 1)
+  }
+
+  expect tab.texts(css("header time, .thermometer > *")) == ["5:46", "278°", "firing"]
+  expect said(tab) == "That's heat enough for baguettes. Rake it out."
+  pass(tab, 1)
+  expect tab.texts(css("header time, .thermometer > *")) == ["5:47", "280°", "and falling"]
+  expect tab.count(css(".patch")) == 12 and tab.texts(css(".purse strong")) == ["-13 sous"]
+}
+
+test "she has ripe buns moved to the cool shelf" with test_tabs {
+  set_time_limit(120s)
+  tab = open_tab("/")
+  load(tab, 4)
+  for target in ["Mix loaves", "Mix loaves", "Mix buns"] { tab.click(target) }
+  skip_to(tab, 16)
+  for target in ["Draw out 4", "Serve Bastien the smith", "Serve Mayor Gaspard"] {
+    tab.click(target)
+  }
+
+  skip_to(tab, 27)
+  expect said(tab) == "The field hands come by at 5:40, for baguettes."
+  pass(tab, 1)
+  expect said(tab) == "Move those buns to the cool shelf before they overblow."
+}
+
+test "she has custards mixed, and says nothing of their rising" with test_tabs {
+  set_time_limit(120s)
+  tab = open_tab("/")
+  pass(tab, 1)
+  skip_to(tab, 155)
+  expect tab.texts(css("header time")) == ["7:35"]
+  expect said(tab) == "Mix custards. They can go in as soon as the oven is gentle."
+}

@@ -35,3 +35,15 @@ test "a custard that never rested has the whole chart for its bake" {
   expect tab.attribute(css(".history rect:first-of-type"), "x") == "0"
   expect tab.attribute(css(".history rect:first-of-type"), "width") == "225"
 }
+
+test "a baguette that never rose is told why, and only its rise is marked as off" {
+  tab = open_tab("/")
+  for target in ["Mix baguettes", css("#tray-warm-1"), "Lane 1, back"] { tab.click(target) }
+  skip_to(tab, 16)
+  draw(tab, 1)
+  tab.click(css(".crust"))
+  expect tab.texts(css(".story h2, .lesson"))
+    == ["A dense baguette", "It went into the oven before it had risen. Nobody will buy it."]
+  expect tab.texts(css(".figure")) == ["0%", "105%", "60%"]
+  expect tab.texts(css(".off dt")) == ["Rise"]
+}

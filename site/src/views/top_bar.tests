@@ -1,12 +1,23 @@
 import json
 import test_tabs { BrowserTab, css, open_tab }
-import ../playing { choose_day, encloses, load, open_phone, skip_to }
+import ../playing { choose_day, encloses, load, open_day, open_phone, skip_to }
 import ../rules/apprentice
 import ../rules/days { Day }
 import ../rules/journal { Journal, Workday }
 import ../rules/shelves { Slot }
 
 with test_tabs
+
+test "a profit or a loss of one is a sou" {
+  set_time_limit(120s)
+  tab = open_day("wednesday")
+  load(tab, 1)
+  skip_to(tab, 16)
+  for target in ["Draw out 1", "Serve Miss Yasmine", "Refire for 5 sous"] { tab.click(target) }
+  expect tab.texts(css(".purse strong")) == ["1 sou"]
+  tab.click("Mix buns")
+  expect tab.texts(css(".purse strong")) == ["-1 sou"]
+}
 
 // The browser tries to keep its place after a reload, and may scroll if the day has changed.
 fn scroll_to_top(tab: BrowserTab) {
