@@ -27,7 +27,7 @@ const crowd_notice = 90
 
 pub type Advice =
   | take_out(Recipe)
-  | dig_out(Recipe)
+  | stuck(Recipe)
   | serve(Customer, has_tip: Bool)
   | rake_out(Recipe)
   | chill(Recipe)
@@ -45,7 +45,7 @@ pub fn advise(bakery: Bakery) -> Advice {
   claim promises.is_sound(bakery, result)
   claim result is :take_out(_) or every item in bakery.kitchen.items {
     if promises.darkens_in_vain(bakery, item) {
-      promises.is_stuck(bakery.kitchen, item) and result is :serve(_, _) | :dig_out(_)
+      promises.is_stuck(bakery.kitchen, item) and result is :serve(_, _) | :stuck(_)
     }
   }
 
@@ -75,7 +75,7 @@ fn about_oven(bakery: Bakery) -> Advice? {
   item = try bakery.kitchen.items.first_where(item => {
     item.place is :oven(patch)
       and bakery.kitchen.can_reach(patch)
-      and (is_done(bakery, item.dough, patch) or is_in_the_way(bakery, patch))
+      and (wants_out(bakery, item.dough, patch) or is_in_the_way(bakery, patch))
   })
 
   :take_out(item.dough.recipe)
@@ -95,7 +95,7 @@ fn is_in_the_way(bakery: Bakery, patch: Patch) -> Bool {
 }
 
 fn about_stuck(bakery: Bakery) -> Advice? {
-  claim if result is some(advice) { promises.is_sound(bakery, advice) and advice is :dig_out(_) }
+  claim if result is some(advice) { promises.is_sound(bakery, advice) and advice is :stuck(_) }
   claim if result is none {
     every item in bakery.kitchen.items {
       not (promises.is_stuck(bakery.kitchen, item) and promises.darkens_in_vain(bakery, item))
@@ -104,17 +104,18 @@ fn about_stuck(bakery: Bakery) -> Advice? {
 
   for item in reverse bakery.kitchen.items {
     patch = item.patch() else continue
-    if not bakery.kitchen.can_reach(patch) and is_done(bakery, item.dough, patch) {
-      return :dig_out(item.dough.recipe)
+    if not bakery.kitchen.can_reach(patch) and wants_out(bakery, item.dough, patch) {
+      return :stuck(item.dough.recipe)
     }
   }
 
   none
 }
 
-// A good golden piece isn't done if all of its recipe that's baking goes to dark orders, and it can
-// stand another minute.
-fn is_done(bakery: Bakery, piece: Dough, patch: Patch) -> Bool {
+// This isn't `Dough.is_done`, which the oven's button goes by. She wants a dense or collapsed piece
+// out as soon as it has set. And she leaves a good golden one in, if all of its recipe that's
+// baking goes to dark orders and it can stand another minute.
+fn wants_out(bakery: Bakery, piece: Dough, patch: Patch) -> Bool {
   if not piece.is_set() or piece.fault() is some(:doughy | :pale) { return false }
   if piece.fault() is not none or piece.shade() != :golden { return true }
   if piece.would_dry(bakery.kitchen.oven.degrees_at(patch)) { return true }

@@ -53,7 +53,7 @@ test "she notices a loaf that's done behind another" {
   wait(edit bakery, 10)
   bakery.play(:load(overnight, Patch { lane: 0, row: :front }))
   wait(edit bakery, 6)
-  expect advise(bakery) == :dig_out(:baguette)
+  expect advise(bakery) == :stuck(:baguette)
 }
 
 test "she leaves a golden baguette in for a customer who wants it dark" {

@@ -249,7 +249,7 @@ fn move_for(bakery: Bakery, advice: Advice) -> Move? {
     :feed_hens(shelf, recipe) => :discard_tray(trays(bakery, shelf, recipe, :overblown)[0])
     :refire(_) => :light_fire
     :rake_out(_) => :rake_out
-    :dig_out(_) | :no_room(_) | :let_burn | :wait_for(_) | :wait => none
+    :stuck(_) | :no_room(_) | :let_burn | :wait_for(_) | :wait => none
   }
 }
 
@@ -303,12 +303,13 @@ fn check(bakery: Bakery, advice: Advice) {
 // Drawing out comes first, then serving, and then saying that something is stuck.
 fn check_first_things(bakery: Bakery, advice: Advice) {
   kitchen = bakery.kitchen
-  done = patches.filter(
-    patch => kitchen.dough_at(patch) is some(piece) and is_done(bakery, piece, patch)
+  wanted_out = patches.filter(
+    patch => kitchen.dough_at(patch) is some(piece) and wants_out(bakery, piece, patch)
   )
   at_risk = batch.to_draw(bakery).filter(patch => is_about_to_spoil(bakery, patch))
   to_draw = kitchen.loaded_patches().filter(patch => {
-    kitchen.can_reach(patch) and (done.has(patch) or at_risk.any(other => other.lane == patch.lane))
+    kitchen.can_reach(patch)
+      and (wanted_out.has(patch) or at_risk.any(other => other.lane == patch.lane))
   })
 
   if not to_draw.is_empty() {
@@ -316,11 +317,11 @@ fn check_first_things(bakery: Bakery, advice: Advice) {
       and to_draw.any(patch => kitchen.dough_at(patch)?.recipe == recipe)
   } else if bakery.orders_that_are(:waiting).any(id => bakery.can_serve(id)) {
     expect advice is :serve(_, _)
-  } else if not done.is_empty() {
-    expect advice is :dig_out(recipe)
-      and done.any(patch => kitchen.dough_at(patch)?.recipe == recipe)
+  } else if not wanted_out.is_empty() {
+    expect advice is :stuck(recipe)
+      and wanted_out.any(patch => kitchen.dough_at(patch)?.recipe == recipe)
   } else {
-    expect advice is not :take_out(_) | :serve(_, _) | :dig_out(_)
+    expect advice is not :take_out(_) | :serve(_, _) | :stuck(_)
   }
 }
 
@@ -357,7 +358,7 @@ fn baking(bakery: Bakery, recipe: Recipe) -> Int {
   })
 }
 
-fn is_done(bakery: Bakery, piece: Dough, patch: Patch) -> Bool {
+fn wants_out(bakery: Bakery, piece: Dough, patch: Patch) -> Bool {
   if piece.fault() is some(fault) { return fault is not :doughy | :pale and piece.is_set() }
   var later = copy bakery.kitchen
   later.pass_minute()

@@ -19,7 +19,7 @@ pub spec fn is_sound(bakery: Bakery, advice: Advice) -> Bool {
     :wait | :wait_for(_) | :let_burn => every order in bakery.waiting() {
       not must_mix(bakery, order.recipe) and is_seen_to(bakery, order.recipe)
     }
-    :dig_out(recipe) => any item in kitchen.items {
+    :stuck(recipe) => any item in kitchen.items {
       item.dough.recipe == recipe and is_stuck(kitchen, item)
     }
     :serve(customer, has_tip) => any id, order in bakery.orders {
@@ -77,7 +77,7 @@ spec fn can_be_done(bakery: Bakery, advice: Advice) -> Bool {
     :mix(recipe) => rulebook.allows(bakery, :mix(recipe))
     :refire(_) => rulebook.allows(bakery, :light_fire)
     :rake_out(_) => rulebook.allows(bakery, :rake_out)
-    :dig_out(_) | :no_room(_) | :let_burn | :wait_for(_) | :wait => true
+    :stuck(_) | :no_room(_) | :let_burn | :wait_for(_) | :wait => true
   }
 }
 

@@ -26,7 +26,7 @@ fn remark() -> Text {
 fn sentence(advice: Advice) -> Text {
   match advice {
     :take_out(recipe) => "There's a {recipe.name} done. Click it to draw it out."
-    :dig_out(recipe) => "There's a {recipe.name} done, and it's stuck behind something."
+    :stuck(recipe) => "There's a {recipe.name} done, and it's stuck behind something."
     :serve(customer, has_tip) if has_tip =>
       "Serve {customer.title}. There's a tip in it while it's warm."
     :serve(customer, _) => "Serve {customer.title}."
