@@ -19,6 +19,14 @@ import ./shelves { Shelf }
 // What she allows for a fire, on top of the baking.
 const firing_minutes = 10
 
+// She has a fire raked out this many degrees short of the top of a recipe's band, since another
+// minute of it can add 7°.
+const raking_margin = 5
+
+// She has ripe dough moved to the cool shelf once it has risen this far. That leaves a few minutes
+// to load it first, and the cool shelf can still hold it for over an hour.
+const chill_from = 95
+
 // A piece that's baked this far would spoil while it waited for a new one in front of it.
 const half_baked = 50
 
@@ -162,32 +170,68 @@ fn about_orders(bakery: Bakery) -> Advice? {
     every order in bakery.waiting() { promises.is_seen_to(bakery, order.recipe) }
   }
 
-  kitchen = bakery.kitchen
   short = bakery.waiting().filter(order => shortfall(bakery, order.recipe) > 0)
-
-  // One order decides both when a fire is lit and when it's raked out, or she'd undo her own fires.
-  fire_turn = short.find_where(order => is_worth_a_fire(kitchen, order))
+  fire_turn = whose_fire(bakery.kitchen, short)
   for turn, order in short {
     invariant every earlier in short[..turn] { promises.is_seen_to(bakery, earlier.recipe) }
 
-    recipe = order.recipe
-    if kitchen.oven.is_firing() {
-      if turn == (fire_turn else 0) and is_hot_enough(kitchen, recipe) { return :rake_out(recipe) }
-    } else if is_ready(kitchen, recipe) and patch_for(bakery, recipe) is some(patch) {
-      return :load(recipe, patch)
-    }
-
-    if about_dough(bakery, recipe) is some(advice) { return advice }
-    can_fire = not kitchen.oven.is_firing() and kitchen.loaded_patches().is_empty()
-    is_cold = kitchen.oven.degrees() < band(recipe).low
-    if turn == fire_turn and is_cold and can_fire { return :refire(recipe) }
+    if about_order(bakery, order.recipe, turn == fire_turn) is some(advice) { return advice }
   }
 
   none
 }
 
+// What one order needs most. Only the order that has the fire may have it lit or raked out.
+fn about_order(bakery: Bakery, recipe: Recipe, has_fire: Bool) -> Advice? {
+  if not has_fire {
+    return about_loading(bakery, recipe) else about_dough(bakery, recipe)
+  }
+
+  about_raking(bakery.kitchen, recipe)
+    else about_loading(bakery, recipe)
+    else about_dough(bakery, recipe)
+    else about_refiring(bakery.kitchen, recipe)
+}
+
+// One order decides both when a fire is lit and when it's raked out, or she'd undo her own fires.
+// This is its position among those that are short.
+fn whose_fire(kitchen: Kitchen, short: [Order]) -> Int? {
+  if short.find_where(order => is_worth_a_fire(kitchen, order)) is some(turn) { return turn }
+
+  // She'd light no fire now, but one that's burning still has to be raked out. So it goes to the
+  // first order.
+  if kitchen.oven.is_firing() and not short.is_empty() { 0 } else { none }
+}
+
+// A fire that's burning is using up its own minutes, so they don't count against the order. But if
+// the heat has come and the dough can't go in, the fire is better left to the next order.
+fn is_worth_a_fire(kitchen: Kitchen, order: Order) -> Bool {
+  claim if not kitchen.oven.is_firing() { result == promises.has_dough_and_time(kitchen, order) }
+
+  recipe = order.recipe
+  has_missed_heat = is_hot_enough(kitchen, recipe) and not is_ready(kitchen, recipe)
+  burnt = if has_missed_heat { 0 } else { kitchen.oven.fire_minutes else 0 }
+  has_time = order.due - kitchen.minute + burnt >= firing_minutes + recipe.baking_minutes
+  has_time and not shelved(kitchen, recipe).is_empty()
+}
+
+fn about_raking(kitchen: Kitchen, recipe: Recipe) -> Advice? {
+  if kitchen.oven.is_firing() and is_hot_enough(kitchen, recipe) { :rake_out(recipe) } else { none }
+}
+
+fn about_refiring(kitchen: Kitchen, recipe: Recipe) -> Advice? {
+  is_cold = kitchen.oven.degrees() < band(recipe).low
+  can_fire = not kitchen.oven.is_firing() and kitchen.loaded_patches().is_empty()
+  if is_cold and can_fire { :refire(recipe) } else { none }
+}
+
 fn is_hot_enough(kitchen: Kitchen, recipe: Recipe) -> Bool {
-  kitchen.oven.degrees() >= band(recipe).high - 5
+  kitchen.oven.degrees() >= band(recipe).high - raking_margin
+}
+
+fn about_loading(bakery: Bakery, recipe: Recipe) -> Advice? {
+  if bakery.kitchen.oven.is_firing() or not is_ready(bakery.kitchen, recipe) { return none }
+  :load(recipe, try patch_for(bakery, recipe))
 }
 
 // The dough is ripe, and the heat suits it.
@@ -220,18 +264,6 @@ fn patch_for(bakery: Bakery, recipe: Recipe) -> Patch? {
       and forecast.outlook(kitchen, recipe, patch) is :good(_) | :hot(_)
       and short.any(order => forecast.would_suit(kitchen, ripe.dough, patch, order))
   })
-}
-
-// A fire that's burning is using up its own minutes, so they don't count against the order. But if
-// the heat has come and the dough can't go in, the fire is better left to the next order.
-fn is_worth_a_fire(kitchen: Kitchen, order: Order) -> Bool {
-  claim if not kitchen.oven.is_firing() { result == promises.has_dough_and_time(kitchen, order) }
-
-  recipe = order.recipe
-  has_missed_heat = is_hot_enough(kitchen, recipe) and not is_ready(kitchen, recipe)
-  burnt = if has_missed_heat { 0 } else { kitchen.oven.fire_minutes else 0 }
-  has_time = order.due - kitchen.minute + burnt >= firing_minutes + recipe.baking_minutes
-  has_time and not shelved(kitchen, recipe).is_empty()
 }
 
 // Gets enough dough rising, and clears out an overblown tray if that's in the way. Dough that's
@@ -311,7 +343,7 @@ fn about_shelves(bakery: Bakery) -> Advice? {
     item.place is :shelf(slot)
       and slot.shelf == :warm
       and item.dough.ripeness() == :ripe
-      and item.dough.rise_percent() >= 95
+      and item.dough.rise_percent() >= chill_from
   })
 
   :chill(item.dough.recipe)
