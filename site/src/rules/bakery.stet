@@ -10,6 +10,7 @@ import ./passing { Visit }
 import ./recipe { Recipe }
 import ./refusal { Refusal }
 import ./rulebook
+import ./serving
 import ./shelves { Shelf, Slot }
 
 pub const firewood_cost = 5
@@ -529,7 +530,7 @@ fn Bakery.hand_over(edit self, id: Int) {
         and golden + dark >= rulebook.demand(others, recipe, :either) + left
     }
 
-    pick = best_pick(@kitchen.items, order, others) else panic("the window was counted first")
+    pick = serving.pick(@kitchen.items, order, others) else panic("the window was counted first")
     coins = order.unit_price() + tip_for(@kitchen.items[pick], @kitchen.minute)
     @kitchen.sell(pick, :order(id), coins)
   }
@@ -539,57 +540,6 @@ fn Bakery.others_waiting(self, id: Int) -> List<Order> {
   claim result == rulebook.others_waiting(self, id)
 
   @orders_that_are(:waiting).filter(other => other != id).map(other => @orders[other])
-}
-
-// Keeps back what particular customers need. Of the rest, it picks what the fewest others would
-// take, and then the freshest.
-fn best_pick(items: [Item], order: Order, others: [Order]) -> Int? {
-  claim if result is some(id) { 0 <= id < items.size and order.can_take(items[id]) }
-  claim (result is none) == (items.count(item => order.can_take(item)) == 0)
-  claim if result is some(id) {
-    every rival in 0..items.size {
-      if order.can_take(items[rival]) {
-        not rulebook.is_better_given(items[rival], items[id], items, others)
-      }
-    }
-  }
-
-  // An easy customer gets something spare, unless nothing is.
-  claim if result is some(id) and order.crust == :either {
-    rulebook.is_spare(items[id], items, others)
-      or (rulebook.spare(items, others, order.recipe, :golden) <= 0
-        and rulebook.spare(items, others, order.recipe, :dark) <= 0)
-  }
-
-  var fitting = List<Int>()
-  for id, item in items {
-    invariant every at: Int {
-      fitting.has(at) == (0 <= at < id and order.can_take(items[at]))
-    }
-
-    if order.can_take(item) { fitting.push(id) }
-  }
-
-  fitting.min_by(id => {
-    takers = others.count(other => other.accepts(items[id].dough))
-    (is_reserved(items[id], items, others), takers, items[id].staleness())
-  })
-}
-
-// Whether those who asked for this very crust need all that the window has of it.
-fn is_reserved(item: Item, items: [Item], others: [Order]) -> Bool {
-  claim if item.dough.fault() is none { result == not rulebook.is_spare(item, items, others) }
-
-  piece = item.dough
-  wanted = others.sum(other => {
-    if other.crust != :either and other.accepts(piece) { other.count } else { 0 }
-  })
-
-  wanted >= items.count(rival => {
-    rival.is_in_window()
-      and rival.dough.fault() is none
-      and (rival.dough.recipe, rival.dough.shade()) == (piece.recipe, piece.shade())
-  })
 }
 
 // How many of a crowd have bought something.

@@ -36,9 +36,12 @@ pub fn Item.is_sold_to_crowd(self, folk: Folk) -> Bool {
   @place is :sold(:passer_by(buyer), _) and buyer == folk
 }
 
-// Of two pieces in the window, this is greater for the one that left the oven first.
-pub fn Item.staleness(self) -> Int {
-  if @place is :window(since) { -since } else { 0 }
+// The minute at which a piece in the window left the oven.
+pub fn Item.shown_since(self) -> Int {
+  proved require @is_in_window()
+
+  :window(since) = @place else panic("it's in the window")
+  since
 }
 
 pub fn Item.coins(self) -> Int {

@@ -55,7 +55,7 @@ pub fn pick(items: [Item], waiting: [Order], recipe: Recipe, minute: Int) -> Int
     }
   }
 
-  offered.min_by(id => (-items[id].staleness(), items[id].dough.shade() == :dark))
+  offered.min_by(id => (items[id].shown_since(), items[id].dough.shade() == :dark))
 }
 
 // Why someone walks on when there's nothing to pick.
