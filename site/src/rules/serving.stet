@@ -2,6 +2,7 @@
 import ./item { Item }
 import ./order { Order }
 import ./rulebook
+import ./shares
 
 // Keeps back what particular customers need. Of the rest, it picks what the fewest others would
 // take, and then the freshest.
@@ -32,24 +33,12 @@ pub fn pick(items: [Item], order: Order, others: [Order]) -> Int? {
     if order.can_take(item) { fitting.push(id) }
   }
 
+  // A piece is reserved if those who asked for its very crust need all that the window has of it.
+  left = shares.unreserved(items, others, order.recipe)
   fitting.min_by(id => {
-    takers = others.count(other => other.accepts(items[id].dough))
-    (is_reserved(items[id], items, others), takers, -items[id].shown_since())
-  })
-}
-
-// Whether those who asked for this very crust need all that the window has of it.
-fn is_reserved(item: Item, items: [Item], others: [Order]) -> Bool {
-  claim if item.dough.fault() is none { result == not rulebook.is_spare(item, items, others) }
-
-  piece = item.dough
-  wanted = others.sum(other => {
-    if other.crust != :either and other.accepts(piece) { other.count } else { 0 }
-  })
-
-  wanted >= items.count(rival => {
-    rival.is_in_window()
-      and rival.dough.fault() is none
-      and (rival.dough.recipe, rival.dough.shade()) == (piece.recipe, piece.shade())
+    piece = items[id].dough
+    is_reserved = left.of_shade(piece.shade()) == 0
+    takers = others.count(other => other.accepts(piece))
+    (is_reserved, takers, -items[id].shown_since())
   })
 }

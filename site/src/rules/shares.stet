@@ -1,4 +1,5 @@
-// How Old Marthe shares out a recipe among the orders, counting each piece once.
+// How a recipe is shared out among the waiting orders, counting each piece once. The counter's
+// tallies, Old Marthe's advice, and what a customer or a passer-by is handed all rest on this.
 import ./dough { Dough, Shade }
 import ./item { Item }
 import ./order { Crust, Order }
@@ -8,6 +9,35 @@ import ./rulebook
 // How many more pieces an order needs, once it has had its share of the window.
 pub data Lack { order: Order, count: Int } where count >= 0
 
+// A count of one recipe's fit pieces, by their crust.
+pub data Stock { golden: Int, dark: Int }
+
+pub fn Stock.of_shade(self, shade: Shade) -> Int {
+  if shade == :dark { @dark } else { @golden }
+}
+
+fn Stock.total(self) -> Int { @golden + @dark }
+
+fn on_show(items: [Item], recipe: Recipe) -> Stock {
+  Stock { golden: count_shown(items, recipe, :golden), dark: count_shown(items, recipe, :dark) }
+}
+
+// The orders that name a crust have first call on it, and this is what they leave.
+fn Stock.left_by(self, orders: [Order], recipe: Recipe) -> Stock {
+  Stock {
+    golden: max(@golden - wanted(orders, recipe, :golden), 0),
+    dark: max(@dark - wanted(orders, recipe, :dark), 0),
+  }
+}
+
+// What's in the window for an easy customer or a passer-by.
+pub fn unreserved(items: [Item], orders: [Order], recipe: Recipe) -> Stock {
+  claim result.golden == max(rulebook.spare(items, orders, recipe, :golden), 0)
+  claim result.dark == max(rulebook.spare(items, orders, recipe, :dark), 0)
+
+  on_show(items, recipe).left_by(orders, recipe)
+}
+
 // The window goes to the orders that name a crust, and then to the easy ones, each by due time.
 // The result is by due time too.
 pub fn share_window(items: [Item], orders: [Order], recipe: Recipe) -> List<Lack> {
@@ -16,8 +46,9 @@ pub fn share_window(items: [Item], orders: [Order], recipe: Recipe) -> List<Lack
   claim every lack in result { orders.has(lack.order) and lack.order.recipe == recipe }
 
   queue = orders.filter(order => order.recipe == recipe).sorted_by(order => order.due)
-  var golden = on_show(items, recipe, :golden), dark = on_show(items, recipe, :dark)
-  var spare = max(golden - wanted(queue, :golden), 0) + max(dark - wanted(queue, :dark), 0)
+  stock = on_show(items, recipe)
+  var golden = stock.golden, dark = stock.dark
+  var spare = stock.left_by(queue, recipe).total()
   var lacks = List<Lack>()
 
   // Filtering and sorting lose none of the demand. This step steadies the proof.
@@ -91,18 +122,15 @@ pub fn still_short(lacks: [Lack], baking: Int) -> List<Order> {
 pub fn can_spare(items: [Item], orders: [Order], piece: Dough) -> Bool {
   claim result == rulebook.is_unmissed(piece, items, orders)
 
-  queue = orders.filter(order => order.recipe == piece.recipe)
-  golden = max(on_show(items, piece.recipe, :golden) - wanted(queue, :golden), 0)
-  dark = max(on_show(items, piece.recipe, :dark) - wanted(queue, :dark), 0)
-  (if piece.shade() == :dark { dark } else { golden }) > 0
-    and golden + dark > wanted(queue, :either)
+  left = unreserved(items, orders, piece.recipe)
+  left.of_shade(piece.shade()) > 0 and left.total() > wanted(orders, piece.recipe, :either)
 }
 
 pub spec fn dark_count(lack: Lack) -> Int {
   if lack.order.crust == :dark { lack.count } else { 0 }
 }
 
-fn on_show(items: [Item], recipe: Recipe, shade: Shade) -> Int {
+fn count_shown(items: [Item], recipe: Recipe, shade: Shade) -> Int {
   items.count(item => {
     piece = item.dough
     item.is_in_window()
@@ -111,6 +139,6 @@ fn on_show(items: [Item], recipe: Recipe, shade: Shade) -> Int {
   })
 }
 
-fn wanted(orders: [Order], crust: Crust) -> Int {
-  orders.sum(order => if order.crust == crust { order.count } else { 0 })
+fn wanted(orders: [Order], recipe: Recipe, crust: Crust) -> Int {
+  orders.sum(order => if (order.recipe, order.crust) == (recipe, crust) { order.count } else { 0 })
 }
