@@ -6,7 +6,7 @@ import ./order { Crust, Order }
 import ./recipe { Recipe }
 import ./rulebook
 
-// How many more pieces an order needs, once it has had its share of the window.
+// How many more pieces an order needs, once it has had a share.
 pub data Lack { order: Order, count: Int } where count >= 0
 
 // A count of one recipe's fit pieces, by their crust.
@@ -93,28 +93,33 @@ pub fn share_of(items: [Item], orders: [Order], order: Order) -> Int {
 }
 
 // What's baking goes to what the orders lack, in turn. Any that's left over is for nobody.
+fn share_oven(lacks: [Lack], baking: Int) -> List<Lack> {
+  var left = baking, remaining = List<Lack>()
+  for lack in lacks {
+    share = min(left, lack.count)
+    left -= share
+    remaining.push(Lack { ..lack, count: lack.count - share })
+  }
+
+  remaining
+}
+
+// Whether every piece that's baking goes to an order for dark.
 pub fn is_all_for_dark(lacks: [Lack], baking: Int) -> Bool {
   claim if result { baking <= lacks.sum(dark_count) }
 
-  var left = baking
-  for lack in lacks {
-    if lack.order.crust == :dark { left -= lack.count } else if lack.count > 0 { break }
-  }
-
-  left <= 0
+  lacking_dark(lacks) - lacking_dark(share_oven(lacks, baking)) == baking
 }
 
-// The orders that still lack some, once they've had those shares of what's baking too.
+fn lacking_dark(lacks: [Lack]) -> Int {
+  lacks.sum(lack => if lack.order.crust == :dark { lack.count } else { 0 })
+}
+
+// The orders that still lack some, once they've had their shares of what's baking too.
 pub fn still_short(lacks: [Lack], baking: Int) -> List<Order> {
   claim every order in result { lacks.any(lack => lack.order == order) }
 
-  var left = baking, short = List<Order>()
-  for lack in lacks {
-    if lack.count > left { short.push(lack.order) }
-    left -= min(left, lack.count)
-  }
-
-  short
+  share_oven(lacks, baking).filter(lack => lack.count > 0).map(lack => lack.order)
 }
 
 // Whether a piece like this one, which is fit and in the window, would be left over after the
