@@ -230,6 +230,8 @@ fn is_hot_enough(kitchen: Kitchen, recipe: Recipe) -> Bool {
 }
 
 fn about_loading(bakery: Bakery, recipe: Recipe) -> Advice? {
+  claim if result is some(advice) { promises.is_sound(bakery, advice) }
+
   if bakery.kitchen.oven.is_firing() or not is_ready(bakery.kitchen, recipe) { return none }
   :load(recipe, try patch_for(bakery, recipe))
 }

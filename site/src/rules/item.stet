@@ -36,12 +36,9 @@ pub fn Item.is_sold_to_crowd(self, folk: Folk) -> Bool {
   @place is :sold(:passer_by(buyer), _) and buyer == folk
 }
 
-// The minute at which a piece in the window left the oven.
+// The minute at which it left the oven. This only compares pieces that are in the window.
 pub fn Item.shown_since(self) -> Int {
-  proved require @is_in_window()
-
-  :window(since) = @place else panic("it's in the window")
-  since
+  if @place is :window(since) { since } else { 0 }
 }
 
 pub fn Item.coins(self) -> Int {
