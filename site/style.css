@@ -15,6 +15,10 @@
   --good: #a9d98b;
   --bad: #ff9d85;
   --frost: #a9d3e6;
+
+  /* On a phone the top bar's title scrolls away, and the oven stops just under the rest of it. */
+  --phone-bar-height: 106px;
+  --phone-title-height: 30px;
 }
 
 body {

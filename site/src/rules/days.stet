@@ -5,12 +5,17 @@ import ./crowd { Crowd, Folk, Headcount }
 import ./dough { Dough }
 import ./order { Count, Crust, Customer, Order }
 import ./recipe { Recipe, tray_size }
+import ./shelves { cool_degrees }
 
 const opening_hour = 5
 const first_due = 55
 const minutes_between_rounds = 45
 const minutes_to_refire = 20
 const least_notice = 90
+
+// This long on the cool shelf raises a baguette to 90%. So it's ripe at opening, and keeps there
+// for nearly two hours more.
+const overnight_minutes = 210
 
 // Orders come in rounds of one recipe. One in every `picky_odds` asks for a particular crust.
 pub table Day | title: Str  | per_round: Int | largest: Int | picky_odds: Int | story: Str {
@@ -89,7 +94,7 @@ pub fn Day.open(self) -> Bakery {
   orders = @orders()
   trays = orders[..@per_round].sum(order => order.count).ceil_div(tray_size)
   var baguette = Dough(:baguette)
-  for _ in 0..210 { baguette.spend(:resting(8)) }
+  for _ in 0..overnight_minutes { baguette.spend(:resting(cool_degrees)) }
   Bakery(orders, overnight: List.filled(trays, baguette), crowds: @crowds())
 }
 

@@ -14,7 +14,9 @@ const heat_per_loaf = 2
 
 type Heat = Int where room_degrees * degree <= it <= full_degrees * degree
 
-const deepest_chill = 22 * degree
+// A loaf takes its patch at most this far below the bricks round it.
+pub const deepest_chill_degrees = 22
+const deepest_chill = deepest_chill_degrees * degree
 type Chill = Int where 0 <= it <= deepest_chill
 
 pub type Oven {

@@ -4,6 +4,7 @@ import ./dough { Degrees }
 import ./oven { Oven }
 
 pub const slots_per_shelf = 3
+pub const cool_degrees = 8
 
 pub type Shelf = warm | cool
 pub type Position = Int where 0 <= it < slots_per_shelf
@@ -20,5 +21,5 @@ pub fn Shelf.slots(self) -> List<Slot> { [0, 1, 2].map(position => Slot { shelf:
 pub fn Shelf.degrees(self, oven: Oven) -> Degrees {
   claim if self == :warm { 22 <= result <= 32 } else { result == 8 }
 
-  if self == :warm { 22 + oven.degrees() / 28 } else { 8 }
+  if self == :warm { 22 + oven.degrees() / 28 } else { cool_degrees }
 }

@@ -45,5 +45,5 @@
 
 /* On a tall phone the oven stays in sight, while the shelves and orders scroll under it. */
 @media (max-width: 640px) and (min-height: 720px) {
-  .hearth { position: sticky; top: 76px; z-index: 2; gap: 2px; margin: 0 -10px; padding: 4px 10px 0; background: var(--soot); }
+  .hearth { position: sticky; top: calc(var(--phone-bar-height) - var(--phone-title-height)); z-index: 2; gap: 2px; margin: 0 -10px; padding: 4px 10px 0; background: var(--soot); }
 }

@@ -2,7 +2,7 @@
 import ../game { Stroke }
 import ../rules/dough { Dough }
 import ../rules/floor { Patch, patches }
-import ../rules/oven { Oven }
+import ../rules/oven { Oven, deepest_chill_degrees }
 import ./bread { Bread }
 import ./looks
 import ./perspective
@@ -100,7 +100,7 @@ view Tile(patch: Patch, oven: Oven) {
     rx={66.0 * middle}
     ry={40.0 * middle}
     fill="url(#chill)"
-    opacity={F64(oven.chill_at(patch)) / 22.0}
+    opacity={F64(oven.chill_at(patch)) / F64(deepest_chill_degrees)}
   />
 }
 

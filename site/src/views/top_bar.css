@@ -25,7 +25,7 @@ time, strong { color: var(--cream); font: 700 1.3rem var(--font-heading); }
 /* The words shrink with the screen, to keep the clock and the profit on one line. If they wrap all
    the same, the bar grows. */
 @media (max-width: 640px) {
-  header { top: -30px; justify-content: space-between; column-gap: 6px; min-height: 106px; margin: 0 -10px -12px; padding: 4px 10px; border: 0; }
+  header { top: calc(-1 * var(--phone-title-height)); justify-content: space-between; column-gap: 6px; min-height: var(--phone-bar-height); margin: 0 -10px -12px; padding: 4px 10px; border: 0; }
   h1 { width: 100%; font-size: 1.15rem; text-align: center; }
   p, .run { font-size: min(1em, 4vw); }
   time, strong { font-size: min(1.05rem, 4.2vw); }
