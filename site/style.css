@@ -90,4 +90,4 @@ dialog footer { display: flex; flex-wrap: wrap; gap: 8px; justify-content: end; 
 
 /* A question's buttons stay in sight, so that giving one the focus doesn't scroll its title away. */
 dialog.confirm > :has(> button) { position: sticky; bottom: 0; margin-top: 0; }
-dialog.confirm > p { margin-bottom: 24px; }
+dialog.confirm > p { margin-block: 8px 24px; }

@@ -79,3 +79,15 @@ test "on a short screen, Enter closes a story, and goes from the takings to the 
   tab.press("enter")
   expect tab.texts(css(".clock")) == ["Tuesday 5:00"]
 }
+
+test "the title of the question about giving up is clear of the line under it" {
+  set_time_limit(120s)
+  tab = open_phone(390, 800)
+  load(tab, 1)
+  open(tab, :question)
+  for width in [320, 1280] {
+    tab.resize(width, 800)
+    title = tab.bounding_box(css("[role=alertdialog] h2"))
+    expect tab.bounding_box(css("[role=alertdialog] p")).y - (title.y + title.height) >= 4.0
+  }
+}
