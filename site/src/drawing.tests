@@ -179,14 +179,14 @@ test "the keys still work when the button that was just clicked has become disab
 }
 
 // As the game saved it before there was a button, with one piece drawn and one still in.
-const saved_earlier = `{"day":"monday","entries":[`
+const saved_before_the_button = `{"day":"monday","entries":[`
   + `{"minute":0,"move":{"load":[{"shelf":"cool","position":0},{"lane":0,"row":"back"}]}},`
   + `{"minute":0,"move":{"load":[{"shelf":"cool","position":0},{"lane":1,"row":"back"}]}},`
   + `{"minute":16,"move":{"unload":{"lane":0,"row":"back"}}}],"minute":17,"version":2}`
 
 test "a day that was saved before there was a button comes back as it was" {
   tab = open_blank_tab()
-  tab.store(:local, "journal", saved_earlier)
+  tab.store(:local, "journal", saved_before_the_button)
   tab.visit("/")
   expect tab.texts(css(".clock")) == ["Monday 5:17"] and tab.count(css(".toast")) == 0
   expect window(tab) == ["golden"] and button(tab) == "Draw out 1"

@@ -57,7 +57,7 @@ test "nothing is drawn once the shop has closed" {
   expect to_draw(before.bakery).is_empty() and workday == before
 }
 
-// The slow way, from the ticket's words: click whatever is done, until the paddle lifts no more.
+// The slow way: click whatever is done, until the paddle lifts no more.
 fn drawn_by_hand(take workday: Workday) -> Workday {
   for _ in Row.all {
     for patch in patches {

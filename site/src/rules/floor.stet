@@ -16,7 +16,8 @@ pub table Row | depth: Int | draught: Int {
 pub data Patch { lane: Lane, row: Row }
 pub Patch is Json
 
-// Back to front, which is the order in which they're drawn.
+// Back to front, and then by lane. The page paints them in this order, so that near ones cover far
+// ones. Bread comes out the other way, from the front.
 pub const patches: List<Patch> = list_patches()
 
 fn list_patches() -> List<Patch> {

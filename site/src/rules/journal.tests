@@ -38,10 +38,10 @@ test "a journal whose clock is behind its last move resumes from that move" {
 }
 
 test "a journal that was saved with no version counts as the first" {
-  expect json.decode<Journal>(saved_earlier).version == 1
+  expect json.decode<Journal>(saved_with_no_version).version == 1
 }
 
-const saved_earlier = `{"day":"tuesday","minute":20,"entries":[`
+const saved_with_no_version = `{"day":"tuesday","minute":20,"entries":[`
   + `{"minute":0,"move":{"load":[{"shelf":"cool","position":0},{"lane":0,"row":"back"}]}},`
   + `{"minute":0,"move":{"load":[{"shelf":"cool","position":0},{"lane":1,"row":"middle"}]}},`
   + `{"minute":0,"move":{"load":[{"shelf":"cool","position":0},{"lane":2,"row":"front"}]}},`
@@ -57,7 +57,8 @@ const saved_earlier = `{"day":"tuesday","minute":20,"entries":[`
   + `{"minute":18,"move":"rake_out"}]}`
 
 test "a day that was saved before, with every kind of move, still comes back the same" {
-  bakery = json.decode<Journal>(saved_earlier).replay() else panic("every move was accepted then")
+  bakery =
+    json.decode<Journal>(saved_with_no_version).replay() else panic("every move was accepted then")
   items = bakery.kitchen.items
   expect items[..6].map(item => item.place)
     == [:hens, :sold(:order(1), 6), :sold(:order(1), 6), :hens, :hens, :hens]
