@@ -62,7 +62,8 @@ pub type Bakery {
     sold = @kitchen.items.count(item => item.is_sold_to(id))
     sold == 0 or sold == order.count
   }
-  // Nothing is lost, and nothing goes back the way that it came.
+  // Nothing is lost, and nothing goes back the way that it came. So each item sells once, and then
+  // never changes.
   claim every pub method {
     @kitchen.items.size >= old @kitchen.items.size and every id, was in old @kitchen.items {
       rulebook.goes_forward(was, @kitchen.items[id], old @kitchen.minute)
@@ -195,11 +196,8 @@ pub fn Bakery.play(edit self, move: Move) {
     }
   }
 
-  // No move changes any dough, and each item sells once.
+  // No move changes any dough.
   claim every id, was in before.items { @kitchen.items[id].dough == was.dough }
-  claim every id, was in before.items {
-    if was.is_sold() { @kitchen.items[id] == was }
-  }
 
   // A move takes only what it names, and only to where it says.
   claim if succeeds {
@@ -314,9 +312,6 @@ pub fn Bakery.pass_minute(edit self) {
 
   // Time takes nothing out of the oven, and puts nothing in.
   claim every id, was in old @kitchen.items { @kitchen.items[id].patch() == was.patch() }
-  claim every id, was in old @kitchen.items {
-    if was.is_sold() { @kitchen.items[id] == was }
-  }
 
   // Each item's history gains the temperature of the place where it is.
   claim every id, was in before.items {

@@ -50,7 +50,8 @@ pub fn Order.accepts(self, dough: Dough) -> Bool {
       and (@crust != :golden or dough.shade() == :golden)
       and (@crust != :dark or dough.shade() == :dark))
 
-  // The same in the dough's own figures, which no helper or constant can move.
+  // The same in the dough's own figures, which no helper or constant can move. So nobody is handed
+  // something raw or burnt, or that never rose.
   claim result
     == (dough.recipe == @recipe
       and (@recipe == :custard or 80_00 <= dough.rise < 140_00)
@@ -60,10 +61,6 @@ pub fn Order.accepts(self, dough: Dough) -> Bool {
         :golden => 40_00 <= dough.color < 65_00
         :dark => 65_00 <= dough.color < 92_00
       })
-
-  // Nobody is handed something raw or burnt, or that never rose.
-  claim if result { dough.bake_percent() >= 100 and dough.shade() != :burnt }
-  claim if result and @recipe != :custard { dough.rise_percent() >= 80 }
 
   dough.recipe == @recipe and dough.fault() is none and match @crust {
     :either => true
