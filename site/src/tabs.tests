@@ -216,6 +216,29 @@ test "a tab says once that it can't follow what another saves, and leaves that a
   expect times_told(tab, notice) == 1 and times_told(tab, why) == 0
 }
 
+test "one notice takes over from another, and only the one about following goes by itself" {
+  tab = open_tab("/")
+  lost = "couldn't be brought back"
+  good = Journal { minute: 3, version: rules_version }
+  bad = Journal { ..good, entries: [Entry { minute: 0, move: :rake_out }] }
+  for (journal, times_why, times_lost) in [(good, 1, 0), (bad, 0, 1), (good, 1, 1), (bad, 0, 2)] {
+    tab.store(:local, "journal", json.encode(journal))
+    expect (times_told(tab, why), times_told(tab, lost)) == (times_why, times_lost)
+  }
+
+  tab.click("Mix buns")
+  expect times_told(tab, lost) == 2
+}
+
+test "a tab that catches up as it begins a new day has nothing to explain" {
+  tab = open_tab("/")
+  tab.click("Choose a day")
+  untouched = Journal { day: :sunday, version: rules_version }
+  tab.store(:local, "journal", json.encode(untouched), is_heard: false)
+  always(() => times_told(tab, why) == 0, () => tab.click(css("#day-tuesday")))
+  expect summary(tab) == ["Tuesday 5:00", "0 sous"]
+}
+
 fn saved(tab: BrowserTab) -> Journal {
   json.decode<Journal>(tab.stored(:local, "journal") else panic("nothing has been saved"))
 }
