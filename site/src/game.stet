@@ -3,6 +3,7 @@ import storage
 import widgets/dialog
 import widgets/toasts
 import ./chimes
+import ./notices
 import ./records
 import ./rules/bakery { Move }
 import ./rules/batch
@@ -21,13 +22,6 @@ pub data Stroke { number: Int, patch: Patch, drawn_out: Dough? }
 // The clock stands still while one of these is open.
 pub type Overlay = story(item: Int) | closing | week | help
 
-// Why the day on screen isn't the one that the baker left there.
-table Notice | text: Str {
-  following  | "The day has moved on in another tab, so this one has paused to keep up with it."
-  lost       | "Your saved day couldn't be brought back, so this is a fresh one."
-  new_rules  | "The rules have changed since your day was saved, so it starts afresh."
-}
-
 const overnight_tray = Slot { shelf: :cool, position: 0 }
 
 pub var is_running = false
@@ -40,9 +34,6 @@ var workday = Workday(:monday)
 
 live journal =
   storage.slot("journal", Journal { version: rules_version }, on.outside_change: follow())
-
-// What the baker has been told since last playing in this tab.
-var told: Notice? = none
 
 pub live day = @workday.journal.day
 pub live shop = @workday.bakery
@@ -70,36 +61,23 @@ fn bring_back() -> Bool {
   saved = @journal.value
   resumed = if @journal.is_unreadable { none } else { Workday.resume(saved) }
   if resumed is none {
-    report(if saved.version == rules_version { :lost } else { :new_rules })
+    notices.report(if saved.version == rules_version { :lost } else { :new_rules })
   }
 
   @workday = resumed else Workday(saved.day)
   resumed is not none
 }
 
-// Another tab saves each minute, and once is enough to say it.
-fn report(notice: Notice) {
-  if @told != notice { toasts.show(notice.text, kind: :error, duration: 0s) }
-  @told = notice
-}
-
 // Shows the day that another tab has saved, and drops whatever referred to the one before.
 fn follow() {
   // If storage was only cleared, the day here is all that's left.
   if @journal.found is none and not @journal.is_unreadable { return }
-  if bring_back() { @told = :following }
+  if bring_back() { notices.report(:following) }
   @is_running = false
   @held = none
   @stroke = none
   if ask_to_give_up.running or @overlay is some(:story(_) | :closing) { close_overlay() }
   ask_to_give_up.stop()
-}
-
-// A forgotten tab may not be seen for hours, so this stays until it's dismissed or play goes on.
-task explain_following {
-  run while @told == :following
-
-  _ = await toasts.show_with_button(Notice.following.text, "OK", duration: 0s)
 }
 
 // A tab that was frozen may have missed a save. If it has, it follows now and this returns true,
@@ -115,7 +93,7 @@ fn catch_up() -> Bool {
 fn save() {
   latest = copy @workday.journal
   @journal.change(saved => saved = copy latest)
-  @told = none
+  notices.reset()
 }
 
 task keep_time {
@@ -131,16 +109,17 @@ task keep_time {
 fn pass_minute() {
   if catch_up() { return }
   waiting = @shop.orders_that_are(:waiting)
-  baked = baked_patches()
+  was_fit = fit_patches()
   @workday.pass_minute()
-  if baked_patches().any(patch => not baked.has(patch)) { chimes.ring(:baked) }
+  if fit_patches().any(patch => not was_fit.has(patch)) { chimes.ring(:baked) }
   if @shop.orders.any(order => order.placed == @kitchen.minute) { chimes.ring(:order) }
   for id in waiting { announce(id) }
   save()
   close_if_done()
 }
 
-fn baked_patches() -> List<Patch> {
+// The patches whose piece is fit to sell.
+fn fit_patches() -> List<Patch> {
   @kitchen.items.filter(item => item.dough.fault() is none).filter_map(item => item.patch())
 }
 
@@ -202,7 +181,7 @@ task pause_when_hidden {
 pub fn toggle_clock() {
   if catch_up() { return }
   if @shop.is_closed() { @overlay = :closing } else { @is_running = not @is_running }
-  @told = none
+  notices.reset()
 }
 
 pub fn toggle_speed() { @is_fast = not @is_fast }
