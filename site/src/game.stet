@@ -1,5 +1,4 @@
 // The day that's being played, its clock, and what the baker has in hand.
-import storage
 import widgets/dialog
 import widgets/toasts
 import ./chimes
@@ -10,11 +9,12 @@ import ./rules/batch
 import ./rules/days { Day }
 import ./rules/dough { Dough }
 import ./rules/floor { Patch }
-import ./rules/journal { Journal, Workday }
+import ./rules/journal { Journal }
 import ./rules/recipe { Recipe }
 import ./rules/refusal { Refusal }
 import ./rules/shelves { Slot }
 import ./rules/version { rules_version }
+import ./saving { saved_day }
 
 // One trip of the paddle. Each has a new number, so that it's drawn afresh.
 pub data Stroke { number: Int, patch: Patch, drawn_out: Dough? }
@@ -30,19 +30,17 @@ pub var held: Slot? = overnight_tray
 pub var stroke: Stroke? = none
 pub var overlay: Overlay? = none
 
-var workday = Workday(:monday)
+// This is private, so that only the functions here can change the day.
+live today = saved_day(on.follow: stand_back())
 
-live journal =
-  storage.slot("journal", Journal { version: rules_version }, on.outside_change: follow())
-
-pub live day = @workday.journal.day
-pub live shop = @workday.bakery
+pub live day = @today.workday.journal.day
+pub live shop = @today.workday.bakery
 pub live kitchen = @shop.kitchen
 pub live batch_size = batch.to_draw(@shop).size
 
 // Whether there's work to lose, which may have been done before the shop opened.
 live is_under_way =
-  @workday.journal != Journal { day: @day, version: rules_version } and not @shop.is_closed()
+  @today.workday.journal != Journal { day: @day, version: rules_version } and not @shop.is_closed()
 
 pub live held_dough: Dough? = if @held is some(slot) {
   @kitchen.tray_at(slot).first()
@@ -52,48 +50,17 @@ pub live held_dough: Dough? = if @held is some(slot) {
 
 // A day that was left half done comes back paused.
 task resume {
-  _ = bring_back()
-  if not @workday.journal.entries.is_empty() { @held = none }
+  _ = @today.bring_back()
+  if not @today.workday.journal.entries.is_empty() { @held = none }
 }
 
-// Takes up the saved day, or else starts afresh, says why and returns false.
-fn bring_back() -> Bool {
-  saved = @journal.value
-  resumed = if @journal.is_unreadable { none } else { Workday.resume(saved) }
-  if resumed is none {
-    notices.report(if saved.version == rules_version { :lost } else { :new_rules })
-  }
-
-  @workday = resumed else Workday(saved.day)
-  resumed is not none
-}
-
-// Shows the day that another tab has saved, and drops whatever referred to the one before.
-fn follow() {
-  // If storage was only cleared, the day here is all that's left.
-  if @journal.found is none and not @journal.is_unreadable { return }
-  if bring_back() { notices.report(:following) }
+// Another tab's day has taken over, so this one pauses and drops whatever referred to its own.
+fn stand_back() {
   @is_running = false
   @held = none
   @stroke = none
   if ask_to_give_up.running or @overlay is some(:story(_) | :closing) { close_overlay() }
   ask_to_give_up.stop()
-}
-
-// A tab that was frozen may have missed a save. If it has, it follows now and this returns true,
-// since whatever it was about to do was meant for a day that's gone.
-fn catch_up() -> Bool {
-  before = copy @workday.journal
-  @journal.read_again()
-  @workday.journal != before
-}
-
-// After a failed save this tab follows no other. `change` then refuses to erase what another has
-// saved meanwhile, which `set` would do.
-fn save() {
-  latest = copy @workday.journal
-  @journal.change(saved => saved = copy latest)
-  notices.reset()
 }
 
 task keep_time {
@@ -107,14 +74,13 @@ task keep_time {
 }
 
 fn pass_minute() {
-  if catch_up() { return }
+  if @today.catch_up() { return }
   waiting = @shop.orders_that_are(:waiting)
   was_fit = fit_patches()
-  @workday.pass_minute()
+  @today.pass_minute()
   if fit_patches().any(patch => not was_fit.has(patch)) { chimes.ring(:baked) }
   if @shop.orders.any(order => order.placed == @kitchen.minute) { chimes.ring(:order) }
   for id in waiting { announce(id) }
-  save()
   close_if_done()
 }
 
@@ -131,7 +97,7 @@ fn close_if_done() {
 }
 
 pub fn choose(chosen: Day) {
-  _ = catch_up()
+  _ = @today.catch_up()
   if @is_under_way { ask_to_give_up(chosen) } else { begin(chosen) }
 }
 
@@ -144,17 +110,16 @@ action ask_to_give_up(chosen: Day) {
     accept: "Give up",
     decline: "Keep baking",
   )
-  if is_sure and not catch_up() { begin(chosen) } else { close_overlay() }
+  if is_sure and not @today.catch_up() { begin(chosen) } else { close_overlay() }
 }
 
 fn begin(chosen: Day) {
-  @workday = Workday(chosen)
+  @today.begin(chosen)
   @is_running = false
   @is_fast = false
   @held = overnight_tray
   @stroke = none
   @overlay = none
-  save()
 }
 
 // Says how an order has ended, if it has.
@@ -179,7 +144,7 @@ task pause_when_hidden {
 }
 
 pub fn toggle_clock() {
-  if catch_up() { return }
+  if @today.catch_up() { return }
   if @shop.is_closed() { @overlay = :closing } else { @is_running = not @is_running }
   notices.reset()
 }
@@ -188,10 +153,9 @@ pub fn toggle_speed() { @is_fast = not @is_fast }
 
 // Makes a move, or else says why it can't be made and returns false.
 fn attempt(move: Move) -> Bool {
-  if catch_up() { return false }
-  @workday.play(move) catch Refusal(refusal) { return refuse(refusal) }
+  if @today.catch_up() { return false }
+  @today.play(move) catch Refusal(refusal) { return refuse(refusal) }
   if @held_dough is none { @held = none }
-  save()
   close_if_done()
   true
 }
@@ -218,9 +182,8 @@ pub fn use_paddle(patch: Patch) {
 }
 
 pub fn draw_batch() {
-  if catch_up() or @batch_size == 0 { return }
-  @workday.draw_batch()
-  save()
+  if @today.catch_up() or @batch_size == 0 { return }
+  @today.draw_batch()
 }
 
 pub fn tend_fire() {

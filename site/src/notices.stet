@@ -2,9 +2,9 @@
 import widgets/toasts
 
 pub table Notice | text: Str {
-  following  | "The day has moved on in another tab, so this one has paused to keep up with it."
-  lost       | "Your saved day couldn't be brought back, so this is a fresh one."
-  new_rules  | "The rules have changed since your day was saved, so it starts afresh."
+  following      | "The day has moved on in another tab, so this one has paused to keep up with it."
+  lost           | "Your saved day couldn't be brought back, so this is a fresh one."
+  new_rules      | "The rules have changed since your day was saved, so it starts afresh."
 }
 
 // Another tab saves each minute, and once is enough to say it.
