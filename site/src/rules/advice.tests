@@ -1,20 +1,11 @@
 import ./crowd { Crowd }
 import ./days { Day }
+import ./fixtures { baguette, baguettes, cool_tray, one, wait, warm_tray }
 import ./floor { Patch }
 import ./shelves { Slot }
 
-const overnight = Slot { shelf: :cool, position: 0 }
-
-fn wait(edit bakery: Bakery, minutes: Int) {
-  for _ in 0..minutes { bakery.pass_minute() }
-}
-
 fn wanting(recipe: Recipe, crust: order.Crust = :either) -> Bakery {
   Bakery([Order { ..one(recipe, due: 300), crust }])
-}
-
-fn one(recipe: Recipe, due: Int) -> Order {
-  Order { customer: :remy, recipe, count: 1, crust: :either, placed: 0, due }
 }
 
 test "she takes an order from the bowl to the counter" {
@@ -25,10 +16,10 @@ test "she takes an order from the bowl to the counter" {
   expect advise(bakery) == :wait
   wait(edit bakery, 30)
   expect advise(bakery) == :chill(:bun)
-  bakery.play(:shift(Slot { shelf: :warm, position: 0 }))
+  bakery.play(:shift(warm_tray))
   wait(edit bakery, 50)
   expect advise(bakery) == :load(:bun, Patch { lane: 0, row: :back })
-  bakery.play(:load(overnight, patch))
+  bakery.play(:load(cool_tray, patch))
   expect advise(bakery) == :wait
   wait(edit bakery, 15)
   expect advise(bakery) == :take_out(:bun)
@@ -49,9 +40,9 @@ test "she asks for a fire when the oven has fallen too far, and says when it's e
 
 test "she notices a loaf that's done behind another" {
   var bakery = Day.monday.open()
-  bakery.play(:load(overnight, Patch { lane: 0, row: :back }))
+  bakery.play(:load(cool_tray, Patch { lane: 0, row: :back }))
   wait(edit bakery, 10)
-  bakery.play(:load(overnight, Patch { lane: 0, row: :front }))
+  bakery.play(:load(cool_tray, Patch { lane: 0, row: :front }))
   wait(edit bakery, 6)
   expect advise(bakery) == :stuck(:baguette)
 }
@@ -60,31 +51,24 @@ test "she leaves a golden baguette in for a customer who wants it dark" {
   var bakery = Bakery(wanting(:baguette, crust: :dark).orders, overnight: [
     Day.monday.open().kitchen.items[0].dough,
   ])
-  bakery.play(:load(overnight, Patch { lane: 0, row: :back }))
+  bakery.play(:load(cool_tray, Patch { lane: 0, row: :back }))
   wait(edit bakery, 16)
   expect advise(bakery) == :wait
   wait(edit bakery, 4)
   expect advise(bakery) == :take_out(:baguette)
 }
 
-fn baguette(rested: Int, baked: Int = 0, degrees: dough.Degrees = 250) -> Dough {
-  var piece = Dough(:baguette)
-  for _ in 0..rested { piece.spend(:resting(30)) }
-  for _ in 0..baked { piece.spend(:baking(degrees)) }
-  piece
-}
-
 test "a piece in the oven counts toward an order only while it could still be sold" {
   (piece, fault, short) = each(
-    (baguette(0), dough.Fault.dense, 1),
-    (baguette(50), dough.Fault.collapsed, 1),
-    (baguette(35, baked: 33), dough.Fault.burnt, 1),
-    (baguette(35, baked: 50, degrees: 180), dough.Fault.dry, 1),
-    (baguette(35), dough.Fault.doughy, 0),
-    (baguette(35, baked: 30, degrees: 180), dough.Fault.pale, 0),
+    (baguette(rested: 0), dough.Fault.dense, 1),
+    (baguette(rested: 50), dough.Fault.collapsed, 1),
+    (baguette(baked: 33), dough.Fault.burnt, 1),
+    (baguette(baked: 50, degrees: 180), dough.Fault.dry, 1),
+    (baguette(), dough.Fault.doughy, 0),
+    (baguette(baked: 30, degrees: 180), dough.Fault.pale, 0),
   )
   var bakery = Bakery(wanting(:baguette).orders, overnight: [piece])
-  bakery.play(:load(overnight, Patch { lane: 0, row: :back }))
+  bakery.play(:load(cool_tray, Patch { lane: 0, row: :back }))
   expect piece.fault() == fault and shortfall(bakery, :baguette) == short
   if short > 0 and piece.is_set() { expect advise(bakery) == :take_out(:baguette) }
 }
@@ -96,12 +80,9 @@ fn bake(edit bakery: Bakery, tray: Int, lane: floor.Lane, is_drawn: Bool = false
 }
 
 test "spare golden pieces in the window don't stand for a dark one" {
-  golden = baguette(35, baked: 16)
+  golden = baguette(baked: 16)
   var bakery = Bakery(
-    [
-      Order { ..one(:baguette, due: 100), count: 2, crust: :dark },
-      Order { ..one(:baguette, due: 110), crust: :golden },
-    ],
+    [baguettes(2, crust: :dark), baguettes(1, crust: :golden, due: 110)],
     overnight: [golden],
   )
   for _ in 0..3 { bake(edit bakery, 0, 0, is_drawn: true) }
@@ -110,8 +91,8 @@ test "spare golden pieces in the window don't stand for a dark one" {
 
 test "a spoiled piece in the oven doesn't stop a good one from going dark" {
   var bakery = Bakery(wanting(:baguette, crust: :dark).orders, overnight: [
-    baguette(35, baked: 16),
-    baguette(0),
+    baguette(baked: 16),
+    baguette(rested: 0),
   ])
   for tray in 0..2 { bake(edit bakery, tray, floor.Lane(tray)) }
   expect advise(bakery) == :wait
@@ -124,7 +105,7 @@ test "she has a golden piece served to whoever asked for golden, unless they nee
       one(:baguette, due: 100),
       Order { ..one(:baguette, due: 110), customer: :margot, count, crust: :golden },
     ],
-    overnight: [baguette(35, baked: 16)],
+    overnight: [baguette(baked: 16)],
   )
   bake(edit bakery, 0, 0, is_drawn: true)
   expect advise(bakery) == :serve(served, has_tip: true)
@@ -132,8 +113,8 @@ test "she has a golden piece served to whoever asked for golden, unless they nee
 
 test "she loads in front of a piece that's under half baked, and not once it's half" {
   (minutes, lane) = each((7, floor.Lane(0)), (8, floor.Lane(1)))
-  pieces = [baguette(35, baked: minutes), baguette(35)]
-  var bakery = Bakery([Order { ..one(:baguette, due: 100), count: 9 }], overnight: pieces)
+  pieces = [baguette(baked: minutes), baguette()]
+  var bakery = Bakery([baguettes(9)], overnight: pieces)
   expect pieces[0].bake_percent() == if minutes == 7 { 43 } else { 50 }
   bake(edit bakery, 0, 0)
   for other in 1..4 { bake(edit bakery, 1, other) }
@@ -154,7 +135,7 @@ test "she finds an overblown tray on the cool shelf, behind good ones" {
   bakery.play(:mix(:bun))
   wait(edit bakery, 45)
   for _ in 0..2 { bakery.play(:mix(:custard)) }
-  bakery.play(:shift(Slot { shelf: :warm, position: 0 }))
+  bakery.play(:shift(warm_tray))
   for _ in 0..3 { bakery.play(:mix(:bun)) }
   expect advise(bakery) == :feed_hens(:cool, :bun)
   bakery.play(:discard_tray(Slot { shelf: :cool, position: 2 }))
@@ -164,7 +145,7 @@ test "she finds an overblown tray on the cool shelf, behind good ones" {
 test "she leaves a spare tray in the cool, and fetches it once the orders need it" {
   var bakery = Bakery([one(:loaf, due: 300), Order { ..one(:loaf, due: 310), count: 3, placed: 5 }])
   for _ in 0..2 { bakery.play(:mix(:loaf)) }
-  bakery.play(:shift(Slot { shelf: :warm, position: 0 }))
+  bakery.play(:shift(warm_tray))
   expect advise(bakery) == :wait
   wait(edit bakery, 5)
   expect advise(bakery) == :warm_up(:loaf)

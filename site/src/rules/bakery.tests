@@ -1,15 +1,5 @@
 import ./days { Day }
-import ./order { Count, Crust }
-
-const warm_tray = Slot { shelf: :warm, position: 0 }
-
-fn baguettes(count: Count, crust: Crust, due: Int = 100) -> Order {
-  Order { customer: :odile, recipe: :baguette, count, crust, placed: 0, due }
-}
-
-fn wait(edit bakery: Bakery, minutes: Int) {
-  for _ in 0..minutes { bakery.pass_minute() }
-}
+import ./fixtures { baguettes, cool_tray, wait, warm_tray }
 
 fn back(lane: floor.Lane) -> Patch { Patch { lane, row: :back } }
 
@@ -32,14 +22,13 @@ fn with_three_baguettes(orders: List<Order>) -> Bakery {
 fn places(bakery: Bakery) -> List<item.Place> { bakery.kitchen.items.map(item => item.place) }
 
 test "the fixture bakes what it says" {
-  items = with_three_baguettes([baguettes(1, :either)]).kitchen.items
+  items = with_three_baguettes([baguettes(1)]).kitchen.items
   expect items.map(item => item.dough.fault()) == [:doughy, none, none]
   expect items.map(item => item.dough.shade()) == [:pale, :golden, :dark]
 }
 
 test "an order is filled whole or not at all, and only once" {
-  var bakery =
-    with_three_baguettes([baguettes(3, :either), baguettes(2, :either), baguettes(1, :dark)])
+  var bakery = with_three_baguettes([baguettes(3), baguettes(2), baguettes(1, crust: :dark)])
   expect bakery.play(:serve(0)) fails Refusal.too_few
   bakery.play(:serve(1))
   expect bakery.play(:serve(1)) fails Refusal.not_waiting
@@ -51,7 +40,7 @@ test "an order is filled whole or not at all, and only once" {
 }
 
 test "an easy customer leaves the crust that a particular one is waiting for" {
-  var bakery = with_three_baguettes([baguettes(1, :either), baguettes(1, :dark)])
+  var bakery = with_three_baguettes([baguettes(1), baguettes(1, crust: :dark)])
   bakery.play(:serve(0))
   bakery.play(:serve(1))
   expect places(bakery) == [:window(50), :sold(:order(0), 6), :sold(:order(1), 8)]
@@ -81,15 +70,17 @@ test "Saturday's dark, easy and golden orders are all filled, whoever is served 
 
 test "the tip lasts for fifteen minutes" {
   minutes = each(14, 15)
-  var bakery = with_three_baguettes([baguettes(1, :either)])
+  var bakery = with_three_baguettes([baguettes(1)])
   wait(edit bakery, minutes)
   bakery.play(:serve(0))
   expect places(bakery)[2] == :sold(:order(0), if minutes == 14 { 6 } else { 5 })
 }
 
 test "at the due time, a customer takes what's ready or goes without" {
-  var bakery =
-    with_three_baguettes([baguettes(2, :golden, due: 70), baguettes(1, :golden, due: 70)])
+  var bakery = with_three_baguettes([
+    baguettes(2, crust: :golden, due: 70),
+    baguettes(1, crust: :golden, due: 70),
+  ])
   wait(edit bakery, 3)
   expect bakery.orders_that_are(:waiting) == [0, 1]
   wait(edit bakery, 1)
@@ -98,7 +89,7 @@ test "at the due time, a customer takes what's ready or goes without" {
 }
 
 test "an order can't be served before it's placed" {
-  var bakery = with_three_baguettes([Order { ..baguettes(1, :either), placed: 67 }])
+  var bakery = with_three_baguettes([baguettes(1, placed: 67)])
   expect bakery.play(:serve(0)) fails Refusal.not_waiting
   expect not bakery.is_closed()
   wait(edit bakery, 1)
@@ -106,7 +97,7 @@ test "an order can't be served before it's placed" {
 }
 
 test "no run of moves panics, or sells more than was ordered" (steps: List<(Move, u8)>) {
-  var bakery = with_three_baguettes([baguettes(1, :either), baguettes(1, :either, due: 80)])
+  var bakery = with_three_baguettes([baguettes(1), baguettes(1, due: 80)])
   for (move, minutes) in steps {
     _ = bakery.play(move) catch Refusal(_) {}
     wait(edit bakery, minutes % 8)
@@ -116,26 +107,26 @@ test "no run of moves panics, or sells more than was ordered" (steps: List<(Move
 }
 
 test "bread in the window gets no fresher when more goes into the oven" {
-  var bakery = with_three_baguettes([baguettes(1, :either)])
+  var bakery = with_three_baguettes([baguettes(1)])
   bakery.play(:mix(:custard))
   wait(edit bakery, 15)
-  bakery.play(:load(Slot { shelf: :cool, position: 0 }, back(0)))
+  bakery.play(:load(cool_tray, back(0)))
   bakery.play(:serve(0))
   expect places(bakery)[..3] == [:window(50), :window(58), :sold(:order(0), 5)]
 }
 
 test "what the hens were given stays given when a tray is moved" {
-  var bakery = Bakery([baguettes(1, :either)])
+  var bakery = Bakery([baguettes(1)])
   for move in [Move.mix(:bun), :discard_tray(warm_tray), :mix(:loaf), :shift(warm_tray)] {
     bakery.play(move)
   }
 
-  cool_tray = item.Place.shelf(Slot { shelf: :cool, position: 0 })
-  expect places(bakery) == [:hens, :hens, :hens, cool_tray, cool_tray, cool_tray]
+  moved = item.Place.shelf(cool_tray)
+  expect places(bakery) == [:hens, :hens, :hens, moved, moved, moved]
 }
 
 test "the hens pay nothing for a tray or a crust" {
-  var bakery = with_three_baguettes([baguettes(1, :either)])
+  var bakery = with_three_baguettes([baguettes(1)])
   for move in [Move.mix(:loaf), :discard_tray(warm_tray), :discard(0)] { bakery.play(move) }
 
   // Baguettes at 3, wood at 5 and loaves at 4.

@@ -1,5 +1,6 @@
 import json
 import ./days { Day }
+import ./fixtures { wait, wait_until }
 import ./floor { Row }
 import ./journal { Journal, Workday }
 import ./recipe { Recipe }
@@ -7,10 +8,6 @@ import ./refusal { Refusal }
 import ./shelves { Shelf }
 
 fn at(lane: floor.Lane, row: Row) -> Patch { Patch { lane, row } }
-
-fn wait_until(edit workday: Workday, minute: Int) {
-  for _ in workday.journal.minute..minute { workday.pass_minute() }
-}
 
 // Loads whatever is first on the shelves.
 fn load(edit workday: Workday, patch: Patch) {
@@ -86,7 +83,7 @@ test "a batch is what clicking each done piece would draw, and it comes back aft
       _ = load(edit workday, patch) catch Refusal(_) {}
     }
 
-    wait_until(edit workday, workday.journal.minute + minutes)
+    wait(edit workday, minutes)
     left = workday.bakery.kitchen.loaded_patches().size - to_draw(workday.bakery).size
     by_hand = drawn_by_hand(workday)
     workday.draw_batch()

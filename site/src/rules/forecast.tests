@@ -1,12 +1,11 @@
+import ./fixtures { wait, warm_tray }
 import ./recipe { band }
-import ./shelves
 
 const patch = Patch { lane: 1, row: :middle }
-const tray = shelves.Slot { shelf: :warm, position: 0 }
 
 fn aged(minutes: Int) -> Kitchen {
   var kitchen = Kitchen()
-  for _ in 0..minutes { kitchen.pass_minute() }
+  wait(edit kitchen, minutes)
   kitchen
 }
 
@@ -21,9 +20,9 @@ test "the outlook is what then happens" {
   recipe = each(Recipe.baguette, Recipe.loaf, Recipe.bun)
   var kitchen = aged(each(0, 20, 45, 70, 110, 160))
   kitchen.mix(recipe)
-  for _ in 0..recipe.rising_minutes { kitchen.pass_minute() }
+  wait(edit kitchen, recipe.rising_minutes)
   told = outlook(kitchen, recipe, patch)
-  kitchen.load(tray, patch)
+  kitchen.load(warm_tray, patch)
   var first_fit: (Int, dough.Shade)? = none
   for minute in 1..120 {
     kitchen.pass_minute()

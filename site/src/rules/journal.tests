@@ -1,3 +1,5 @@
+import ./fixtures { wait }
+
 test "a replay gives the same bakery as the play did" (steps: List<(Move, u8)>) {
   var journal = Journal { day: :tuesday }, bakery = Day.tuesday.open()
   for (move, minutes) in steps {
@@ -19,7 +21,7 @@ test "a day in play comes back from its saved text" (day: Day, steps: List<(Move
   var workday = Workday(day)
   for (move, minutes) in steps {
     _ = workday.play(move) catch Refusal(_) {}
-    for _ in 0..minutes % 16 { workday.pass_minute() }
+    wait(edit workday, minutes % 16)
   }
 
   expect Workday.resume(json.decode<Journal>(json.encode(workday.journal))) == workday
@@ -27,7 +29,7 @@ test "a day in play comes back from its saved text" (day: Day, steps: List<(Move
 
 test "a day's clock stops at closing time, so that its journal stays true" {
   var workday = Workday(:monday)
-  for _ in 0..250 { workday.pass_minute() }
+  wait(edit workday, 250)
   expect workday.bakery.kitchen.minute == 200 and workday.journal.replay() == workday.bakery
 }
 

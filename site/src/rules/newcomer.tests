@@ -5,6 +5,7 @@ import ./bakery { Bakery, Move }
 import ./batch
 import ./days { Day, clock_time }
 import ./dough { Dough, Ripeness }
+import ./fixtures { baguette, one, wait }
 import ./floor { Patch, Row, patches }
 import ./order { Count, Crust, Customer, Order }
 import ./recipe { Recipe, band }
@@ -26,7 +27,7 @@ test "her advice holds up, whatever the baker did before" (day: Day, steps: Step
       :fill_oven(slot) => for patch in patches {
         _ = bakery.play(:load(slot, patch)) catch Refusal(_) {}
       }
-      :dawdle(minutes) => for _ in 0..minutes { bakery.pass_minute() }
+      :dawdle(minutes) => wait(edit bakery, minutes)
       :obey(minutes) => obey(edit bakery, minutes)
     }
 
@@ -97,14 +98,8 @@ type Wishes = List<(Crust, Few, Few)> where it.size <= 4
 fn orders_for(wishes: Wishes, recipe: Recipe, due: Int) -> List<Order> {
   var orders = List<Order>()
   for at, (crust, count, delay) in wishes {
-    orders.push(Order {
-      customer: Customer.all[at],
-      recipe,
-      count: Count(max(count, 1)),
-      crust,
-      placed: 0,
-      due: due + delay,
-    })
+    plain = one(recipe, due: due + delay)
+    orders.push(Order { ..plain, customer: Customer.all[at], count: Count(max(count, 1)), crust })
   }
 
   orders
@@ -118,7 +113,8 @@ test "she shares out a batch, whatever is ordered and whatever is in the window"
 ) {
   orders = orders_for(wishes, :baguette, due: 100)
   if orders.is_empty() { return }
-  var bakery = Bakery(orders, overnight: [baked_for(16), baked_for(25), baked_for(16)])
+  var bakery =
+    Bakery(orders, overnight: [baguette(baked: 16), baguette(baked: 25), baguette(baked: 16)])
   for position, count in [golden, dark, in_oven] {
     for patch in patches[..count] {
       bakery.play(:load(Shelf.cool.slots()[position], patch))
@@ -138,7 +134,7 @@ test "her advice holds up through a bake, whatever crusts are wanted and whateve
   while piece.ripeness() == :young { piece.spend(:resting(30)) }
   var bakery = Bakery(orders_for(wishes, recipe, due: 300), overnight: [piece, piece, piece])
   while bakery.kitchen.oven.degrees() > band(recipe).high { bakery.pass_minute() }
-  for _ in 1..delay { bakery.pass_minute() }
+  wait(edit bakery, delay - 1)
   obey(edit bakery, 45)
 }
 
@@ -152,7 +148,7 @@ test "she's right about the tip, whatever is ordered and however old each piece 
 ) {
   if wishes.is_empty() { return }
   orders = orders_for(wishes, :baguette, due: 200)
-  var bakery = Bakery(orders, overnight: [baked_for(16), baked_for(25)])
+  var bakery = Bakery(orders, overnight: [baguette(baked: 16), baguette(baked: 25)])
   for (is_dark, minutes) in window {
     tray = Shelf.cool.slots()[if is_dark { 1 } else { 0 }]
     if bakery.kitchen.tray_at(tray).is_empty() { continue }
@@ -196,16 +192,6 @@ test "she saves what she can of a lane, whatever is in it" (lane: Lane) {
     bakery.pass_minute()
   }
 }
-
-fn baked_for(minutes: Int) -> Dough {
-  var piece = Dough(:baguette)
-  for _ in 0..35 { piece.spend(:resting(30)) }
-  for _ in 0..minutes { piece.spend(:baking(250)) }
-  piece
-}
-
-expect [16, 25].map(minutes => (baked_for(minutes).fault(), baked_for(minutes).shade()))
-  == [(none, :golden), (none, :dark)]
 
 fn obey(edit bakery: Bakery, minutes: Int) {
   for _ in 0..minutes {

@@ -2,14 +2,10 @@ import ./apprentice
 import ./bakery { Bakery }
 import ./crowd { Crowd }
 import ./days { Day }
-import ./dough { Dough }
+import ./fixtures { baguette, baguettes, wait_until }
 import ./floor { patches }
 import ./order { Count, Crust }
 import ./shelves { Shelf }
-
-fn wait_until(edit bakery: Bakery, minute: Int) {
-  while bakery.kitchen.minute < minute { bakery.pass_minute() }
-}
 
 // Fills the floor from the back, with whatever is first on the shelves.
 fn load(edit bakery: Bakery, count: Int, shelf: Shelf = :cool) {
@@ -104,21 +100,11 @@ test "everyone in every crowd passes, and what they're seen to pay is what's in 
     == outcomes(bakery).sum(outcome => if outcome is :paid(coins) { coins } else { 0 })
 }
 
-fn baguette(baked_for: Int) -> Dough {
-  var piece = Dough(:baguette)
-  for _ in 0..35 { piece.spend(:resting(30)) }
-  for _ in 0..baked_for { piece.spend(:baking(250)) }
-  piece
-}
-
-fn baguettes(count: Count, crust: Crust = :either, placed: Int = 0, due: Int = 100) -> Order {
-  Order { customer: :odile, recipe: :baguette, count, crust, placed, due }
-}
-
 // One golden baguette is in the window from the start, and two field hands will pass.
 fn with_one_baguette(order: Order) -> Bakery {
-  var bakery =
-    Bakery([order], overnight: [baguette(16)], crowds: [Crowd { folk: :field_hands, size: 2 }])
+  var bakery = Bakery([order], overnight: [baguette(baked: 16)], crowds: [
+    Crowd { folk: :field_hands, size: 2 },
+  ])
   load(edit bakery, 1)
   draw(edit bakery, 0)
   bakery
@@ -170,7 +156,7 @@ test "the pick is what trying the orders without each piece would find" (
   wishes: Wishes,
 ) {
   window = pieces.map(((bake, age)) => Item {
-    dough: baguette([8, 16, 25][Int(bake)]),
+    dough: baguette(baked: [8, 16, 25][Int(bake)]),
     place: :window(4 + age),
   })
 
