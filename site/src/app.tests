@@ -1,6 +1,8 @@
 import json
 import test_tabs { BrowserTab, css, open_blank_tab, open_tab, role, wait }
-import ./playing { bake_two, open_at, pass }
+import ./playing {
+  bake_two, choose_day, click_each, open_at, open_day, open_with_text, pass, reload_with_text,
+}
 import ./rules/bakery { Move }
 import ./rules/days { Day }
 import ./rules/journal { Entry, Journal }
@@ -35,9 +37,7 @@ test "leaving the tab stops the clock" {
 }
 
 test "a reload brings back the day as it was, paused" {
-  tab = open_tab("/")
-  tab.click("Choose a day")
-  tab.click(css("#day-tuesday"))
+  tab = open_day("tuesday")
   tab.click("Mix loaves")
   bake_two(tab)
   tab.click("Serve Rémy the shepherd")
@@ -74,10 +74,7 @@ test "each kind of move is saved as it's made, and so is each minute and a new d
   set_time_limit(120s)
   tab = open_tab("/")
   var seen = List<List<Text>>()
-  for target in ["Lane 1, front", "Lane 2, front", "Lane 3, front", "Mix buns"] {
-    tab.click(target)
-  }
-
+  click_each(tab, ["Lane 1, front", "Lane 2, front", "Lane 3, front", "Mix buns"])
   check_reload(tab, edit seen)
   tab.click(css("#tray-cool-2"))
   tab.click("Lane 4, front")
@@ -100,7 +97,8 @@ test "each kind of move is saved as it's made, and so is each minute and a new d
   tab.click(css(".for-sale li:first-child .crust"))
   tab.click("Give it to the hens")
   check_reload(tab, edit seen)
-  for target in ["Choose a day", css("#day-friday"), "Give up"] { tab.click(target) }
+  choose_day(tab, "friday")
+  tab.click("Give up")
   check_reload(tab, edit seen)
 }
 
@@ -123,9 +121,8 @@ test "a saved day that can't be read or replayed starts afresh, and says so" {
     version: rules_version,
   })
 
-  for saved in ["\{ not JSON", refused] {
-    tab.store(:local, "journal", saved)
-    tab.reload()
+  for text in ["\{ not JSON", refused] {
+    reload_with_text(tab, text)
     expect tab.texts(css(".clock")) == ["Monday 5:00"] and tab.is_visible(lost_day)
   }
 }
@@ -141,9 +138,7 @@ fn sunday_marked(version: Int) -> Text {
 }
 
 test "a day that was saved under these rules comes back, with no notice" {
-  tab = open_blank_tab()
-  tab.store(:local, "journal", sunday_marked(rules_version))
-  tab.visit("/")
+  tab = open_with_text(sunday_marked(rules_version))
   expect tab.texts(css(".clock, .purse strong")) == ["Sunday 5:10", "-4 sous"]
   expect not tab.is_visible(rules_changed) and not tab.is_visible(lost_day)
 }
@@ -184,8 +179,7 @@ test "whatever was saved, either it comes back or the baker is told" (
   text = json.encode(journal)
   tab = open_tab("/")
   expect not tab.is_visible(lost_day)
-  tab.store(:local, "journal", if is_cut_short { text.first_bytes(text.size - 1) } else { text })
-  tab.reload()
+  reload_with_text(tab, if is_cut_short { text.first_bytes(text.size - 1) } else { text })
   expect tab.is_visible(lost_day) == (tab.texts(css(".clock")) != ["{day.title} 5:09"])
 }
 

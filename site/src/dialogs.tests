@@ -1,6 +1,6 @@
 // How the dialogs open.
 import test_tabs { BrowserTab, css }
-import ./playing { choose_day, encloses, load, open_phone, pass, skip_to }
+import ./playing { choose_day, close_monday, encloses, load, open_phone, skip_to }
 
 with test_tabs
 
@@ -17,8 +17,7 @@ test "on a sideways phone, a story opens at its title and the takings at their s
   tab.tap(css(".for-sale li:first-child .crust"))
   expect is_in_sight(tab, ".story h2")
   tab.tap("Close")
-  skip_to(tab, 199)
-  pass(tab, 1)
+  close_monday(tab)
   expect is_in_sight(tab, ".award")
 }
 
@@ -74,8 +73,7 @@ test "on a short screen, Enter closes a story, and goes from the takings to the 
   open(tab, :story)
   tab.press("enter")
   expect tab.count(css("dialog")) == 0 and tab.count(css(".crust")) == 1
-  skip_to(tab, 199)
-  pass(tab, 1)
+  close_monday(tab)
   tab.press("enter")
   expect tab.texts(css(".clock")) == ["Tuesday 5:00"]
 }

@@ -1,6 +1,6 @@
 // Drawing out a batch, as the baker sees it.
 import test_tabs { BrowserTab, css, open_blank_tab, open_tab, wait }
-import ./playing { load, open_day, pass, skip_to }
+import ./playing { click_each, load, open_day, open_with_text, pass, skip_to }
 
 with test_tabs
 
@@ -72,11 +72,8 @@ test "what isn't done stays in, and the tray stays in hand" {
 test "a burnt custard is done though it isn't baked, and a baguette though it never rose" {
   set_time_limit(120s)
   tab = open_tab("/")
-  for target in ["Mix custards", "Mix baguettes"] { tab.click(target) }
-  for target in [css("#tray-cool-3"), "Lane 1, back", css("#tray-warm-1"), "Lane 2, back"] {
-    tab.click(target)
-  }
-
+  click_each(tab, ["Mix custards", "Mix baguettes"])
+  click_each(tab, [css("#tray-cool-3"), "Lane 1, back", css("#tray-warm-1"), "Lane 2, back"])
   pass(tab, 6)
   expect tab.texts(css("#patch-1-back .tag")) == ["57%"] and button(tab) == nothing
   pass(tab, 1)
@@ -154,7 +151,7 @@ test "D draws nothing behind a story, the week or a question, even after a click
   tab.click("Lane 1, back")
   openers: List<Text> =
     each([css(".crust")], ["Choose a day"], ["Choose a day", css("#day-friday")])
-  for target in openers { tab.click(target) }
+  click_each(tab, openers)
   tab.press("d")
   tab.click(css("dialog h2", showing: if openers.size == 2 { "Give up" } else { "" }))
   tab.press("d")
@@ -185,9 +182,7 @@ const saved_before_the_button = `{"day":"monday","entries":[`
   + `{"minute":16,"move":{"unload":{"lane":0,"row":"back"}}}],"minute":17,"version":2}`
 
 test "a day that was saved before there was a button comes back as it was" {
-  tab = open_blank_tab()
-  tab.store(:local, "journal", saved_before_the_button)
-  tab.visit("/")
+  tab = open_with_text(saved_before_the_button)
   expect tab.texts(css(".clock")) == ["Monday 5:17"] and tab.count(css(".toast")) == 0
   expect window(tab) == ["golden"] and button(tab) == "Draw out 1"
 }

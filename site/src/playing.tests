@@ -21,8 +21,12 @@ pub fn open_phone(width: Int, height: Int) -> BrowserTab {
   tab
 }
 
+pub fn click_each(tab: BrowserTab, targets: [Str]) {
+  for target in targets { tab.click(target) }
+}
+
 pub fn choose_day(tab: BrowserTab, day: Str) {
-  for target in ["Choose a day", css("#day-{day}")] { tab.click(target) }
+  click_each(tab, ["Choose a day", css("#day-{day}")])
 }
 
 // Fills the floor from the back with the overnight baguettes.
@@ -54,19 +58,51 @@ pub fn pass(tab: BrowserTab, minutes: Int) {
   if tab.is_visible("Pause") { tab.click("Pause") }
 }
 
-// Opens the page on a day that the apprentice has played up to some minute.
-pub fn open_at(day: Day, minute: Int) -> BrowserTab {
-  tab = open_tab("/")
-  tab.store(:local, "journal", json.encode(apprentice.play(day, until: minute)))
+// Leaves the bakery alone until some minute, without drawing the minutes between.
+pub fn skip_to(tab: BrowserTab, minute: Int) { reload_with(tab, Journal { ..saved(tab), minute }) }
+
+// Lets a Monday run out, so that its takings open.
+pub fn close_monday(tab: BrowserTab) {
+  skip_to(tab, 199)
+  pass(tab, 1)
+}
+
+pub fn saved(tab: BrowserTab) -> Journal {
+  json.decode<Journal>(tab.stored(:local, "journal") else panic("nothing has been saved"))
+}
+
+// Saves a day as another tab would. If it isn't heard, it's as if every open tab were frozen.
+pub fn store(tab: BrowserTab, journal: Journal, is_heard: Bool = true) {
+  tab.store(:local, "journal", json.encode(journal), is_heard)
+}
+
+pub fn reload_with(tab: BrowserTab, journal: Journal, is_heard: Bool = true) {
+  store(tab, journal, is_heard)
   tab.reload()
+}
+
+pub fn open_with(journal: Journal) -> BrowserTab {
+  tab = open_tab("/")
+  reload_with(tab, journal)
   tab
 }
 
-// Leaves the bakery alone until some minute, without drawing the minutes between.
-pub fn skip_to(tab: BrowserTab, minute: Int) {
-  saved = tab.stored(:local, "journal") else panic("nothing has been saved")
-  tab.store(:local, "journal", json.encode(Journal { ..json.decode<Journal>(saved), minute }))
+// Opens the page on a day that the apprentice has played up to some minute.
+pub fn open_at(day: Day, minute: Int) -> BrowserTab {
+  open_with(apprentice.play(day, until: minute))
+}
+
+// For a save that's damaged, or that an older page wrote.
+pub fn reload_with_text(tab: BrowserTab, text: Str) {
+  tab.store(:local, "journal", text)
   tab.reload()
+}
+
+pub fn open_with_text(text: Str) -> BrowserTab {
+  tab = open_blank_tab()
+  tab.store(:local, "journal", text)
+  tab.visit("/")
+  tab
 }
 
 pub fn encloses(outer: BoundingBox, inner: BoundingBox) -> Bool {

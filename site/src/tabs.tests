@@ -1,8 +1,7 @@
 // A browser has one day, however many tabs are open on it.
-import json
 import test_tabs { BrowserTab, css, open_tab, role, wait }
 import ./chimes { Bells, Chime }
-import ./playing { bake_two, load, pass, skip_to }
+import ./playing { bake_two, choose_day, click_each, close_monday, load, pass, saved, store }
 import ./rules/days { Day, clock_time }
 import ./rules/journal { Entry, Journal }
 import ./rules/version { rules_version }
@@ -19,17 +18,12 @@ fn summary(tab: BrowserTab) -> List<Text> {
   tab.texts(css(".clock, .purse strong, .warm .contents"))
 }
 
-fn choose(tab: BrowserTab, day: Str) {
-  tab.click("Choose a day")
-  tab.click(css("#day-{day}"))
-}
-
 const sunday_begun: List<Text> = ["Sunday 5:10", "-4 sous", "3 loaves"]
 
 // The first tab is left on Monday at 5:00, while the second begins a Sunday.
 fn forgotten_and_busy() -> (BrowserTab, BrowserTab) {
   (forgotten, busy) = (open_tab("/"), open_tab("/"))
-  choose(busy, "sunday")
+  choose_day(busy, "sunday")
   busy.click("Mix loaves")
   pass(busy, 10)
   (forgotten, busy)
@@ -48,11 +42,11 @@ test "a move in a forgotten tab adds to the day that another has begun" {
 
 test "a forgotten tab asks before it gives up the day that another has begun" {
   (forgotten, busy) = forgotten_and_busy()
-  choose(forgotten, "tuesday")
+  choose_day(forgotten, "tuesday")
   expect forgotten.is_visible("Give up on this Sunday?")
   forgotten.click("Keep baking")
   expect [forgotten, busy].all(tab => summary(tab) == sunday_begun)
-  choose(forgotten, "tuesday")
+  choose_day(forgotten, "tuesday")
   forgotten.click("Give up")
   expect [forgotten, busy].all(tab => summary(tab) == ["Tuesday 5:00", "0 sous"])
 }
@@ -105,7 +99,7 @@ test "a tab that follows closes a story or a question, but not the help or the w
   second.click("Mix buns")
   expect first.count(role(:dialog)) == 0
 
-  choose(first, "friday")
+  choose_day(first, "friday")
   expect first.is_visible("Give up")
   second.click("Mix buns")
   expect not first.is_visible("Give up") and first.count(role(:dialog)) == 0
@@ -122,8 +116,7 @@ test "a tab follows a day to its close, and its takings go when the next day beg
   set_time_limit(120s)
   (first, second) = (open_tab("/"), open_tab("/"))
   second.click("Mix buns")
-  skip_to(second, 199)
-  pass(second, 1)
+  close_monday(second)
   first.click("See the takings")
   expect first.texts(css(".closing dd"))[5] == "-2 sous"
   second.click("On to Tuesday")
@@ -140,7 +133,7 @@ test "a tab that missed a save catches up, and doesn't act on the day that it ha
     (["Open the shop"], none),
     (["Choose a day", css("#day-friday")], "Give up"),
   )
-  for target in first_steps { tab.click(target) }
+  click_each(tab, first_steps)
   save_unheard(tab)
   if last_step is some(target) { tab.click(target) }
   wait(3s)
@@ -162,13 +155,8 @@ test "a batch that one tab draws is drawn in the other, and a tab that missed a 
 
 test "a tab that missed the start of a day still asks before giving it up" {
   tab = open_tab("/")
-  tab.store(
-    :local,
-    "journal",
-    json.encode(Journal { day: :sunday, minute: 10, version: rules_version }),
-    is_heard: false,
-  )
-  choose(tab, "tuesday")
+  store(tab, Journal { day: :sunday, minute: 10, version: rules_version }, is_heard: false)
+  choose_day(tab, "tuesday")
   expect tab.is_visible("Give up on this Sunday?")
 }
 
@@ -208,9 +196,7 @@ test "a tab says once that it can't follow what another saves, and leaves that a
     ),
     (Journal { day: :friday, version: rules_version + 1 }, "The rules have changed"),
   )
-  for minute in 1..=3 {
-    tab.store(:local, "journal", json.encode(Journal { ..refused, minute }))
-  }
+  for minute in 1..=3 { store(tab, Journal { ..refused, minute }) }
 
   expect summary(tab) == ["{refused.day.title} 5:00", "0 sous"] and saved(tab).minute == 3
   expect times_told(tab, notice) == 1 and times_told(tab, why) == 0
@@ -222,7 +208,7 @@ test "one notice takes over from another, and only the one about following goes 
   good = Journal { minute: 3, version: rules_version }
   bad = Journal { ..good, entries: [Entry { minute: 0, move: :rake_out }] }
   for (journal, times_why, times_lost) in [(good, 1, 0), (bad, 0, 1), (good, 1, 1), (bad, 0, 2)] {
-    tab.store(:local, "journal", json.encode(journal))
+    store(tab, journal)
     expect (times_told(tab, why), times_told(tab, lost)) == (times_why, times_lost)
   }
 
@@ -234,13 +220,9 @@ test "a tab that catches up as it begins a new day has nothing to explain" {
   tab = open_tab("/")
   tab.click("Choose a day")
   untouched = Journal { day: :sunday, version: rules_version }
-  tab.store(:local, "journal", json.encode(untouched), is_heard: false)
+  store(tab, untouched, is_heard: false)
   always(() => times_told(tab, why) == 0, () => tab.click(css("#day-tuesday")))
   expect summary(tab) == ["Tuesday 5:00", "0 sous"]
-}
-
-fn saved(tab: BrowserTab) -> Journal {
-  json.decode<Journal>(tab.stored(:local, "journal") else panic("nothing has been saved"))
 }
 
 fn shows(tab: BrowserTab, journal: Journal) -> Bool {
@@ -262,7 +244,7 @@ fn keeps(later: Journal, earlier: Journal) -> Bool {
 fn save_unheard(tab: BrowserTab) {
   journal = saved(tab)
   later = Journal { ..journal, minute: journal.minute + 3 }
-  tab.store(:local, "journal", json.encode(later), is_heard: false)
+  store(tab, later, is_heard: false)
 }
 
 type Side = left | right
@@ -274,7 +256,7 @@ test "whatever two tabs do, they show the saved day, and only giving it up loses
 ) {
   set_time_limit(120s)
   tabs = [open_tab("/"), open_tab("/")]
-  choose(tabs[0], "sunday")
+  choose_day(tabs[0], "sunday")
   tabs[0].click("Mix loaves")
   var has_failed = [false, false]
   for (side, act) in steps {
@@ -285,7 +267,7 @@ test "whatever two tabs do, they show the saved day, and only giving it up loses
       :mix => tab.click("Mix buns")
       :run => pass(tab, 1)
       :choose(day, gives_up) => {
-        choose(tab, day.name)
+        choose_day(tab, day.name)
         has_agreed = gives_up and tab.is_visible("Give up on this {before.day.title}?")
         if tab.is_visible("Give up") {
           tab.click(if gives_up { "Give up" } else { "Keep baking" })

@@ -1,17 +1,16 @@
 import json
 import test_tabs { BrowserTab, css, open_tab }
-import ../playing { bake_two, draw, load, open_at, open_day, pass, skip_to }
+import ../playing {
+  bake_two, choose_day, click_each, close_monday, draw, load, open_at, open_day, open_with, pass,
+  skip_to,
+}
 import ../rules/apprentice
 import ../rules/bakery { Move }
+import ../rules/fixtures { cool_tray, wait }
 import ../rules/floor { Patch }
 import ../rules/journal { Workday }
-import ../rules/shelves { Slot }
 
 with test_tabs
-
-fn click_each(tab: BrowserTab, targets: [Str]) {
-  for target in targets { tab.click(target) }
-}
 
 // Bakes four baguettes and a tray of loaves, and serves three of Monday's customers.
 fn play_monday(tab: BrowserTab) {
@@ -28,8 +27,7 @@ fn play_monday(tab: BrowserTab) {
   pass(tab, 26)
   click_each(tab, front)
   tab.click("Serve Father Anselm")
-  skip_to(tab, 199)
-  pass(tab, 1)
+  close_monday(tab)
 }
 
 test "closing time adds up the day, and the week remembers the best" {
@@ -48,8 +46,7 @@ test "closing time adds up the day, and the week remembers the best" {
   // A worse second try leaves the record alone.
   tab.click("Try Monday again")
   expect tab.texts(css("header time")) == ["5:00"] and tab.is_visible("Sold today: 0")
-  skip_to(tab, 199)
-  pass(tab, 1)
+  close_monday(tab)
   expect tab.is_visible("The hens ate well today")
   tab.click("On to Tuesday")
   expect tab.texts(css(".wish strong")) == ["3 baguettes", "2 baguettes", "3 loaves"]
@@ -66,8 +63,7 @@ test "the takings show orders and passing trade apart" {
   skip_to(tab, 16)
   draw(tab, 6)
   tab.click("Mix buns")
-  skip_to(tab, 199)
-  pass(tab, 1)
+  close_monday(tab)
 
   // Two field hands, Bastien and Gaspard all have cold baguettes at 5.
   expect tab.texts(css(".closing dl > div > *")) == [
@@ -93,8 +89,7 @@ test "the order book says who paid what, and a closed shop takes no more moves" 
   tab = open_tab("/")
   bake_two(tab)
   tab.click("Serve Mayor Gaspard")
-  skip_to(tab, 199)
-  pass(tab, 1)
+  close_monday(tab)
   tab.click("The order book")
   expect tab.texts(css("tbody td"))[..6]
     == ["Bastien the smith", "2 baguettes", "0", "Mayor Gaspard", "2 baguettes", "12"]
@@ -114,9 +109,7 @@ test "serving the last customer closes the shop there and then, and sets the rec
   journal.minute = 170
   var closed = journal.replay() else panic("the apprentice keeps to the rules")
   closed.play(:serve(7))
-  tab = open_tab("/")
-  tab.store(:local, "journal", json.encode(journal))
-  tab.reload()
+  tab = open_with(journal)
   tab.click(css(".serve"))
   expect tab.texts(css(".closing dd"))[0] == "8 of 8"
   tab.reload()
@@ -140,29 +133,30 @@ test "Sunday's takings lead to the week, since there's no next day" {
 test "leaving a day that's under way asks first" {
   tab = open_tab("/")
   pass(tab, 3)
-  click_each(tab, ["Choose a day", css("#day-friday"), "Keep baking"])
+  choose_day(tab, "friday")
+  tab.click("Keep baking")
   expect tab.texts(css(".clock")) == ["Monday 5:03"]
-  click_each(tab, ["Choose a day", css("#day-friday"), "Give up"])
+  choose_day(tab, "friday")
+  tab.click("Give up")
   expect tab.texts(css(".clock")) == ["Friday 5:00"]
 }
 
 test "moves that were made before the shop opened aren't given up without asking" {
   tab = open_tab("/")
-  click_each(tab, ["Lane 1, back", "Mix loaves", "Choose a day", css("#day-friday")])
+  click_each(tab, ["Lane 1, back", "Mix loaves"])
+  choose_day(tab, "friday")
   expect tab.texts(css(".clock")) == ["Monday 5:00"]
   tab.click("Keep baking")
   expect tab.count(css(".baking")) == 1 and tab.texts(css(".warm .contents")) == ["3 loaves"]
 }
 
-const tray = Slot { shelf: :cool, position: 0 }
-
 // These are all the kinds of move that can be made before the shop opens.
 const openings: List<List<Move>> = [
   [],
   [:mix(:bun)],
-  [:shift(tray)],
-  [:discard_tray(tray)],
-  [:load(tray, Patch { lane: 0, row: :back })],
+  [:shift(cool_tray)],
+  [:discard_tray(cool_tray)],
+  [:load(cool_tray, Patch { lane: 0, row: :back })],
 ]
 
 test "choosing a day asks first just when there's work to lose" {
@@ -170,11 +164,9 @@ test "choosing a day asks first just when there's work to lose" {
   (moves, minutes) = (openings[each(0..5)], each(0, 1, 400))
   var workday = Workday(:tuesday)
   for move in moves { workday.play(move) }
-  for _ in 0..minutes { workday.pass_minute() }
-  tab = open_tab("/")
-  tab.store(:local, "journal", json.encode(workday.journal))
-  tab.reload()
-  click_each(tab, ["Choose a day", css("#day-friday")])
+  wait(edit workday, minutes)
+  tab = open_with(workday.journal)
+  choose_day(tab, "friday")
   if (moves.is_empty() and minutes == 0) or workday.bakery.is_closed() {
     expect tab.texts(css(".clock")) == ["Friday 5:00"] and not tab.is_visible("Keep baking")
   } else {

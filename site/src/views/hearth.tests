@@ -1,5 +1,5 @@
 import test_tabs { css, open_tab }
-import ../playing { pass, skip_to }
+import ../playing { click_each, pass, skip_to }
 
 with test_tabs
 
@@ -92,7 +92,7 @@ test "the floor promises nothing for dough that isn't ripe" {
 
 test "the floor is too hot for custards at first, and later suits them from the front" {
   tab = open_tab("/")
-  for target in ["Mix custards", css("#tray-cool-3")] { tab.click(target) }
+  click_each(tab, ["Mix custards", css("#tray-cool-3")])
   expect tab.texts(css(".patch .tag")) == List.filled(12, "too hot")
   skip_to(tab, 120)
   tab.click(css("#tray-cool-3"))

@@ -1,5 +1,5 @@
 import test_tabs { BrowserTab, css, open_tab }
-import ../playing { load, open_at, open_day, pass, skip_to }
+import ../playing { click_each, load, open_at, open_day, pass, skip_to }
 import ../rules/floor { patches }
 import ./words { patch_name }
 
@@ -98,8 +98,7 @@ test "she calls for no fire without time to bake" with test_tabs {
 }
 
 test "she sends nothing to a floor that the paddle can't reach" with test_tabs {
-  tab = open_tab("/")
-  for target in ["Choose a day", css("#day-tuesday")] { tab.click(target) }
+  tab = open_day("tuesday")
   for lane in 1..=3 { tab.click("Lane {lane}, front") }
   tab.click(css("#tray-cool-2"))
   expect said(tab) == "Click lane 4, back, to slide in a baguette."
@@ -178,10 +177,7 @@ test "she has nothing loaded for a dark order, when it would dry before it's dar
   tab = open_day("saturday")
   load(tab, 6)
   skip_to(tab, 16)
-  for target in ["Draw out 6", "Serve Little Lucie", "Serve Margot of the inn"] {
-    tab.click(target)
-  }
-
+  click_each(tab, ["Draw out 6", "Serve Little Lucie", "Serve Margot of the inn"])
   expect said(tab) == mix_loaves
 }
 
@@ -227,7 +223,7 @@ test "she has a customer served before she says that a baguette is stuck" with t
   tab = open_tab("/")
   load(tab, 3)
   skip_to(tab, 15)
-  for target in [css("#tray-cool-2"), "Lane 1, front"] { tab.click(target) }
+  click_each(tab, [css("#tray-cool-2"), "Lane 1, front"])
   pass(tab, 1)
   tab.press("d")
   expect tab.count(css(".for-sale .crust")) == 2 and said(tab) == serve_for_tip
@@ -289,7 +285,7 @@ test "she lets a fire burn until there's heat enough, and left alone it goes out
   set_time_limit(120s)
   tab = open_tab("/")
   pass(tab, 39)
-  for target in ["Refire for 5 sous", "Mix loaves", "Mix loaves"] { tab.click(target) }
+  click_each(tab, ["Refire for 5 sous", "Mix loaves", "Mix loaves"])
   for _ in 39..=45 {
     expect said(tab) == "Nothing bakes while it burns, but the dough is still rising."
     pass(tab, 1)
@@ -306,12 +302,9 @@ test "she has ripe buns moved to the cool shelf" with test_tabs {
   set_time_limit(120s)
   tab = open_tab("/")
   load(tab, 4)
-  for target in ["Mix loaves", "Mix loaves", "Mix buns"] { tab.click(target) }
+  click_each(tab, ["Mix loaves", "Mix loaves", "Mix buns"])
   skip_to(tab, 16)
-  for target in ["Draw out 4", "Serve Bastien the smith", "Serve Mayor Gaspard"] {
-    tab.click(target)
-  }
-
+  click_each(tab, ["Draw out 4", "Serve Bastien the smith", "Serve Mayor Gaspard"])
   skip_to(tab, 27)
   expect said(tab) == "The field hands come by at 5:40, for baguettes."
   pass(tab, 1)

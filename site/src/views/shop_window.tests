@@ -1,5 +1,5 @@
 import test_tabs { css, open_tab, wait }
-import ../playing { bake_two, draw, load, pass, skip_to }
+import ../playing { bake_two, click_each, draw, load, pass, skip_to }
 
 with test_tabs
 
@@ -77,7 +77,7 @@ test "the hint goes for good once anything has been drawn out" {
     tab.click("Serve Bastien the smith")
   } else {
     draw(tab, 1)
-    for target in ["Look at the golden baguette", "Give it to the hens"] { tab.click(target) }
+    click_each(tab, ["Look at the golden baguette", "Give it to the hens"])
   }
 
   expect tab.count(css(".for-sale li")) == 0 and not tab.is_visible(hint)

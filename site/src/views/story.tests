@@ -1,5 +1,5 @@
 import test_tabs { css, open_tab }
-import ../playing { draw, load, skip_to }
+import ../playing { click_each, draw, load, skip_to }
 
 with test_tabs
 
@@ -27,7 +27,7 @@ test "on a phone, an overnight baguette's chart is labeled, its bake is wide, an
 
 test "a custard that never rested has the whole chart for its bake" {
   tab = open_tab("/")
-  for target in ["Mix custards", css("#tray-cool-3"), "Lane 1, back"] { tab.click(target) }
+  click_each(tab, ["Mix custards", css("#tray-cool-3"), "Lane 1, back"])
   skip_to(tab, 4)
   draw(tab, 1)
   tab.click(css(".crust"))
@@ -38,7 +38,7 @@ test "a custard that never rested has the whole chart for its bake" {
 
 test "a baguette that never rose is told why, and only its rise is marked as off" {
   tab = open_tab("/")
-  for target in ["Mix baguettes", css("#tray-warm-1"), "Lane 1, back"] { tab.click(target) }
+  click_each(tab, ["Mix baguettes", css("#tray-warm-1"), "Lane 1, back"])
   skip_to(tab, 16)
   draw(tab, 1)
   tab.click(css(".crust"))

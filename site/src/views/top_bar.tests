@@ -1,10 +1,11 @@
-import json
 import test_tabs { BrowserTab, css, open_tab }
-import ../playing { choose_day, encloses, load, open_day, open_phone, skip_to }
+import ../playing {
+  choose_day, click_each, encloses, load, open_day, open_phone, reload_with, skip_to,
+}
 import ../rules/apprentice
 import ../rules/days { Day }
+import ../rules/fixtures { wait, warm_tray }
 import ../rules/journal { Journal, Workday }
-import ../rules/shelves { Slot }
 
 with test_tabs
 
@@ -13,7 +14,7 @@ test "a profit or a loss of one is a sou" {
   tab = open_day("wednesday")
   load(tab, 1)
   skip_to(tab, 16)
-  for target in ["Draw out 1", "Serve Miss Yasmine", "Refire for 5 sous"] { tab.click(target) }
+  click_each(tab, ["Draw out 1", "Serve Miss Yasmine", "Refire for 5 sous"])
   expect tab.texts(css(".purse strong")) == ["1 sou"]
   tab.click("Mix buns")
   expect tab.texts(css(".purse strong")) == ["-1 sou"]
@@ -55,8 +56,7 @@ const oven_parts = css(".draw-button, .thermometer, .fire-button")
 
 // The widths are some phones', and those on each side of where the layout changes.
 fn check_layout(tab: BrowserTab, journal: Journal) {
-  tab.store(:local, "journal", json.encode(journal), is_heard: false)
-  tab.reload()
+  reload_with(tab, journal, is_heard: false)
   scroll_to_top(tab)
   for width in [320, 344, 360, 390, 640, 641, 1080, 1081] {
     tab.resize(width, 800)
@@ -74,10 +74,10 @@ fn check_layout(tab: BrowserTab, journal: Journal) {
 // The day has run to some minute with nothing sold, and then trays of loaves went to the hens.
 fn wasted(day: Day, minute: Int, trays: Int) -> Workday {
   var workday = Workday(day)
-  for _ in 0..minute { workday.pass_minute() }
+  wait(edit workday, minute)
   for _ in 0..trays {
     workday.play(:mix(:loaf))
-    workday.play(:discard_tray(Slot { shelf: :warm, position: 0 }))
+    workday.play(:discard_tray(warm_tray))
   }
 
   workday
