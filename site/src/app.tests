@@ -1,8 +1,6 @@
 import json
 import test_tabs { BrowserTab, css, open_blank_tab, open_tab, role, wait }
-import ./playing {
-  bake_two, choose_day, click_each, open_at, open_day, open_with_text, pass, reload_with_text,
-}
+import ./playing { bake_two, choose_day, click_each, open_at, open_day, open_with_text, pass, reload_with_text }
 import ./rules/bakery { Move }
 import ./rules/days { Day }
 import ./rules/journal { Entry, Journal }

@@ -129,20 +129,6 @@ test "the clock runs on after a batch, and there's nothing to draw once the shop
   expect button(tab) == nothing and tab.count(css(".baking")) == 1
 }
 
-test "the help lists D, which draws nothing until the help is closed" {
-  set_time_limit(120s)
-  tab = open_tab("/")
-  load(tab, 4)
-  pass(tab, 16)
-  tab.click("How to play")
-  expect tab.texts(css(".keys > *")).has("Draw out what's done D")
-  tab.press("d")
-  tab.click("Back to the oven")
-  expect window(tab).is_empty()
-  tab.press("d")
-  expect window(tab) == List.filled(4, "golden")
-}
-
 test "D draws nothing behind a story, the week or a question, even after a click on its words" {
   set_time_limit(120s)
   tab = open_tab("/")

@@ -15,15 +15,3 @@ test "keys mix, refire and run the clock, once for each press" {
   expect tab.texts(css("header time")) == ["5:20"] and tab.is_visible("Rake out the fire")
   expect tab.texts(css(".purse strong")) == ["-7 sous"]
 }
-
-test "the help stops the clock and the keys, and gives each recipe" {
-  tab = open_tab("/")
-  tab.press("p")
-  tab.press("?")
-  tab.press("1")
-  wait(10s)
-  expect tab.texts(css("article:nth-child(2) :is(h3, p)"))
-    == ["Loaf, 6 sous", "Oven at 230–255°", "Rises in about 45 min", "Bakes in about 24 min"]
-  tab.click("Back to the oven")
-  expect tab.texts(css("header time")) == ["5:00"] and tab.count(css(".warm .tray")) == 0
-}

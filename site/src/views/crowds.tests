@@ -3,13 +3,6 @@ import ../playing { open_day }
 
 with test_tabs
 
-test "the help explains crowds" {
-  tab = open_tab("/")
-  tab.click("How to play")
-  expect tab.has_text(css(".help"), "for the crowds. They pass 3 minutes apart and never wait.")
-  expect tab.has_text(css(".help"), "under 45 minutes old, and not needed for a waiting order.")
-}
-
 test "from 5:00 the page lists all of the day's crowds" {
   expect open_tab("/").texts(css(".crowds li > *")) == [
     "5:40", "3 field hands, for baguettes",

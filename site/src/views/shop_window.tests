@@ -1,4 +1,4 @@
-import test_tabs { css, open_tab, wait }
+import test_tabs { css, open_tab }
 import ../playing { bake_two, click_each, draw, load, pass, skip_to }
 
 with test_tabs
@@ -20,28 +20,6 @@ test "the window shows each crust, which steams while it's warm and moves to the
   tab.click(css(".sold li:first-child button"))
   expect tab.is_visible("Bastien the smith bought it for 5 sous.")
   expect not tab.is_visible("Give it to the hens")
-}
-
-test "an item's story gives its figures and its temperatures, and stops the clock" {
-  tab = open_tab("/")
-  tab.click("Lane 1, back")
-  pass(tab, 4)
-  tab.click("Lane 1, back")
-  tab.click("Carry on")
-  tab.click("Look at the doughy baguette")
-  wait(30s)
-
-  // The floor was at 280°, 276°, 273° and 269°.
-  expect tab.texts(css(".figure")) == ["90%", "27%", "20%"]
-  expect tab.texts(css(".off dt")) == ["Bake", "Color"]
-  expect tab.texts(css("figcaption"))
-    == ["210 minutes on the shelves, then 4 in the oven, from 280° down to 269°."]
-  expect tab.count(css("figure .cool")) == 210
-  expect tab.attribute(css("figure rect:last-of-type"), "height") == "269"
-  expect (tab.attribute(css(".rise-line"), "points") else "").ends_with(" 750.0,120 900.0,120")
-  expect (tab.attribute(css(".color-line"), "points") else "").ends_with(" 900.0,260")
-  tab.click("Give it to the hens")
-  expect tab.count(css(".for-sale li")) == 0 and tab.texts(css("header time")) == ["5:04"]
 }
 
 test "a fit piece shows when it's too old for passers-by, and a spoiled one doesn't" {

@@ -1,7 +1,29 @@
-import test_tabs { css, open_tab }
-import ../playing { click_each, draw, load, skip_to }
+import test_tabs { css, open_tab, wait }
+import ../playing { click_each, draw, load, pass, skip_to }
 
 with test_tabs
+
+test "an item's story gives its figures and its temperatures, and stops the clock" {
+  tab = open_tab("/")
+  tab.click("Lane 1, back")
+  pass(tab, 4)
+  tab.click("Lane 1, back")
+  tab.click("Carry on")
+  tab.click("Look at the doughy baguette")
+  wait(30s)
+
+  // The floor was at 280°, 276°, 273° and 269°.
+  expect tab.texts(css(".figure")) == ["90%", "27%", "20%"]
+  expect tab.texts(css(".off dt")) == ["Bake", "Color"]
+  expect tab.texts(css("figcaption"))
+    == ["210 minutes on the shelves, then 4 in the oven, from 280° down to 269°."]
+  expect tab.count(css("figure .cool")) == 210
+  expect tab.attribute(css("figure rect:last-of-type"), "height") == "269"
+  expect (tab.attribute(css(".rise-line"), "points") else "").ends_with(" 750.0,120 900.0,120")
+  expect (tab.attribute(css(".color-line"), "points") else "").ends_with(" 900.0,260")
+  tab.click("Give it to the hens")
+  expect tab.count(css(".for-sale li")) == 0 and tab.texts(css("header time")) == ["5:04"]
+}
 
 test "on a phone, an overnight baguette's chart is labeled, its bake is wide, and its aims are apart" {
   set_time_limit(120s)
