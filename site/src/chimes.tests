@@ -77,3 +77,10 @@ test "a bell rings once as Bastien pays, and another once as Gaspard leaves with
       and (rung(:paid), rung(:missed)) == (paid, missed)
   }
 }
+
+test "the bells stay muted after a reload" {
+  tab = open_tab("/")
+  tab.click("Mute the bells")
+  tab.reload()
+  expect tab.attribute("Mute the bells", "aria-pressed") == "true"
+}
