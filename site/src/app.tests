@@ -1,7 +1,20 @@
 import test_tabs { css, open_tab, wait }
-import ./playing { open_at }
+import ./playing { click_each, open_at }
 
 with test_tabs
+
+test "the first sale goes as README.md says" {
+  tab = open_tab("/")
+  expect tab.texts(css(".clock, .tray .contents")) == ["Monday 5:00", "3 baguettes", "3 baguettes"]
+  click_each(tab, ["Lane 1, back", "Lane 2, back", "Open the shop"])
+  wait(16.1s)
+  expect tab.texts(css("header time, #patch-1-back .tag, #patch-2-back .tag"))
+    == ["5:16", "golden", "golden"]
+  click_each(tab, ["Pause", "Draw out 2", "Serve Bastien the smith"])
+  expect tab.texts(css(".purse strong")) == ["12 sous"]
+  expect tab.texts(css(".ticket:first-child .wish > *"))
+    == ["2 baguettes", "Mayor Gaspard, by 6:05"]
+}
 
 test "the clock waits for the shop to open, and can pause and hurry" {
   tab = open_tab("/")

@@ -1,5 +1,7 @@
 import test_tabs { BrowserTab, css, open_tab }
-import ../playing { bake_two, click_each, close_monday, draw, load, open_at, open_day, open_with, pass, skip_to }
+import ../playing {
+  bake_two, click_each, close_monday, draw, load, open_at, open_day, open_with, pass, skip_to,
+}
 import ../rules/apprentice
 
 with test_tabs

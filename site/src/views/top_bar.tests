@@ -1,5 +1,7 @@
 import test_tabs { BrowserTab, css, open_tab }
-import ../playing { choose_day, click_each, encloses, load, open_day, open_phone, reload_with, skip_to }
+import ../playing {
+  choose_day, click_each, encloses, load, open_day, open_phone, reload_with, skip_to,
+}
 import ../rules/apprentice
 import ../rules/days { Day }
 import ../rules/fixtures { wait, warm_tray }
